@@ -1,0 +1,98 @@
+// One .loot file:
+//
+//     [chest Gold Chest] protected
+//     Coins        = 70 locked  # A comment.
+//     -> Rare Gear = 5
+
+import ./source { Line, Place, Source }
+
+pub type Weight = Int where it >= 1
+
+pub type Kind = plain | chest | protected_chest
+
+pub data Table { name: Text, kind: Kind, place: Place, entries: List<Entry> = [] }
+
+pub data Entry {
+  name: Text,
+  is_table: Bool,  // It draws from the table of that name. Otherwise it's a prize.
+  weight: Weight,
+  is_locked: Bool,
+  place: Place,
+  digits: Span,
+}
+
+// A range of a file's bytes.
+pub data Span { start: Size, end: Size }
+
+pub fn Table.is_chest(self) -> Bool { @kind is not :plain }
+
+pub fn parse(file: Source) -> List<Table> {
+  var tables = List<Table>()
+  for line in file.lines() {
+    (code, _) = line.text.cut('#')
+    if code.is_blank() { continue }
+
+    if code.trim().strip_prefix("[") is some(heading) {
+      tables.push(parse_heading(heading, line.place))
+    } else {
+      if tables.is_empty() { fail line.place.mistake(heading_help) }
+      tables[tables.size - 1].entries.push(parse_entry(code, line))
+    }
+  }
+
+  if tables.first_where(table => table.entries.is_empty()) is some(empty) {
+    fail empty.place.mistake("\"{empty.name}\" has no entries")
+  }
+
+  tables
+}
+
+const heading_help = "expected [table NAME], [chest NAME] or [chest NAME] protected"
+
+// `heading` is what follows the opening bracket.
+fn parse_heading(heading: Str, place: Place) -> Table {
+  (inside, some(mark)) = heading.cut_last(']') else fail place.mistake(heading_help)
+  (keyword, some(name)) = inside.trim().cut(' ') else fail place.mistake(heading_help)
+  kind: Kind = match (keyword, mark.trim()) {
+    ("table", "") => :plain
+    ("chest", "") => :chest
+    ("chest", "protected") => :protected_chest
+    else => fail place.mistake(heading_help)
+  }
+
+  Table { name: parse_name(name, place), kind, place }
+}
+
+// `code` is the line from its first byte up to any comment.
+fn parse_entry(code: Str, line: Line) -> Entry {
+  place = line.place
+  (label, some(value)) = code.cut('=') else fail place.mistake("expected NAME = WEIGHT")
+  (digits, is_locked) = match value.words().list() {
+    [number] => (number, false)
+    [number, "locked"] => (number, true)
+    else => fail place.mistake("expected a weight after =, and then only \"locked\" or a comment")
+  }
+
+  start = line.start + code.size - value.trim_start().size
+  Entry {
+    name: parse_name(label.trim().trim_prefix("->"), place),
+    is_table: label.trim().starts_with("->"),
+    weight: parse_weight(digits)
+      else fail place.mistake("a weight is a whole number from 1 to {Int.max_value()}"),
+    is_locked,
+    place,
+    digits: Span { start, end: start + digits.size },
+  }
+}
+
+fn parse_weight(digits: Str) -> Weight? { Weight.of(try digits.parse_digits(10)) }
+
+fn parse_name(text: Str, place: Place) -> Text {
+  name = text.trim()
+  if name.is_empty() { fail place.mistake("a name is missing") }
+  if name.char_list().any(char => char.is_unsafe_to_print()) {
+    fail place.mistake("a name can't contain a control character")
+  }
+
+  name
+}

@@ -1,0 +1,54 @@
+fn parse_text(text: Str) -> List<Table> { parse(Source { path: "a.loot", text }) }
+
+fn mistake_in(text: Str) -> Text {
+  _ = parse_text(text) catch mistake { return "{mistake}" }
+  "no mistake"
+}
+
+test "reads headings, prizes, nested tables and locks" {
+  tables = parse_text("""
+    # Season 4
+    [chest Gold Chest] protected  # Legal signed this off.
+    100 Coins    = 70 locked
+    -> Rare Gear = 5  # was = 4 locked
+
+    [table Rare Gear]
+      Épée=1
+    """)
+
+  expect tables.map(table => (table.name, table.kind))
+    == [("Gold Chest", :protected_chest), ("Rare Gear", :plain)]
+  entries = tables.flat_map(table => table.entries)
+  expect entries.map(entry => (entry.name, entry.is_table, entry.weight, entry.is_locked))
+    == [("100 Coins", false, 70, true), ("Rare Gear", true, 5, false), ("Épée", false, 1, false)]
+}
+
+test "knows where each weight's digits are, whatever the line endings" {
+  end = each("\n", "\r\n")
+  text = "{each("", "\u{feff}")}[table A]{end}\tÉpée 7 =\t007 locked # 7{end}B = 12{end}"
+  expect parse_text(text)[0].entries.map(entry => text[entry.digits.start..entry.digits.end])
+    == ["007", "12"]
+}
+
+test "a weight has to be a positive whole number" {
+  expect mistake_in("[table A]\nB = {each("0", "-1", "+1", "1.5", "1e3", "9223372036854775808")}")
+    == "a.loot:2: a weight is a whole number from 1 to 9223372036854775807"
+}
+
+test "a misspelled lock or protection is never ignored" {
+  expect mistake_in("[table A]\nB = 1 lokced")
+    == `a.loot:2: expected a weight after =, and then only "locked" or a comment`
+  expect mistake_in("{each("[chest A] protect", "[table A] protected", "[chest A", "[A]")}\nB = 1")
+    == "a.loot:1: {heading_help}"
+}
+
+test "other mistakes give their line" {
+  expect mistake_in("\nB = 1") == "a.loot:2: {heading_help}"
+  expect mistake_in("[table A]\nB 1") == "a.loot:2: expected NAME = WEIGHT"
+  expect mistake_in("[table A]\n-> = 1") == "a.loot:2: a name is missing"
+  expect mistake_in("[table A]\nB\u{1b} = 1")
+    == "a.loot:2: a name can't contain a control character"
+  expect mistake_in("[table A]\n[table B]\nC = 1") == `a.loot:1: "A" has no entries`
+}
+
+test "no line makes it panic" (line: Text) { _ = mistake_in("[table A]\n{line}") }

@@ -1,0 +1,56 @@
+import ./fraction { ratio }
+import ./samples { Sketch, loot_of }
+
+fn mistake_in(text: Str) -> Text {
+  _ = loot_of(text) catch mistake { return "{mistake}" }
+  "no mistake"
+}
+
+test "adds up every route to a prize, across files" {
+  loot = parse([
+    Source { path: "a.loot", text: "[chest Box]\nEgg = 1\n-> Rare = 2\nCoins = 7" },
+    Source { path: "b.loot", text: "[table Rare]\nSword = 3\nEgg = 1" },
+  ])
+
+  expect loot.odds(0).map((prize, odds) => "{prize} {odds}")
+    == ["Coins 7/10", "Egg 3/20", "Sword 3/20"]
+  expect loot.find_chest("Box") == 0
+  expect loot.find_chest("Rare") is none
+}
+
+test "the odds are those of following each route in turn" (sketch: Sketch) {
+  loot = loot_of(sketch.text())
+  for chest in loot.chests() {
+    odds = loot.odds(chest)
+    for prize in samples.prizes {
+      expect (odds.get(prize) else whole(0)) == sketch.odds(chest, prize)
+    }
+  }
+}
+
+test "a prize can share a table's name" {
+  odds = loot_of("[chest Box]\nGems = 1\n-> Gems = 1\n[table Gems]\nRuby = 1").odds(0)
+  expect odds.get("Gems") == ratio(1, 2) and odds.get("Ruby") == ratio(1, 2)
+}
+
+test "the largest weights don't overflow" {
+  odds = loot_of("[chest Box]\nEgg = {Int.max_value()}\nCoins = {Int.max_value()}").odds(0)
+  expect odds.get("Egg") == ratio(1, 2)
+}
+
+test "copes with more routes than could be listed" {
+  var text = ""
+  for at in 0..100 {
+    text += "[chest T{at}]\n-> T{at + 1} = 1\n-> T{at + 1} = 2\n"
+  }
+
+  expect loot_of(text + "[table T100]\nEgg = 1\nCoins = 2").odds(0).get("Egg") == ratio(1, 3)
+}
+
+test "refuses tables that don't fit together" {
+  expect mistake_in("[chest A]\n-> B = 1") == `a.loot:2: no table is named "B"`
+  expect mistake_in("[chest A]\nEgg = 1\n[table A]\nEgg = 1")
+    == `a.loot:3: "A" is already defined at a.loot:1`
+  expect mistake_in("[chest A]\n-> B = 1\n[table B]\n-> A = 1")
+    == "a.loot:1: a table draws from itself: A -> B -> A"
+}

@@ -1,0 +1,61 @@
+// Tables for tests, and a plain model of their odds.
+
+import ./fraction { Fraction, ratio }
+import ./loot { Loot }
+import ./source { Source }
+
+pub fn loot_of(text: Str) -> Loot { loot.parse([Source { path: "a.loot", text }]) }
+
+// Tables T0 to T3, each of which can draw from the later ones. T0 is the chest.
+pub data Sketch { tables: [Rows; 4] }
+
+pub type Rows = List<Row> where 1 <= it.size <= 4
+
+pub data Row { drop: Drop, weight: SmallWeight, is_locked: Bool }
+
+pub type SmallWeight = Int where 1 <= it <= 200
+
+// A table's number, or a prize's if that isn't a later table.
+pub type Drop = Int where 0 <= it <= 5
+
+pub const prizes: List<Text> = ["Egg", "Coins", "Gems"]
+
+fn Row.child(self, parent: Int) -> Int? {
+  if parent < @drop < 4 { @drop } else { none }
+}
+
+fn Row.prize(self) -> Text { prizes[@drop % 3] }
+
+pub fn Sketch.text(self) -> Text {
+  var text = ""
+  for at, rows in @tables {
+    text += "[chest T{at}]  # 1 = 2\n"
+    for row in rows {
+      name = if row.child(at) is some(child) { "-> T{child}" } else { row.prize() }
+      text += "{name} = {row.weight}{if row.is_locked { " locked" } else { "" }}\n"
+    }
+  }
+
+  text
+}
+
+// Follows each route in turn, in plain integers.
+pub fn Sketch.odds(self, chest: Int, prize: Str) -> Fraction {
+  (wins, outcomes) = @count_outcomes(chest, prize)
+  ratio(wins, outcomes)
+}
+
+// Rolls one die for every table, whether or not it's reached, so all outcomes are equally likely.
+fn Sketch.count_outcomes(self, at: Int, prize: Str) -> (Int, Int) {
+  var outcomes = 1, wins = 0
+  for rows in @tables { outcomes *= rows.sum(row => Int(row.weight)) }
+  for row in @tables[at] {
+    if row.child(at) is some(child) {
+      wins += row.weight * @count_outcomes(child, prize).0
+    } else if row.prize() == prize {
+      wins += row.weight * outcomes
+    }
+  }
+
+  (wins / @tables[at].sum(row => Int(row.weight)), outcomes)
+}

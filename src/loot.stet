@@ -65,9 +65,15 @@ fn link(tables: [Table], positions: Map<Text, Size>) -> Graph {
 // The positions in `tables` of all the chests.
 pub fn Loot.chests(self) -> List<Size> { @positions.values().filter(at => @tables[at].is_chest()) }
 
-pub fn Loot.find_chest(self, name: Str) -> Size? {
-  at = try @positions.get(name)
-  if @tables[at].is_chest() { at } else { none }
+pub data UnknownChest { name: Text }
+
+pub UnknownChest is Shown {
+  fn text(self) -> Text { "no chest is named \"{@name}\"" }
+}
+
+pub fn Loot.chest_named(self, name: Str) -> Size {
+  if @positions.get(name) is some(at) and @tables[at].is_chest() { return at }
+  fail UnknownChest { name }
 }
 
 // The table that an entry draws from, or none if it's a prize.

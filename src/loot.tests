@@ -14,8 +14,8 @@ test "adds up every route to a prize, across files" {
 
   expect loot.odds(0).map((prize, odds) => "{prize} {odds}")
     == ["Coins 7/10", "Egg 3/20", "Sword 3/20"]
-  expect loot.find_chest("Box") == 0
-  expect loot.find_chest("Rare") is none
+  expect loot.chest_named("Box") == 0
+  expect loot.chest_named("Rare") fails UnknownChest { .. }
 }
 
 test "the odds are those of following each route in turn" (sketch: Sketch) {

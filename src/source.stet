@@ -33,3 +33,20 @@ pub fn Source.lines(self) -> List<Line> {
 }
 
 pub fn Place.mistake(self, message: Str) -> Mistake { Mistake { place: self, message } }
+
+// A range of a file's bytes.
+pub data Span { start: Size, end: Size }
+
+pub data Replacement { span: Span, text: Text }
+
+// The replacements have to be in order, and can't overlap.
+pub fn Source.with_replacements(self, replacements: [Replacement]) -> Source {
+  var text = "", copied = 0
+  for replacement in replacements {
+    text += @text[copied..replacement.span.start]
+    text += replacement.text
+    copied = replacement.span.end
+  }
+
+  Source { path: @path, text: text + @text[copied..] }
+}

@@ -4,7 +4,7 @@
 //     Coins        = 70 locked  # A comment.
 //     -> Rare Gear = 5
 
-import ./source { Line, Place, Source }
+import ./source { Line, Place, Source, Span }
 
 pub type Weight = Int where it >= 1
 
@@ -20,9 +20,6 @@ pub data Entry {
   place: Place,
   digits: Span,
 }
-
-// A range of a file's bytes.
-pub data Span { start: Size, end: Size }
 
 pub fn Table.is_chest(self) -> Bool { @kind is not :plain }
 

@@ -18,7 +18,7 @@ pub type Loot {
 // Each prize's odds, with the likeliest first.
 pub type Odds = Map<Text, Fraction>
 
-pub fn parse(files: [Source]) -> Loot {
+pub fn Loot.parse(files: [Source]) -> Loot {
   var tables = List<Table>()
   for file in files { tables.append(syntax.parse(file)) }
 

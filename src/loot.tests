@@ -7,7 +7,7 @@ fn mistake_in(text: Str) -> Text {
 }
 
 test "adds up every route to a prize, across files" {
-  loot = parse([
+  loot = Loot.parse([
     Source { path: "a.loot", text: "[chest Box]\nEgg = 1\n-> Rare = 2\nCoins = 7" },
     Source { path: "b.loot", text: "[table Rare]\nSword = 3\nEgg = 1" },
   ])

@@ -1,6 +1,7 @@
 // What the commands print.
 
 import unicode
+import ./journal { Edit }
 import ./loot { Loot }
 import ./percent
 
@@ -23,3 +24,5 @@ fn section(title: Str, rows: [List<Text>]) -> Text {
   for line in unicode.format_table(rows, []).lines() { text += "  {line}\n" }
   text
 }
+
+pub fn saved(edits: [Edit]) -> Text { "Saved {edits.map(file => file.path).join(", ")}." }

@@ -4,7 +4,7 @@ import ./fraction { Fraction, ratio }
 import ./loot { Loot }
 import ./source { Source }
 
-pub fn loot_of(text: Str) -> Loot { loot.parse([Source { path: "a.loot", text }]) }
+pub fn loot_of(text: Str) -> Loot { Loot.parse([Source { path: "a.loot", text }]) }
 
 // Tables T0 to T3, each of which can draw from the later ones. T0 is the chest.
 pub data Sketch { tables: [Rows; 4] }

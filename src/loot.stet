@@ -3,8 +3,8 @@
 import big { Nat }
 import graph { Graph }
 import ./fraction { Fraction, whole }
-import ./source { Source }
-import ./syntax { Entry, Table }
+import ./source { Place, Replacement, Source }
+import ./syntax { Entry, Table, Weight }
 
 // Only `parse` makes one, so the tables are always what the files say.
 pub type Loot {
@@ -60,6 +60,25 @@ fn link(tables: [Table], positions: Map<Text, Size>) -> Graph {
   }
 
   draws
+}
+
+// New weights, by the place of their entries.
+pub type Changes = Map<Place, Weight>
+
+// Rewrites those weights' digits, and parses the files afresh. So whatever is checked or published
+// afterward comes from the very text that will be saved.
+pub fn Loot.with_changes(self, changes: Changes) -> Loot {
+  var by_path = Map<Text, List<Replacement>>()
+  for table in @tables {
+    for entry in table.entries {
+      weight = changes.get(entry.place) else continue
+      replacement = Replacement { span: entry.digits, text: "{weight}" }
+      by_path.get_or_insert(entry.place.path, []).push(replacement)
+    }
+  }
+
+  files = @files.map(file => file.with_replacements(by_path.get(file.path) else []))
+  Loot.parse(files) catch _ { panic("new weights can't make a file invalid") }
 }
 
 // The positions in `tables` of all the chests.

@@ -54,3 +54,19 @@ test "refuses tables that don't fit together" {
   expect mistake_in("[chest A]\n-> B = 1\n[table B]\n-> A = 1")
     == "a.loot:1: a table draws from itself: A -> B -> A"
 }
+
+test "changing weights rewrites only their digits" {
+  loot = Loot.parse([
+    Source { path: "a.loot", text: "\u{feff}[chest Box]\r\n 7 Épées=7\t# 7\r\n\r\n-> Rare = 007" },
+    Source { path: "b.loot", text: "[table Rare]\nSword = 7\nEgg   = 700  # = 700\n" },
+  ])
+
+  changes: Changes = Map.of_pairs([
+    (Place { path: "b.loot", line: 3 }, 1),
+    (Place { path: "a.loot", line: 2 }, 1234),
+  ])
+  expect loot.with_changes(changes).files.map(file => file.text) == [
+    "\u{feff}[chest Box]\r\n 7 Épées=1234\t# 7\r\n\r\n-> Rare = 007",
+    "[table Rare]\nSword = 7\nEgg   = 1  # = 700\n",
+  ]
+}

@@ -1,0 +1,50 @@
+import ./fraction { ratio }
+import ./samples { loot_of }
+
+fn egg_goal(odds: Fraction, tolerance: Fraction) -> Goal {
+  Goal { chest: 0, prize: "Egg", odds, tolerance }
+}
+
+fn game(egg: Int, coins: Int, mark: Str = "") -> Loot {
+  loot_of("""
+    [chest Box]
+    Egg = {egg}
+    Coins = {coins}
+    [chest Crate] {mark}
+    -> Box = 1
+    [chest Bag] protected
+    Egg = 1
+    """)
+}
+
+test "the tolerance includes its ends, and nothing beyond them" {
+  goal = egg_goal(ratio(3, 100), ratio(1, 100))
+  expect goal.accepts(ratio(each(2, 3, 4), 100))
+  expect not goal.accepts(ratio(each(1_999_999_999, 4_000_000_001), 100_000_000_000))
+  expect approve(goal, game(1, 99), game(5, 95)) fails Refusal.misses(_, _)
+}
+
+test "lists every chest whose odds change" {
+  expect approve(egg_goal(ratio(1, 50), whole(0)), game(1, 99), game(2, 98)).changed_chests
+    == [0, 1]
+}
+
+test "a protected chest's odds can't move by a hair" {
+  before = game(1, Int.max_value(), "protected")
+  after = game(1, Int.max_value() - 1, "protected")
+  expect approve(egg_goal(ratio(1, 2), whole(1)), before, after) fails Refusal.alters_protected([
+    "Crate",
+  ])
+}
+
+test "protection is about odds, and not weights" {
+  goal = egg_goal(ratio(1, 2), whole(0))
+  expect approve(goal, game(1, 1, "protected"), game(2, 2, "protected")).changed_chests.is_empty()
+}
+
+test "notices a locked weight that has moved" {
+  before = loot_of("[chest Box]\nEgg = 1\nCoins = 9 locked").tables
+  expect keeps_locks(before, loot_of("[chest Box]\nEgg = 2\nCoins = 9 locked").tables)
+  expect not keeps_locks(before, loot_of("[chest Box]\nEgg = 1\nCoins = 8 locked").tables)
+  expect not keeps_locks(before, loot_of("[chest Box]\nEgg = 1").tables)
+}

@@ -6,6 +6,11 @@ import ./source { Source }
 
 pub fn loot_of(text: Str) -> Loot { Loot.parse([Source { path: "a.loot", text }]) }
 
+// Every weight, in the order of the files.
+pub fn weights(loot: Loot) -> List<Int> {
+  loot.tables.flat_map(table => table.entries.map(entry => Int(entry.weight)))
+}
+
 // Tables T0 to T3, each of which can draw from the later ones. T0 is the chest.
 pub data Sketch { tables: [Rows; 4] }
 

@@ -1,0 +1,71 @@
+// The perfect retune, which hits the target exactly and keeps all the other prizes exactly in
+// proportion. It exists whenever no lock is in the way, but its weights may be huge.
+
+import big { Nat }
+import ./fraction { Fraction, whole }
+import ./loot { Changes }
+import ./routes { Routes, Slot }
+import ./syntax { Weight }
+
+pub fn propose(routes: Routes, target: Fraction) -> Changes? {
+  require not target.is_zero() and target.is_below(whole(1))
+
+  chances = node_chances(routes)
+  if chances[0] == whole(1) { return none }
+
+  // Every way to win grows by one factor, and every way to lose by another. A slot's weight follows
+  // the mix of wins and losses that lies below it.
+  win_factor = target.over(chances[0])
+  loss_factor = target.complement().over(chances[0].complement())
+  var ratios = List<List<Weight>>()
+  for node in routes.nodes {
+    ideal = node.slots.map(slot => {
+      chance = slot_chance(slot, chances)
+      growth = chance.times(win_factor).plus(chance.complement().times(loss_factor))
+      growth.times(whole(slot.weight))
+    })
+
+    ratios.push(try as_whole_numbers(ideal))
+  }
+
+  routes.changes_for(ratios)
+}
+
+// The chance that a draw from each node gives the prize.
+fn node_chances(routes: Routes) -> List<Fraction> {
+  var chances = List.filled(routes.nodes.size, whole(0))
+  for at, node in reverse routes.nodes {
+    var wins = whole(0), total = whole(0)
+    for slot in node.slots {
+      wins = wins.plus(slot_chance(slot, chances).times(whole(slot.weight)))
+      total = total.plus(whole(slot.weight))
+    }
+
+    chances[at] = wins.over(total)
+  }
+
+  chances
+}
+
+fn slot_chance(slot: Slot, chances: [Fraction]) -> Fraction {
+  match slot.lead {
+    :prize => whole(1)
+    :node(child) => chances[child]
+    :elsewhere => whole(0)
+  }
+}
+
+// The smallest weights that are in the same proportions, or none if they're too large to be
+// weights.
+fn as_whole_numbers(ideal: [Fraction]) -> List<Weight>? {
+  var scale = whole(1).over(ideal[0])
+  for share in ideal {
+    scale = scale.times(whole(try as_weight(share.times(scale).bottom)))
+  }
+
+  var weights = List<Weight>()
+  for share in ideal { weights.push(try as_weight(share.times(scale).top)) }
+  weights
+}
+
+fn as_weight(number: Nat) -> Weight? { Weight.of(try number.to_u64()) }

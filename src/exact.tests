@@ -1,0 +1,42 @@
+import ./fraction { ratio }
+import ./loot { Loot }
+import ./samples { Sketch, loot_of }
+
+fn retuned(loot: Loot, target: Fraction) -> Loot? {
+  loot.with_changes(try propose(try Routes.find(loot, 0, "Egg"), target))
+}
+
+fn weights_for(text: Str, target: Fraction) -> List<Int>? {
+  samples.weights(try retuned(loot_of(text), target))
+}
+
+test "stays near the weights that the designer wrote" {
+  expect weights_for("[chest Box]\nCoins = 99\nEgg = 1", ratio(1, 50)) == [98, 2]
+  expect weights_for("[chest Box]\nCoins = 60\nGems = 30\nEgg = 1", ratio(1, 4)) == [60, 30, 30]
+}
+
+test "scales around a lock, if whole numbers allow it" {
+  expect weights_for("[chest Box]\nCoins = 99\nEgg = 1 locked", ratio(1, 50)) == [49, 1]
+  expect weights_for("[chest Box]\nCoins = 99 locked\nEgg = 1", ratio(1, 50)) is none
+}
+
+test "changes the entry that leads to the prize, so that the prize's neighbor doesn't lose out" {
+  text = "[chest Box]\nCoins = 2\n-> Rare = 2\n[table Rare]\nSword = 1\nEgg = 1"
+  expect weights_for(text, ratio(1, 2)) == [2, 4, 1, 3]
+}
+
+type Percent = Int where 1 <= it <= 99
+
+test "hits the target, and keeps the other prizes in proportion" (
+  sketch: Sketch,
+  percent: Percent,
+) {
+  before = loot_of(sketch.text().replace(" locked", ""))
+  target = ratio(percent, 100)
+  after = retuned(before, target) else return
+
+  factor = target.complement().over(sketch.odds(0, "Egg").complement())
+  for prize, odds in after.odds(0) {
+    expect odds == if prize == "Egg" { target } else { sketch.odds(0, prize).times(factor) }
+  }
+}

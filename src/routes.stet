@@ -1,0 +1,97 @@
+// The part of the tables that a retune can change: those on a route from the chest to the prize.
+
+import ./loot { Changes, Loot }
+import ./source { Place }
+import ./syntax { Entry, Weight }
+
+// The chest is the first node, and each node comes before those that it draws from.
+pub data Routes { nodes: List<Node> }
+
+// A table, with a slot for each of its entries.
+pub data Node { slots: List<Slot> }
+
+pub data Slot { place: Place, lead: Lead, weight: Weight, is_fixed: Bool }
+
+// `elsewhere` is another prize, or a table that never gives this one.
+pub type Lead = prize | node(Size) | elsewhere
+
+// Returns none if the chest never gives the prize. In the tables of `held`, every weight is fixed.
+pub fn Routes.find(loot: Loot, chest: Size, prize: Str, held: Set<Size> = Set()) -> Routes? {
+  tables = tables_that_give(loot, chest, prize)
+  if tables.is_empty() { return none }
+
+  var node_of = Map<Size, Size>()
+  for node, table in tables { node_of[table] = node }
+
+  Routes {
+    nodes: tables.map(table => Node {
+      slots: loot.tables[table].entries.map(entry => Slot {
+        place: entry.place,
+        lead: lead_of(entry, prize, loot, node_of),
+        weight: entry.weight,
+        is_fixed: entry.is_locked or held.has(table),
+      }),
+    }),
+  }
+}
+
+fn tables_that_give(loot: Loot, chest: Size, prize: Str) -> List<Size> {
+  var givers = Set<Size>()
+  for table in loot.reached_from([chest]).reversed() {
+    for entry in loot.tables[table].entries {
+      gives = if loot.child(entry) is some(child) { givers.has(child) } else { entry.name == prize }
+      if gives { givers.add(table) }
+    }
+  }
+
+  givers.keys().reversed()
+}
+
+fn lead_of(entry: Entry, prize: Str, loot: Loot, node_of: Map<Size, Size>) -> Lead {
+  child = loot.child(entry) else return if entry.name == prize { :prize } else { :elsewhere }
+  if node_of.get(child) is some(node) { :node(node) } else { :elsewhere }
+}
+
+// Whether all the weights can be multiplied together, to make room for finer odds.
+pub fn Node.can_scale(self) -> Bool { not @slots.any(slot => slot.is_fixed) }
+
+// The changes that give each node's slots these relative weights, or none if the fixed ones can't
+// have them.
+pub fn Routes.changes_for(self, ratios: [List<Weight>]) -> Changes? {
+  var changes = Changes()
+  for at, node in @nodes {
+    smallest = in_lowest_terms(ratios[at])
+    multiple = node.most_familiar_multiple(smallest)
+    for row, slot in node.slots {
+      weight = try smallest[row].checked_mul(multiple)
+      if weight == slot.weight { continue }
+      if slot.is_fixed { return none }
+      changes[slot.place] = weight
+    }
+  }
+
+  changes
+}
+
+fn in_lowest_terms(weights: [Weight]) -> List<Weight> {
+  factor = common_factor(weights)
+  weights.map(weight => weight / factor)
+}
+
+pub fn common_factor(weights: [Weight]) -> Int {
+  var factor = 0
+  for weight in weights { factor = factor.gcd(weight) }
+  factor
+}
+
+// Every multiple gives the same odds. This picks the one that leaves a fixed weight as it was, or
+// else an unrelated one, or else comes nearest to the old total.
+fn Node.most_familiar_multiple(self, smallest: [Weight]) -> Int {
+  kept = @slots.find_where(slot => slot.is_fixed)
+    else @slots.find_where(slot => slot.lead is :elsewhere)
+    else 0
+  if @slots[kept].weight % smallest[kept] == 0 { return @slots[kept].weight / smallest[kept] }
+
+  nearest = @slots.sum(slot => F64(slot.weight)) / smallest.sum(weight => F64(weight))
+  nearest.round().to_int_clamped(1, Int.max_value())
+}

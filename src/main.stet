@@ -1,11 +1,15 @@
 import cli
 import io
 import ./folder
+import ./fraction { whole }
 import ./journal { Edit }
 import ./loot { Loot }
 import ./pages
+import ./percent
 import ./report
+import ./rules { Goal }
 import ./source { Source }
+import ./tuner
 
 // Retunes the weights in nested reward tables, and keeps their published odds true.
 data Options {
@@ -15,13 +19,27 @@ data Options {
 
 type Command =
   | show(chest: Text?)  // print the exact odds of one chest, or of all
-  | publish(Publish)    // refresh the odds paragraphs from the tables
+  // give a prize these odds, as in 2% or 1/50
+  | set(chest: Text, prize: Text, odds: Target, Tuning)
+  | publish(Publish)  // refresh the odds paragraphs from the tables
+
+type Target = percent.Typed
+  where not it.odds.is_zero() and it.odds.is_below(whole(1)), "must be above 0% and below 100%"
+
+data Tuning {
+  tolerance: percent.Typed?,  // how far off the odds may be, as in 0.05% (default: a 200th of them)
+  dry_run: Bool,              // show the changes, and write nothing
+}
 
 data Publish {
   check: Bool,  // write nothing, and fail if a paragraph is out of date
 }
 
 Options is cli.Cli { folder as "FOLDER", command as "COMMAND" }
+
+Tuning is cli.Cli {
+  tolerance as "-t --tolerance MARGIN", dry_run as "-n --dry-run"
+}
 
 data StalePages { paths: List<Text> }
 
@@ -34,8 +52,8 @@ fn main() -> u8 {
   output = run(options.folder.path(), options.command) catch e {
     io.print_error("retune: {e}")
     return match e {
-      StalePages(_) => 1
-      source.Mistake(_) | loot.UnknownChest(_) | folder.NoTables(_) => 2
+      rules.Refusal(_) | StalePages(_) => 1
+      source.Mistake(_) | loot.UnknownChest(_) | tuner.UnknownPrize(_) | folder.NoTables(_) => 2
       io.Error(_) | journal.Stuck(_) => 3
     }
   }
@@ -55,8 +73,25 @@ fn run(path: Path, command: Command) -> Text {
   match command {
     :show(some(name)) => report.odds_of_chests(loot, [loot.chest_named(name)])
     :show(none) => report.odds_of_chests(loot, loot.chests())
+    :set(chest, prize, target, options) => {
+      tolerance = options.tolerance?.odds else tuner.default_tolerance(target.odds)
+      goal = Goal { chest: loot.chest_named(chest), prize, odds: target.odds, tolerance }
+      set(root, loot, files.pages, goal, options.dry_run)
+    }
     :publish(options) => publish(root, loot, files.pages, options.check)
   }
+}
+
+fn set(root: io.Folder, loot: Loot, old_pages: [Source], goal: Goal, is_dry_run: Bool) -> Text {
+  claim if is_dry_run { journal.commit never called }
+
+  retune = tuner.retune(loot, goal)
+  edits = edits_between(loot.files, retune.after.files) + page_edits(old_pages, retune.after)
+  summary = report.retune(retune)
+  if is_dry_run { return "{summary}\n{report.would_save(edits)}" }
+
+  journal.commit(root, edits)
+  "{summary}\n{report.saved(edits)}"
 }
 
 fn publish(root: io.Folder, loot: Loot, old_pages: [Source], is_check: Bool) -> Text {

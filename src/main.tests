@@ -1,6 +1,8 @@
 // These tests run the real main on a simulated machine, with a copy of example/ in game/.
 
-import server/scenarios { CommandResult, read_file, run_command, write_file }
+import server/scenarios {
+  CommandResult, check_all_or_nothing, check_concurrent, read_file, run_command, write_file,
+}
 
 const chests: Str = embed "../example/tables/chests.loot"
 const shared_tables: Str = embed "../example/tables/shared.loot"
@@ -13,6 +15,12 @@ fn with_example(scene: fn()) {
     ("game/odds.md", page),
   ]
   scenarios.run(main, autostart: false, files: files, scene)
+}
+
+fn is_untouched() -> Bool {
+  read_file("game/tables/chests.loot") == chests
+    and read_file("game/tables/shared.loot") == shared_tables
+    and read_file("game/odds.md") == page
 }
 
 fn failure(exit_code: Int, message: Str) -> CommandResult {
@@ -70,4 +78,92 @@ test "publish brings the pages up to date after an edit by hand" with scenarios 
     )
     expect run_command("game publish") == up_to_date
   })
+}
+
+const set_silver_egg = "game set 'Silver Chest' 'Dragon Egg' 2%"
+
+test "set saves the tables and the page, and lists the other chests that change" with scenarios {
+  with_example(() => {
+    expect run_command(set_silver_egg).stdout == """
+      Dragon Egg in Silver Chest: 0.1% -> 2% (exactly 1/50)
+
+      Weights
+        tables/chests.loot:9   Silver Chest  Coins         90  -> 490
+        tables/chests.loot:10  Silver Chest  Potions       9   -> 49
+        tables/chests.loot:11  Silver Chest  Rare Gear     1   -> 16
+        tables/shared.loot:8   Rare Gear     Flame Sword   60  -> 98
+        tables/shared.loot:9   Rare Gear     Frost Shield  30  -> 49
+        tables/shared.loot:10  Rare Gear     Dragon Egg    10  -> 333
+
+      Silver Chest
+        Coins          90%   -> about 88.29%
+        Health Potion  5.4%  -> about 5.3%
+        Mana Potion    3.6%  -> about 3.53%
+        Flame Sword    0.6%  -> about 0.589%
+        Frost Shield   0.3%  -> about 0.294%
+        Dragon Egg     0.1%  -> 2%
+
+      Gold Chest changes too
+        Coins          70%   unchanged
+        Health Potion  15%   unchanged
+        Mana Potion    10%   unchanged
+        Flame Sword    3%    -> about 1.02%
+        Frost Shield   1.5%  -> about 0.51%
+        Dragon Egg     0.5%  -> about 3.47%
+
+      Saved tables/chests.loot, tables/shared.loot, odds.md.
+
+      """
+    expect read_file("game/tables/shared.loot")
+      == shared_tables.replace("= 60", "= 98").replace("= 30", "= 49").replace("= 10", "= 333")
+    published = read_file("game/odds.md") else ""
+    expect published.contains("Dragon Egg (2%)") and published.contains("Dragon Egg (about 3.47%)")
+    expect run_command("game publish --check").exit_code == 0
+
+    expect run_command(set_silver_egg).stdout == """
+      Dragon Egg in Silver Chest is already within the tolerance, at 2% (exactly 1/50).
+
+      Saved nothing.
+
+      """
+  })
+}
+
+test "a dry run writes nothing" with scenarios {
+  with_example(() => {
+    expect run_command("{set_silver_egg} --dry-run").stdout
+      .ends_with("A real run would save tables/chests.loot, tables/shared.loot, odds.md.\n")
+    expect is_untouched()
+  })
+}
+
+test "a wrong request or a broken page writes nothing" with scenarios {
+  with_example(() => {
+    for odds in ["2", "0%", "100%", "3/2", "2% --tolerance 1"] {
+      expect run_command("game set 'Gold Chest' Coins {odds}").exit_code == 2
+    }
+
+    expect run_command("game set 'Gold Chest' Potions 2%")
+      == failure(2, `Gold Chest has no prize named "Potions"`)
+    write_file("game/shop.md", "<!-- odds: Gold Chest -->")
+    expect run_command(set_silver_egg)
+      == failure(2, "shop.md:1: this odds paragraph has no <!-- /odds -->")
+    expect is_untouched()
+  })
+}
+
+const reads: List<Text> = ["game show", "game publish --check"]
+
+test "whatever fails, a retune is saved completely or not at all" with scenarios {
+  with_example(() => check_all_or_nothing(set_silver_egg, reads: reads))
+}
+
+table Concurrent | arguments: Str {
+  set_egg        | set_silver_egg
+  set_sword      | "game set 'Silver Chest' 'Flame Sword' 1%"
+  check_pages    | "game publish --check"
+}
+
+test "two commands at once act as if one ran after the other" (other: Concurrent) with scenarios {
+  with_example(() => check_concurrent(set_silver_egg, other.arguments, reads: reads))
 }

@@ -3,6 +3,19 @@
 import big { Nat }
 import ./fraction { Fraction, whole }
 
+// Odds on a command line.
+pub data Typed { odds: Fraction }
+
+pub Typed is Shown {
+  fn text(self) -> Text { "{@odds}" }
+}
+
+pub Typed is FromText {
+  misfit = "must be a percentage or a fraction, such as 2% or 1/50"
+
+  fn read(text: Str) -> Typed? { Typed { odds: try parse(text) } }
+}
+
 // Reads "2%", "0.125%", "1/50" or "0". Any other bare number is refused, since 0.5 could mean a
 // half or half a percent.
 pub fn parse(text: Str) -> Fraction? {

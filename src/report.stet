@@ -4,6 +4,7 @@ import unicode
 import ./journal { Edit }
 import ./loot { Loot }
 import ./percent
+import ./rules { Retune }
 
 pub fn odds_of_chests(loot: Loot, chests: [Size]) -> Text {
   chests.map(chest => odds_of_chest(loot, chest)).join("\n")
@@ -19,10 +20,68 @@ fn odds_of_chest(loot: Loot, chest: Size) -> Text {
   )
 }
 
+pub fn retune(change: Retune) -> Text {
+  goal = change.goal
+  tables = change.before.tables
+  subject = "{goal.prize} in {tables[goal.chest].name}"
+  odds = goal.odds_in(change.after)
+  outcome = "{percent.show(odds)} (exactly {odds})"
+  if change.changed_chests.is_empty() {
+    return "{subject} is already within the tolerance, at {outcome}.\n"
+  }
+
+  var sections: List<Text> = [
+    "{subject}: {percent.show(goal.odds_in(change.before))} -> {outcome}\n",
+    section("Weights", weight_rows(change)),
+    section(tables[goal.chest].name, odds_rows(change, goal.chest)),
+  ]
+  others = change.changed_chests.filter(chest => chest != goal.chest)
+  for chest in others {
+    sections.push(section("{tables[chest].name} changes too", odds_rows(change, chest)))
+  }
+
+  if others.is_empty() { sections.push("No other chest changes.\n") }
+  sections.join("\n")
+}
+
+fn weight_rows(change: Retune) -> List<List<Text>> {
+  var rows = List<List<Text>>()
+  for at, table in change.before.tables {
+    for row, entry in table.entries {
+      weight = change.after.tables[at].entries[row].weight
+      if weight == entry.weight { continue }
+      rows.push(["{entry.place}", table.name, entry.name, "{entry.weight}", "-> {weight}"])
+    }
+  }
+
+  rows
+}
+
+fn odds_rows(change: Retune, chest: Size) -> List<List<Text>> {
+  after = change.after.odds(chest)
+  var rows = List<List<Text>>()
+  for prize, was in change.before.odds(chest) {
+    now = after.get(prize) else panic("weights are positive, so no prize disappears")
+    rows.push([
+      prize,
+      percent.show(was),
+      if now == was { "unchanged" } else { "-> {percent.show(now)}" },
+    ])
+  }
+
+  rows
+}
+
+pub fn saved(edits: [Edit]) -> Text { "Saved {file_list(edits)}." }
+
+pub fn would_save(edits: [Edit]) -> Text { "A real run would save {file_list(edits)}." }
+
+fn file_list(edits: [Edit]) -> Text {
+  if edits.is_empty() { "nothing" } else { edits.map(file => file.path).join(", ") }
+}
+
 fn section(title: Str, rows: [List<Text>]) -> Text {
   var text = "{title}\n"
   for line in unicode.format_table(rows, []).lines() { text += "  {line}\n" }
   text
 }
-
-pub fn saved(edits: [Edit]) -> Text { "Saved {edits.map(file => file.path).join(", ")}." }

@@ -90,3 +90,7 @@ pub fn Fraction.complement(self) -> Fraction {
 
   @distance_to(whole(1))
 }
+
+pub fn Fraction.to_float(self) -> F64 {
+  @top.to_integer().divide_to_float(@bottom.to_integer()) else F64.infinity()
+}

@@ -2,9 +2,15 @@
 
 import ./fraction { Fraction, ratio }
 import ./loot { Loot }
+import ./routes { Routes }
 import ./source { Source }
 
 pub fn loot_of(text: Str) -> Loot { Loot.parse([Source { path: "a.loot", text }]) }
+
+// The routes from the first chest to Egg.
+pub fn egg_routes(text: Str) -> Routes {
+  Routes.find(loot_of(text), 0, "Egg") else panic("the chest gives an Egg")
+}
 
 // Every weight, in the order of the files.
 pub fn weights(loot: Loot) -> List<Int> {

@@ -1,0 +1,66 @@
+// Quick floating-point odds, for comparing many possible weights. Nothing that's saved or shown is
+// worked out here.
+
+import ./routes { Lead, Routes }
+
+// A weight for each slot of each node.
+pub type Weights = List<List<F64>>
+
+pub fn original_weights(routes: Routes) -> Weights {
+  routes.nodes.map(node => node.slots.map(slot => F64(slot.weight)))
+}
+
+// The chance that a draw from each node gives the prize. The first is the chest's.
+pub fn chances(routes: Routes, weights: Weights) -> List<F64> {
+  var found = List.filled(routes.nodes.size, 0.0)
+  for at, node in reverse routes.nodes {
+    var wins = 0.0
+    for row, slot in node.slots { wins += weights[at][row] * chance_of(slot.lead, found) }
+    found[at] = wins / weights[at].sum()
+  }
+
+  found
+}
+
+pub fn chance_of(lead: Lead, node_chances: [F64]) -> F64 {
+  match lead {
+    :prize => 1.0
+    :node(child) => node_chances[child]
+    :elsewhere => 0.0
+  }
+}
+
+// The chance that opening the chest leaves the routes by each slot that leads elsewhere.
+pub fn other_odds(routes: Routes, weights: Weights) -> List<F64> {
+  var arrivals = List.filled(routes.nodes.size, 0.0), found = List<F64>()
+  arrivals[0] = 1.0
+  for at, node in routes.nodes {
+    per_weight = arrivals[at] / weights[at].sum()
+    for row, slot in node.slots {
+      match slot.lead {
+        :prize => {}
+        :node(child) => arrivals[child] += per_weight * weights[at][row]
+        :elsewhere => found.push(per_weight * weights[at][row])
+      }
+    }
+  }
+
+  found
+}
+
+// A drift too small to be worth larger weights or a longer search: one part in a thousand.
+pub const negligible_drift = 0.001
+
+// How far two results of `other_odds` are from being in proportion. It's 0 if all have changed by
+// the same factor, and about 0.01 if one has gained 1% on the rest, however rare that one is.
+pub fn drift(before: [F64], after: [F64]) -> F64 {
+  var changes = List<F64>()
+  for at, odds in before {
+    // Odds below about 1e-308 are lost to a float, and have no say in the choice.
+    if odds > 0.0 and after[at] > 0.0 { changes.push((after[at] / odds).ln()) }
+  }
+
+  if changes.is_empty() { return 0.0 }
+  mean = changes.sum() / F64(changes.size)
+  changes.sum(change => (change - mean).powi(2)).sqrt()
+}

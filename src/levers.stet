@@ -1,0 +1,90 @@
+// The numbers that a search can change. Each free slot on a route is a lever. A node's other free
+// slots make one lever together, since only their total matters to the prize.
+
+import ./estimate { Weights }
+import ./routes { Lead, Routes, common_factor }
+
+// The largest total that's tried. It's a little below the largest weight.
+const max_total = 9e18
+
+pub type Lever {
+  pub readonly node: Size,
+  pub readonly lead: Lead,
+  pub readonly step: F64,  // The total is always a multiple of this.
+  pub readonly original_total: F64,
+  members: List<Member>,  // The lightest is first.
+}
+
+data Member { row: Size, original: F64 }
+
+pub fn all(routes: Routes) -> List<Lever> {
+  var found = List<Lever>()
+  for at, node in routes.nodes {
+    var others = List<Size>()
+    for row, slot in node.slots {
+      if slot.is_fixed { continue }
+      if slot.lead is :elsewhere { others.push(row) } else { found.push(Lever(routes, at, [row])) }
+    }
+
+    if not others.is_empty() { found.push(Lever(routes, at, others)) }
+  }
+
+  found
+}
+
+fn Lever.new(routes: Routes, node: Size, rows: [Size]) -> Lever {
+  slots = routes.nodes[node].slots
+  members = rows.map(row => Member { row, original: F64(slots[row].weight) })
+  original_total = members.sum(member => member.original)
+
+  // A node that can scale gets its precision that way, so its members stay exactly in proportion.
+  smallest_total = original_total / F64(common_factor(rows.map(row => slots[row].weight)))
+  Lever {
+    node,
+    lead: slots[rows[0]].lead,
+    step: if routes.nodes[node].can_scale() { smallest_total.round() } else { 1.0 },
+    original_total,
+    members: members.sorted_by(member => member.original),
+  }
+}
+
+pub fn Lever.total(self, weights: Weights) -> F64 {
+  @members.sum(member => weights[@node][member.row])
+}
+
+// The total nearest to `wanted` that the lever can have.
+pub fn Lever.nearest(self, wanted: F64) -> F64 {
+  least = max(@step, F64(@members.size))
+  max((min(wanted, max_total) / @step).round() * @step, least)
+}
+
+// Shares out a total from `nearest`, in proportion to the original weights. The lightest are
+// rounded first, so the heaviest takes up what's left over, and feels it least.
+pub fn Lever.set(self, edit weights: Weights, total: F64) {
+  var left = total, original_left = @original_total
+  for member in @members {
+    share = max((left * (member.original / original_left)).round(), 1.0)
+    weights[@node][member.row] = share
+    left -= share
+    original_left -= member.original
+  }
+}
+
+// A node's total weight, and the chance that a draw from it gives the prize.
+pub data Mix { total: F64, chance: F64 }
+
+// How much weight, with its own `chance` of the prize, would bring the mix's chance to `wanted`.
+// It's negative to take some away, and infinite if more always helps but is never enough.
+pub fn Mix.weight_to_add(self, chance: F64, wanted: F64) -> F64 {
+  is_idle = (chance - @chance).abs() <= @chance * 1e-12
+  if is_idle { return 0.0 }
+
+  // This is the added weight's share of the new total.
+  share = (wanted - @chance) / (chance - @chance)
+  if share >= 1.0 { F64.infinity() } else { @total / (1.0 / share - 1.0) }
+}
+
+pub fn Mix.with_added(self, weight: F64, chance: F64) -> Mix {
+  total = @total + weight
+  Mix { total, chance: @chance + (chance - @chance) * weight / total }
+}

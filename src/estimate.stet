@@ -1,7 +1,7 @@
 // Quick floating-point odds, for comparing many possible weights. Nothing that's saved or shown is
 // worked out here.
 
-import ./routes { Lead, Routes }
+import ./routes { Lead, Node, Routes }
 
 // A weight for each slot of each node.
 pub type Weights = List<List<F64>>
@@ -30,18 +30,32 @@ pub fn chance_of(lead: Lead, node_chances: [F64]) -> F64 {
   }
 }
 
+// The chance that opening the chest draws from each node.
+pub fn arrivals(routes: Routes, weights: Weights) -> List<F64> {
+  var found = at_the_chest(routes)
+  for at, node in routes.nodes { pass_down(node, weights[at], found[at], edit found) }
+  found
+}
+
+// The arrivals before any have been passed down.
+pub fn at_the_chest(routes: Routes) -> List<F64> {
+  List.filled_by(routes.nodes.size, at => if at == 0 { 1.0 } else { 0.0 })
+}
+
+pub fn pass_down(node: Node, weights: [F64], arrival: F64, edit all_arrivals: [F64]) {
+  per_weight = arrival / weights.sum()
+  for row, slot in node.slots {
+    if slot.lead is :node(child) { all_arrivals[child] += per_weight * weights[row] }
+  }
+}
+
 // The chance that opening the chest leaves the routes by each slot that leads elsewhere.
 pub fn other_odds(routes: Routes, weights: Weights) -> List<F64> {
-  var arrivals = List.filled(routes.nodes.size, 0.0), found = List<F64>()
-  arrivals[0] = 1.0
-  for at, node in routes.nodes {
-    per_weight = arrivals[at] / weights[at].sum()
-    for row, slot in node.slots {
-      match slot.lead {
-        :prize => {}
-        :node(child) => arrivals[child] += per_weight * weights[at][row]
-        :elsewhere => found.push(per_weight * weights[at][row])
-      }
+  var found = List<F64>()
+  for at, arrival in arrivals(routes, weights) {
+    per_weight = arrival / weights[at].sum()
+    for row, slot in routes.nodes[at].slots {
+      if slot.lead is :elsewhere { found.push(per_weight * weights[at][row]) }
     }
   }
 
@@ -63,4 +77,11 @@ pub fn drift(before: [F64], after: [F64]) -> F64 {
   if changes.is_empty() { return 0.0 }
   mean = changes.sum() / F64(changes.size)
   changes.sum(change => (change - mean).powi(2)).sqrt()
+}
+
+pub data Target { odds: F64, tolerance: F64 }
+
+// This errs toward yes, so that rounding can't hide an exact hit from the exact check.
+pub fn Target.may_accept(self, odds: F64) -> Bool {
+  (odds - @odds).abs() <= @tolerance + odds * 1e-14
 }

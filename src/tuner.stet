@@ -1,10 +1,20 @@
 // Chooses the new weights.
 
+import ./estimate { Target, Weights, negligible_drift }
 import ./exact
 import ./fraction { Fraction, ratio }
-import ./loot { Loot }
+import ./ideal
+import ./loot { Changes, Loot }
+import ./rounding
 import ./routes { Routes }
 import ./rules { Goal, Retune }
+import ./syntax { Weight }
+
+// A float holds about 15 digits, so a table gains nothing from being scaled up further.
+const max_digits = 15
+
+// Weights with this many digits lose next to nothing by rounding. What drift is left is the locks'.
+const ample_digits = 5
 
 pub data UnknownPrize { chest: Text, prize: Text }
 
@@ -24,5 +34,109 @@ pub fn retune(loot: Loot, goal: Goal) -> Retune {
     else fail UnknownPrize { chest: loot.tables[goal.chest].name, prize: goal.prize }
   if goal.accepts(goal.odds_in(loot)) { return rules.approve(goal, loot, loot) }
 
-  rules.approve(goal, loot, loot.with_changes(exact.propose(routes, goal.odds) else Map()))
+  rules.approve(goal, loot, loot.with_changes(best_changes(loot, goal, routes)))
+}
+
+data Candidate {
+  changes: Changes,
+  odds: Fraction,
+  drift: F64,
+  upheaval: F64,  // How far the weights are from those that the designer wrote.
+}
+
+// Among the candidates that keep proportions about as well as any does, picks the one with the
+// least upheaval. If none is within the tolerance, it picks the closest.
+fn best_changes(loot: Loot, goal: Goal, routes: Routes) -> Changes {
+  found = candidates(loot, goal, routes)
+  least = least_drift(found, goal)
+  good = found.filter(candidate => {
+    goal.accepts(candidate.odds) and candidate.drift <= least + negligible_drift
+  })
+
+  if good.min_by(candidate => candidate.upheaval) is some(best) { return best.changes }
+
+  closest = found.min_by(candidate => candidate.odds.distance_to(goal.odds).to_float())
+    else panic("changing nothing is always a candidate")
+  closest.changes
+}
+
+fn least_drift(found: [Candidate], goal: Goal) -> F64 {
+  var least = F64.infinity()
+  for candidate in found {
+    if goal.accepts(candidate.odds) { least = min(least, candidate.drift) }
+  }
+
+  least
+}
+
+fn candidates(loot: Loot, goal: Goal, routes: Routes) -> List<Candidate> {
+  var found = rounded_candidates(loot, goal, routes)
+  if exact.propose(routes, goal.odds) is some(changes) {
+    found.push(assess(loot, goal, routes, changes))
+  }
+
+  found + [assess(loot, goal, routes, Changes())]
+}
+
+// Tries weights with more and more digits, for as long as that helps.
+fn rounded_candidates(loot: Loot, goal: Goal, routes: Routes) -> List<Candidate> {
+  target = Target { odds: goal.odds.to_float(), tolerance: goal.tolerance.to_float() }
+
+  // The ideal may be no guide, as when it needs a weight far below 1 beside a lock.
+  var starts: List<Weights> = [estimate.original_weights(routes)]
+  if ideal.weights(routes, target.odds) is some(weights) { starts.push(weights) }
+
+  var found = List<Candidate>()
+  for digits in 1..=max_digits {
+    drift_before = least_drift(found, goal)
+    for start in starts {
+      weights = rounding.whole_weights(routes, target, start, digits)
+      if as_changes(routes, weights) is some(changes) {
+        found.push(assess(loot, goal, routes, changes))
+      }
+    }
+
+    drift = least_drift(found, goal)
+    has_settled = digits >= ample_digits and drift + negligible_drift > drift_before
+    if drift <= negligible_drift or has_settled { break }
+    if not routes.nodes.any(node => node.can_scale()) { break }
+  }
+
+  found
+}
+
+fn as_changes(routes: Routes, weights: Weights) -> Changes? {
+  var ratios = List<List<Weight>>()
+  for at, node in routes.nodes {
+    var whole = List<Weight>()
+    for row, slot in node.slots {
+      // A large weight that hasn't moved would lose its last digits on the way back from a float.
+      weight = weights[at][row]
+      whole.push(
+        if weight == F64(slot.weight) { slot.weight } else { try Weight.of(try weight.to_int()) }
+      )
+    }
+
+    ratios.push(whole)
+  }
+
+  routes.changes_for(ratios)
+}
+
+fn assess(loot: Loot, goal: Goal, routes: Routes, changes: Changes) -> Candidate {
+  before = estimate.original_weights(routes)
+  var after = copy before, upheaval = 0.0
+  for at, node in routes.nodes {
+    for row, slot in node.slots {
+      after[at][row] = F64(changes.get(slot.place) else slot.weight)
+      upheaval += (after[at][row] / before[at][row]).ln().abs()
+    }
+  }
+
+  Candidate {
+    changes,
+    odds: goal.odds_in(loot.with_changes(changes)),
+    drift: estimate.drift(estimate.other_odds(routes, before), estimate.other_odds(routes, after)),
+    upheaval,
+  }
 }

@@ -1,0 +1,90 @@
+import ./fraction { whole }
+import ./percent
+import ./rules { Refusal }
+import ./samples { Sketch, loot_of }
+
+fn egg_goal(odds: Fraction, tolerance: Fraction? = none) -> Goal {
+  Goal { chest: 0, prize: "Egg", odds, tolerance: tolerance else default_tolerance(odds) }
+}
+
+// Retunes Egg in a chest that begins with these entries, and returns all the weights.
+fn tuned(entries: Str, odds: Str, tolerance: Str = "default") -> List<Int> {
+  goal = egg_goal(percent.parse(odds) else panic("valid odds"), percent.parse(tolerance))
+  samples.weights(retune(loot_of("[chest Box]\n{entries}"), goal).after)
+}
+
+test "the default tolerance suits both rare and common prizes" {
+  expect default_tolerance(ratio(2, 100)) == ratio(1, 10_000)
+  expect default_tolerance(ratio(98, 100)) == ratio(1, 10_000)
+}
+
+test "changes only the prize's weight, if that's close enough" {
+  expect tuned("Egg = 1\nCoins = 701\nGems = 280", "2%") == [20, 701, 280]
+}
+
+test "scales a table up when its weights are too coarse" {
+  expect tuned("Egg = 1\nCoins = 71\nGems = 32", "2%") == [21, 710, 320]
+  expect tuned("Egg = 1\nCoins = 2\nGems = 1", "0.0001%") == [1, 666_666, 333_333]
+}
+
+test "moves the others when the prize is locked" {
+  expect tuned("Egg = 3 locked\nCoins = 200\nGems = 100", "2%") == [3, 98, 49]
+}
+
+test "gives up proportion when the prize's weight can't go below 1" {
+  expect tuned("Egg = 1\nCoins = 50 locked\nGems = 49", "0.5%") == [1, 50, 149]
+}
+
+test "refuses what the locks rule out, and says how close it came" {
+  expect tuned("Egg = 1\nCoins = 9 locked", "15%") fails Refusal.misses(_, _)
+  _ = tuned("Egg = 1 locked\nCoins = 9 locked\nGems = 5", "50%") catch refusal {
+    expect "{refusal}".contains("The closest gave about 9.09%")
+    return
+  }
+
+  expect false
+}
+
+test "a chest's only prize can't be made rarer" {
+  expect tuned("Egg = 1\nEgg = 2", "50%") fails Refusal.misses(_, _)
+}
+
+type PerMille = Int where 1 <= it <= 999
+
+test "with no locks, any odds are reached, and no other prize gains 0.3% on another" (
+  sketch: Sketch,
+  per_mille: PerMille,
+) {
+  if sketch.odds(0, "Egg") == whole(0) or sketch.odds(0, "Egg") == whole(1) { return }
+
+  goal = egg_goal(ratio(per_mille, 1000))
+  odds = retune(loot_of(sketch.text().replace(" locked", "")), goal).after.odds(0)
+  if odds.get("Coins") is some(coins) and odds.get("Gems") is some(gems) {
+    gain = coins.over(gems).over(sketch.odds(0, "Coins").over(sketch.odds(0, "Gems")))
+    expect gain.distance_to(whole(1)).is_below(ratio(3, 1000))
+  }
+}
+
+test "with locks, a retune keeps them and everything but the digits, or is refused" (
+  sketch: Sketch,
+  per_mille: PerMille,
+) {
+  if sketch.odds(0, "Egg") == whole(0) { return }
+
+  result = retune(
+    loot_of(sketch.text()),
+    egg_goal(ratio(per_mille, 1000)),
+  ) catch Refusal.misses(_, _) {
+    return
+  }
+
+  reached = result.after.odds(0).get("Egg") else panic("the prize is still there")
+  expect (reached.to_float() * 1000.0 / F64(per_mille) - 1.0).abs() < 0.0050001
+
+  lines = result.after.files[0].text.lines()
+  expect lines.size == sketch.text().lines().size
+  for at, line in sketch.text().lines() {
+    if line.ends_with("locked") or line.starts_with("[") { expect lines[at] == line }
+    expect lines[at].cut('=').0 == line.cut('=').0
+  }
+}

@@ -79,6 +79,16 @@ pub fn drift(before: [F64], after: [F64]) -> F64 {
   changes.sum(change => (change - mean).powi(2)).sqrt()
 }
 
+// How far the weights have moved in all. Doubling or halving one counts about 0.7.
+pub fn upheaval(before: Weights, after: Weights) -> F64 {
+  var total = 0.0
+  for at, node in before {
+    for row, weight in node { total += (after[at][row] / weight).ln().abs() }
+  }
+
+  total
+}
+
 pub data Target { odds: F64, tolerance: F64 }
 
 // This errs toward yes, so that rounding can't hide an exact hit from the exact check.

@@ -11,13 +11,28 @@ const max_stride = 0.1
 const max_sweeps = 500
 
 // The nodes that can scale are first given `digits` digits in each weight that's on a route.
-pub fn whole_weights(routes: Routes, target: Target, start: Weights, digits: Int) -> Weights {
-  all_levers = levers.all(routes)
+pub fn whole_weights(routes: Routes, start: Weights, digits: Int) -> Weights {
   var weights = List.filled_by(start.size, at => scaled_up(routes.nodes[at], start[at], digits))
-  for lever in all_levers { lever.set(edit weights, lever.nearest(lever.total(weights))) }
+  for lever in levers.all(routes) { lever.set(edit weights, lever.nearest(lever.total(weights))) }
+  weights
+}
 
+// Nearly the same odds, with the nodes that can scale brought down to about `digits` digits.
+pub fn shortened(routes: Routes, weights: Weights, digits: Int) -> Weights {
+  var shares = copy weights
+  for at, node in routes.nodes {
+    total = weights[at].sum()
+    if node.can_scale() { shares[at] = weights[at].map(weight => weight / total) }
+  }
+
+  whole_weights(routes, shares, digits)
+}
+
+// Walks whole weights toward the target, until they reach it or no step helps.
+pub fn approach(routes: Routes, target: Target, start: Weights) -> Weights {
+  var weights = copy start
   var by_node = List.filled(routes.nodes.size, List<Lever>())
-  for lever in all_levers { by_node[lever.node].push(lever) }
+  for lever in levers.all(routes) { by_node[lever.node].push(lever) }
 
   for _ in 0..max_sweeps {
     if not sweep(routes, target, by_node, edit weights) { break }

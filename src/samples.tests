@@ -1,5 +1,6 @@
 // Tables for tests, and a plain model of their odds.
 
+import random
 import ./fraction { Fraction, ratio }
 import ./loot { Loot }
 import ./routes { Routes }
@@ -30,6 +31,26 @@ pub type SmallWeight = Int where 1 <= it <= 200
 pub type Drop = Int where 0 <= it <= 5
 
 pub const prizes: List<Text> = ["Egg", "Coins", "Gems"]
+
+pub fn random_sketch(edit rng: random.Rng) -> Sketch {
+  Sketch {
+    tables: [
+      random_rows(edit rng),
+      random_rows(edit rng),
+      random_rows(edit rng),
+      random_rows(edit rng),
+    ],
+  }
+}
+
+fn random_rows(edit rng: random.Rng) -> Rows {
+  count = 2 + rng.below(3)
+  List.filled_by(count, _ => Row {
+    drop: rng.below(6),
+    weight: 1 + rng.below(30),
+    is_locked: rng.below(3) == 0,
+  })
+}
 
 fn Row.child(self, parent: Int) -> Int? {
   if parent < @drop < 4 { @drop } else { none }

@@ -8,13 +8,14 @@ import ./loot { Changes, Loot }
 import ./rounding
 import ./routes { Routes }
 import ./rules { Goal, Retune }
+import ./search
 import ./syntax { Weight }
 
 // A float holds about 15 digits, so a table gains nothing from being scaled up further.
 const max_digits = 15
 
 // Weights with this many digits lose next to nothing by rounding. What drift is left is the locks'.
-const ample_digits = 5
+const ample_digits = 4
 
 pub data UnknownPrize { chest: Text, prize: Text }
 
@@ -37,27 +38,33 @@ pub fn retune(loot: Loot, goal: Goal) -> Retune {
   rules.approve(goal, loot, loot.with_changes(best_changes(loot, goal, routes)))
 }
 
-data Candidate {
-  changes: Changes,
-  odds: Fraction,
-  drift: F64,
-  upheaval: F64,  // How far the weights are from those that the designer wrote.
+data Candidate { changes: Changes, odds: Fraction, drift: F64, upheaval: F64 }
+
+// The exact weights win if they're no harder to read than the rounded ones.
+fn best_changes(loot: Loot, goal: Goal, routes: Routes) -> Changes {
+  rounded = best_of(rounded_candidates(loot, goal, routes), goal)
+  perfect = exact.propose(routes, goal.odds) else return rounded.changes
+  is_good = goal.accepts(rounded.odds) and rounded.drift <= negligible_drift
+  if is_good and most_digits(rounded.changes) < most_digits(perfect) {
+    rounded.changes
+  } else {
+    perfect
+  }
 }
+
+fn most_digits(changes: Changes) -> Int { changes.map((_, weight) => "{weight}".size).max() else 0 }
 
 // Among the candidates that keep proportions about as well as any does, picks the one with the
 // least upheaval. If none is within the tolerance, it picks the closest.
-fn best_changes(loot: Loot, goal: Goal, routes: Routes) -> Changes {
-  found = candidates(loot, goal, routes)
+fn best_of(found: [Candidate], goal: Goal) -> Candidate {
   least = least_drift(found, goal)
-  good = found.filter(candidate => {
-    goal.accepts(candidate.odds) and candidate.drift <= least + negligible_drift
-  })
+  limit = if least <= negligible_drift { negligible_drift } else { least + negligible_drift }
+  good = found.filter(candidate => goal.accepts(candidate.odds) and candidate.drift <= limit)
 
-  if good.min_by(candidate => candidate.upheaval) is some(best) { return best.changes }
+  if good.min_by(candidate => candidate.upheaval) is some(best) { return best }
 
-  closest = found.min_by(candidate => candidate.odds.distance_to(goal.odds).to_float())
+  found.min_by(candidate => candidate.odds.distance_to(goal.odds).to_float())
     else panic("changing nothing is always a candidate")
-  closest.changes
 }
 
 fn least_drift(found: [Candidate], goal: Goal) -> F64 {
@@ -69,15 +76,6 @@ fn least_drift(found: [Candidate], goal: Goal) -> F64 {
   least
 }
 
-fn candidates(loot: Loot, goal: Goal, routes: Routes) -> List<Candidate> {
-  var found = rounded_candidates(loot, goal, routes)
-  if exact.propose(routes, goal.odds) is some(changes) {
-    found.push(assess(loot, goal, routes, changes))
-  }
-
-  found + [assess(loot, goal, routes, Changes())]
-}
-
 // Tries weights with more and more digits, for as long as that helps.
 fn rounded_candidates(loot: Loot, goal: Goal, routes: Routes) -> List<Candidate> {
   target = Target { odds: goal.odds.to_float(), tolerance: goal.tolerance.to_float() }
@@ -86,20 +84,36 @@ fn rounded_candidates(loot: Loot, goal: Goal, routes: Routes) -> List<Candidate>
   var starts: List<Weights> = [estimate.original_weights(routes)]
   if ideal.weights(routes, target.odds) is some(weights) { starts.push(weights) }
 
-  var found = List<Candidate>()
+  var found: List<Candidate> = [assess(loot, goal, routes, Changes())]
   for digits in 1..=max_digits {
     drift_before = least_drift(found, goal)
     for start in starts {
-      weights = rounding.whole_weights(routes, target, start, digits)
-      if as_changes(routes, weights) is some(changes) {
+      for changes in proposals(routes, target, rounding.whole_weights(routes, start, digits)) {
         found.push(assess(loot, goal, routes, changes))
       }
     }
 
     drift = least_drift(found, goal)
-    has_settled = digits >= ample_digits and drift + negligible_drift > drift_before
+    has_settled = digits >= ample_digits and drift > drift_before * 0.9
     if drift <= negligible_drift or has_settled { break }
     if not routes.nodes.any(node => node.can_scale()) { break }
+  }
+
+  found
+}
+
+// A walk that misses the target can end far away, so this searches from both of its ends. What's
+// found out there may have far more digits than it needs.
+fn proposals(routes: Routes, target: Target, rounded: Weights) -> List<Changes> {
+  var ends: List<Weights> = [rounded]
+  ends.push_unique(rounding.approach(routes, target, rounded))
+
+  var found = List<Changes>()
+  for end in ends {
+    improved = search.improve(routes, target, end)
+    for weights in [improved, rounding.shortened(routes, improved, ample_digits)] {
+      if as_changes(routes, weights) is some(changes) { found.push_unique(changes) }
+    }
   }
 
   found
@@ -125,18 +139,12 @@ fn as_changes(routes: Routes, weights: Weights) -> Changes? {
 
 fn assess(loot: Loot, goal: Goal, routes: Routes, changes: Changes) -> Candidate {
   before = estimate.original_weights(routes)
-  var after = copy before, upheaval = 0.0
-  for at, node in routes.nodes {
-    for row, slot in node.slots {
-      after[at][row] = F64(changes.get(slot.place) else slot.weight)
-      upheaval += (after[at][row] / before[at][row]).ln().abs()
-    }
-  }
-
+  after =
+    routes.nodes.map(node => node.slots.map(slot => F64(changes.get(slot.place) else slot.weight)))
   Candidate {
     changes,
     odds: goal.odds_in(loot.with_changes(changes)),
     drift: estimate.drift(estimate.other_odds(routes, before), estimate.other_odds(routes, after)),
-    upheaval,
+    upheaval: estimate.upheaval(before, after),
   }
 }

@@ -1,7 +1,8 @@
+import random
 import ./fraction { whole }
 import ./percent
 import ./rules { Refusal }
-import ./samples { Sketch, loot_of }
+import ./samples { Sketch, SmallWeight, loot_of }
 
 fn egg_goal(odds: Fraction, tolerance: Fraction? = none) -> Goal {
   Goal { chest: 0, prize: "Egg", odds, tolerance: tolerance else default_tolerance(odds) }
@@ -33,6 +34,21 @@ test "moves the others when the prize is locked" {
 
 test "gives up proportion when the prize's weight can't go below 1" {
   expect tuned("Egg = 1\nCoins = 50 locked\nGems = 49", "0.5%") == [1, 50, 149]
+}
+
+test "finds a pair of weights when no single step is fine enough" {
+  expect tuned("Egg = 1\nCoins = 50 locked\nGems = 49", "2.37%", "0") == [237, 50, 9713]
+}
+
+test "doesn't chase a vanishing gain with enormous weights" {
+  entries = "Egg = 3 locked\n-> Rare = 5\nGems = 2\n[table Rare]\nCoins = 2 locked\nEgg = 5 locked"
+  expect tuned(entries, "44%").all(weight => weight < 100_000)
+}
+
+test "a fine table isn't blown up to make up for a coarse one above it" {
+  entries =
+    "Coins = 3 locked\nGems = 5\nEgg = 2\n-> Rare = 1\n[table Rare]\nEgg = 4\nCoins = 2\nEgg = 3"
+  expect tuned(entries, "25/64").all(weight => weight < 100_000)
 }
 
 test "refuses what the locks rule out, and says how close it came" {
@@ -86,5 +102,35 @@ test "with locks, a retune keeps them and everything but the digits, or is refus
   for at, line in sketch.text().lines() {
     if line.ends_with("locked") or line.starts_with("[") { expect lines[at] == line }
     expect lines[at].cut('=').0 == line.cut('=').0
+  }
+}
+
+test "in a single table, it finds the exact odds of any other small weights" (
+  egg: (SmallWeight, SmallWeight),
+  gems: (SmallWeight, SmallWeight),
+  coins: SmallWeight,
+) {
+  total = egg.1 + coins + gems.1
+  found = tuned("Egg = {egg.0}\nCoins = {coins} locked\nGems = {gems.0}", "{egg.1}/{total}", "0")
+  expect found[0] * total == egg.1 * found.sum()
+}
+
+// The search isn't exhaustive, so this is a fixed sample that shows if it gets worse.
+test "in nested tables with locks, it reaches odds that other weights are known to give" {
+  set_time_limit(120s)
+  var rng = random.new(1)
+  for _ in 0..300 {
+    sketch = samples.random_sketch(edit rng)
+    var planted = copy sketch
+    for edit rows in planted.tables {
+      for edit row in rows {
+        if not row.is_locked { row.weight = 1 + rng.below(60) }
+      }
+    }
+
+    odds = planted.odds(0, "Egg")
+    if odds == whole(0) or odds == whole(1) { continue }
+    goal = egg_goal(odds)
+    expect goal.accepts(goal.odds_in(retune(loot_of(sketch.text()), goal).after))
   }
 }

@@ -152,6 +152,23 @@ test "a wrong request or a broken page writes nothing" with scenarios {
   })
 }
 
+test "a miss or a protected chest writes nothing" with scenarios {
+  with_example(() => {
+    expect run_command("game set 'Starter Chest' Coins 50%") == failure(
+      1,
+      "the only weights found would alter a protected chest: Starter Chest. Nothing was written.",
+    )
+
+    bag = "[chest Bag]\nEgg = 1\nCoins = 9 locked"
+    write_file("game/bag.loot", bag)
+    expect run_command("game set Bag Egg 12% --tolerance 1%") == failure(
+      1,
+      "found no weights that put Egg within 1% of 12%. The closest gave 10%. Nothing was written.",
+    )
+    expect is_untouched() and read_file("game/bag.loot") == bag
+  })
+}
+
 const reads: List<Text> = ["game show", "game publish --check"]
 
 test "whatever fails, a retune is saved completely or not at all" with scenarios {

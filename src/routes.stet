@@ -8,15 +8,15 @@ import ./syntax { Entry, Weight }
 pub data Routes { nodes: List<Node> }
 
 // A table, with a slot for each of its entries.
-pub data Node { slots: List<Slot> }
+pub data Node { table: Size, slots: List<Slot> }
 
 pub data Slot { place: Place, lead: Lead, weight: Weight, is_fixed: Bool }
 
 // `elsewhere` is another prize, or a table that never gives this one.
 pub type Lead = prize | node(Size) | elsewhere
 
-// Returns none if the chest never gives the prize. In the tables of `held`, every weight is fixed.
-pub fn Routes.find(loot: Loot, chest: Size, prize: Str, held: Set<Size> = Set()) -> Routes? {
+// Returns none if the chest never gives the prize.
+pub fn Routes.find(loot: Loot, chest: Size, prize: Str) -> Routes? {
   tables = tables_that_give(loot, chest, prize)
   if tables.is_empty() { return none }
 
@@ -25,11 +25,12 @@ pub fn Routes.find(loot: Loot, chest: Size, prize: Str, held: Set<Size> = Set())
 
   Routes {
     nodes: tables.map(table => Node {
+      table,
       slots: loot.tables[table].entries.map(entry => Slot {
         place: entry.place,
         lead: lead_of(entry, prize, loot, node_of),
         weight: entry.weight,
-        is_fixed: entry.is_locked or held.has(table),
+        is_fixed: entry.is_locked,
       }),
     }),
   }
@@ -50,6 +51,17 @@ fn tables_that_give(loot: Loot, chest: Size, prize: Str) -> List<Size> {
 fn lead_of(entry: Entry, prize: Str, loot: Loot, node_of: Map<Size, Size>) -> Lead {
   child = loot.child(entry) else return if entry.name == prize { :prize } else { :elsewhere }
   if node_of.get(child) is some(node) { :node(node) } else { :elsewhere }
+}
+
+// The same routes, with every weight in these tables fixed.
+pub fn Routes.holding(self, tables: Set<Size>) -> Routes {
+  var nodes = copy @nodes
+  for edit node in nodes {
+    if not tables.has(node.table) { continue }
+    for edit slot in node.slots { slot.is_fixed = true }
+  }
+
+  Routes { nodes }
 }
 
 // Whether all the weights can be multiplied together, to make room for finer odds.

@@ -35,6 +35,14 @@ pub fn retune(loot: Loot, goal: Goal) -> Retune {
     else fail UnknownPrize { chest: loot.tables[goal.chest].name, prize: goal.prize }
   if goal.accepts(goal.odds_in(loot)) { return rules.approve(goal, loot, loot) }
 
+  protected = loot.chests().filter(chest => loot.tables[chest].kind is :protected_chest)
+  safe_routes = routes.holding(Set.of(loot.reached_from(protected)))
+  after = loot.with_changes(best_changes(loot, goal, safe_routes))
+  if safe_routes == routes or goal.accepts(goal.odds_in(after)) {
+    return rules.approve(goal, loot, after)
+  }
+
+  // This is nearly always refused, but the refusal then names the chests that are in the way.
   rules.approve(goal, loot, loot.with_changes(best_changes(loot, goal, routes)))
 }
 

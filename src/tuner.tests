@@ -65,6 +65,23 @@ test "a chest's only prize can't be made rarer" {
   expect tuned("Egg = 1\nEgg = 2", "50%") fails Refusal.misses(_, _)
 }
 
+const protected_rare = "[table Rare]\nSword = 9\nEgg = 1\n[chest Starter] protected\n-> Rare = 1"
+
+test "works around a table that a protected chest shares" {
+  expect tuned("Coins = 95\n-> Rare = 5\n{protected_rare}", "2%") == [80, 20, 9, 1, 1]
+}
+
+test "uses the chest's own entry for the prize, so that a shared table stays in proportion" {
+  expect tuned("Egg = 5\nCoins = 935\n-> Rare = 50\n{protected_rare}", "2%")
+    == [15, 935, 50, 9, 1, 1]
+}
+
+test "names the protected chest when there's no way around it" {
+  expect tuned("Coins = 95\n-> Rare = 5\n{protected_rare}", "20%") fails Refusal.alters_protected([
+    "Starter",
+  ])
+}
+
 type PerMille = Int where 1 <= it <= 999
 
 test "with no locks, any odds are reached, and no other prize gains 0.3% on another" (
@@ -102,6 +119,21 @@ test "with locks, a retune keeps them and everything but the digits, or is refus
   for at, line in sketch.text().lines() {
     if line.ends_with("locked") or line.starts_with("[") { expect lines[at] == line }
     expect lines[at].cut('=').0 == line.cut('=').0
+  }
+}
+
+test "a protected chest keeps its odds, and every chest that doesn't is listed" (
+  sketch: Sketch,
+  per_mille: PerMille,
+) {
+  if sketch.odds(0, "Egg") == whole(0) { return }
+
+  before = loot_of(sketch.text().replace("[chest T2]", "[chest T2] protected"))
+  result = retune(before, egg_goal(ratio(per_mille, 1000))) catch Refusal(_) { return }
+  for chest in 0..4 {
+    is_same = result.after.odds(chest).all((prize, odds) => odds == sketch.odds(chest, prize))
+    expect result.changed_chests.has(chest) == not is_same
+    if chest == 2 { expect is_same }
   }
 }
 

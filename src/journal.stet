@@ -25,17 +25,32 @@ pub Stuck is Shown {
   }
 }
 
+// The disk failed during a change, and again while undoing it.
+pub data Unsettled { cause: io.Error }
+
+pub Unsettled is Shown {
+  fn text(self) -> Text {
+    "{@cause}. Some files may have changed, so run the command again before you use them"
+  }
+}
+
 // The caller has to hold the folder's lock, and to have called `recover`.
 pub fn commit(root: io.Folder, edits: [Edit]) {
   if edits.is_empty() { return }
 
   replace_all(root, edits) catch e {
-    _ = recover(root) catch cause {
-      io.print_error("retune: the next run will have to clean up: {cause}")
-    }
-
+    _ = recover_after(root, e)
     fail e
   }
+
+  // If the journal was removed before the failure, the change has been made after all.
+  clean_up(root) catch e {
+    if recover_after(root, e) { fail e }
+  }
+}
+
+fn recover_after(root: io.Folder, cause: io.Error) -> Bool {
+  recover(root) catch _ { fail Unsettled { cause } }
 }
 
 fn replace_all(root: io.Folder, edits: [Edit]) {
@@ -53,8 +68,6 @@ fn replace_all(root: io.Folder, edits: [Edit]) {
     if not holds(root, file.path, file.before) { fail root.error(file.path, :changed) }
     root.rename(new_copy(at), file.path)
   }
-
-  clean_up(root)
 }
 
 // Undoes any unfinished change, and returns whether there was one.

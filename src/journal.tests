@@ -44,6 +44,17 @@ test "a full disk changes nothing" {
   expect root.list_names() == ["a", "b"]
 }
 
+test "after one disk error, it fails only if the files are as they were" {
+  root = open_game()
+  Fs.failing_changes = [each(0..50)]
+  commit(root, edits) catch io.Error(_) {
+    expect contents(root) == ["old a", "old b"]
+    return
+  }
+
+  expect contents(root) == ["new a", "new b"]
+}
+
 test "a read-only file changes nothing" {
   root = open_game()
   root.remove("b")

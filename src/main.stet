@@ -54,7 +54,7 @@ fn main() -> u8 {
     return match e {
       rules.Refusal(_) | StalePages(_) => 1
       source.Mistake(_) | loot.UnknownChest(_) | tuner.UnknownPrize(_) | folder.NoTables(_) => 2
-      io.Error(_) | journal.Stuck(_) => 3
+      io.Error(_) | journal.Stuck(_) | journal.Unsettled(_) => 3
     }
   }
 

@@ -7,9 +7,20 @@ import ./loot { Loot }
 import ./pages
 import ./percent
 import ./report
-import ./rules { Goal }
+import ./rules { Goal, Retune }
 import ./source { Source }
 import ./tuner
+
+// Only the journal writes. Opening the folder and locking it change nothing.
+claim never uses files except [
+  files.read,
+  io.Folder.open_to_edit,
+  io.Folder.lock,
+  journal.commit,
+  journal.recover,
+]
+
+claim never uses journal.commit except [set, publish]
 
 // Retunes the weights in nested reward tables, and keeps their published odds true.
 data Options {
@@ -84,9 +95,12 @@ fn run(path: Path, command: Command) -> Text {
 
 fn set(root: io.Folder, loot: Loot, old_pages: [Source], goal: Goal, is_dry_run: Bool) -> Text {
   claim if is_dry_run { journal.commit never called }
+  claim before journal.commit(_, saved) {
+    last tuner.retune(loot, goal) returned approved and saved == retune_edits(approved, old_pages)
+  }
 
   retune = tuner.retune(loot, goal)
-  edits = edits_between(loot.files, retune.after.files) + page_edits(old_pages, retune.after)
+  edits = retune_edits(retune, old_pages)
   summary = report.retune(retune)
   if is_dry_run { return "{summary}\n{report.would_save(edits)}" }
 
@@ -103,6 +117,10 @@ fn publish(root: io.Folder, loot: Loot, old_pages: [Source], is_check: Bool) -> 
 
   journal.commit(root, edits)
   report.saved(edits)
+}
+
+fn retune_edits(retune: Retune, old_pages: [Source]) -> List<Edit> {
+  edits_between(retune.before.files, retune.after.files) + page_edits(old_pages, retune.after)
 }
 
 fn page_edits(old_pages: [Source], loot: Loot) -> List<Edit> {

@@ -46,7 +46,10 @@ pub type Retune {
 }
 
 pub fn approve(goal: Goal, before: Loot, after: Loot) -> Retune {
-  claim if succeeds { identical(result.after, after) }
+  claim if succeeds {
+    identical(result.before, before) and identical(result.after, after)
+  }
+
   claim if succeeds { goal.accepts(goal.odds_in(after)) }
   claim if succeeds { keeps_locks(before.tables, after.tables) }
 

@@ -31,6 +31,10 @@ pub fn default_tolerance(odds: Fraction) -> Fraction {
 }
 
 pub fn retune(loot: Loot, goal: Goal) -> Retune {
+  claim if succeeds {
+    last rules.approve(goal, loot, _) returned approved and identical(result, approved)
+  }
+
   routes = Routes.find(loot, goal.chest, goal.prize)
     else fail UnknownPrize { chest: loot.tables[goal.chest].name, prize: goal.prize }
   if goal.accepts(goal.odds_in(loot)) { return rules.approve(goal, loot, loot) }

@@ -101,7 +101,7 @@ fn set(root: io.Folder, loot: Loot, old_pages: [Source], goal: Goal, is_dry_run:
 
   retune = tuner.retune(loot, goal)
   edits = retune_edits(retune, old_pages)
-  summary = report.retune(retune)
+  summary = report.retune(retune, pages.published_chests(old_pages, loot))
   if is_dry_run { return "{summary}\n{report.would_save(edits)}" }
 
   journal.commit(root, edits)

@@ -129,6 +129,20 @@ test "set saves the tables and the page, and lists the other chests that change"
   })
 }
 
+test "set says when players aren't shown the odds that changed" with scenarios {
+  with_example(() => {
+    write_file("game/bag.loot", "[chest Bag]\nEgg = 1\nCoins = 9")
+    expect run_command("game set Bag Egg 1/4").stdout.ends_with("""
+      No other chest changes.
+
+      No page has an odds paragraph for Bag.
+
+      Saved bag.loot.
+
+      """)
+  })
+}
+
 test "a dry run writes nothing" with scenarios {
   with_example(() => {
     expect run_command("{set_silver_egg} --dry-run").stdout

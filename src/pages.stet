@@ -8,7 +8,7 @@ import ./loot { Loot }
 import ./percent
 import ./source { Line, Replacement, Source, Span }
 
-pub data Paragraph { chest: Size, body: Span, indent: Text, line_end: Text }
+data Paragraph { chest: Size, body: Span, indent: Text, line_end: Text }
 
 type Marker = opening(chest: Text) | closing
 
@@ -20,7 +20,12 @@ pub fn refresh(page: Source, loot: Loot) -> Source {
   }))
 }
 
-pub fn paragraphs(page: Source, loot: Loot) -> List<Paragraph> {
+// The chests that have an odds paragraph on any of these pages.
+pub fn published_chests(pages: [Source], loot: Loot) -> Set<Size> {
+  Set.of(pages.flat_map(page => paragraphs(page, loot).map(paragraph => paragraph.chest)))
+}
+
+fn paragraphs(page: Source, loot: Loot) -> List<Paragraph> {
   var found = List<Paragraph>(), opened: (Line, Size)? = none
   for line in page.lines() {
     match marker_on(line) {

@@ -20,7 +20,7 @@ fn odds_of_chest(loot: Loot, chest: Size) -> Text {
   )
 }
 
-pub fn retune(change: Retune) -> Text {
+pub fn retune(change: Retune, published: Set<Size>) -> Text {
   goal = change.goal
   tables = change.before.tables
   subject = "{goal.prize} in {tables[goal.chest].name}"
@@ -41,6 +41,13 @@ pub fn retune(change: Retune) -> Text {
   }
 
   if others.is_empty() { sections.push("No other chest changes.\n") }
+
+  unpublished = change.changed_chests.filter(chest => not published.has(chest))
+  if not unpublished.is_empty() {
+    names = unpublished.map(chest => tables[chest].name).join(", ")
+    sections.push("No page has an odds paragraph for {names}.\n")
+  }
+
   sections.join("\n")
 }
 

@@ -1,0 +1,30 @@
+#!/bin/sh
+# Retunes a large game: 200 chests over four layers of 500 tables, with 47,000 entries in all.
+set -eu
+
+mkdir game
+awk '
+  function roll(sides) { seed = (seed * 16807) % 2147483647; return seed % sides }
+  function entry(name) { print name " = " (1 + roll(1000)) (roll(10) ? "" : " locked") }
+  BEGIN {
+    seed = 1
+    for (chest = 0; chest < 200; chest++) {
+      print "<!-- odds: C" chest " -->\n<!-- /odds -->" > "game/odds.md"
+      print "[chest C" chest "]"
+      for (n = 0; n < 4; n++) entry("-> T0." roll(500))
+    }
+    for (layer = 0; layer < 4; layer++) {
+      for (table = 0; table < 500; table++) {
+        print "[table T" layer "." table "]"
+        for (n = 0; n < 20; n++) entry("Item " roll(3000))
+        for (n = 0; n < 3 && layer < 3; n++) entry("-> T" (layer + 1) "." roll(500))
+        if (layer == 3 && table % 3 == 0) entry("Egg")
+      }
+    }
+  }' > game/all.loot
+
+start=$(date +%s)
+"$PROGRAM" game set C0 Egg 2% --tolerance 0.001% > out
+echo "the retune took $(( $(date +%s) - start )) s"
+grep '^Each C0 ' game/odds.md | grep -qF 'Egg (about 2%)'
+"$PROGRAM" game publish --check

@@ -10,6 +10,11 @@
 - **Does a lock hold a weight or its odds?** Only the weight. Its odds move when its neighbors do.
 - **Should a table that a protected chest shares stop a retune?** Only if there's no way around it.
   The other tables are tried first, though that moves the shared table's prizes together.
+  It doesn't look for changes to the protected chest that would cancel out those to the table.
+- **How close is "as closely as it can"?** Ever larger weights get ever closer, so it stops at about
+  one part in a thousand. It takes the exact weights if they need no more digits than that.
+- **Is there a largest weight?** The spec gives none, so it's 2^63 - 1. An engine with 32-bit
+  weights could be given one that's too large, mostly under `--tolerance 0`.
 
 ## Rules that must always hold
 
@@ -19,4 +24,24 @@
 4. A protected chest's odds never change, not even by a hair.
 5. My comments, layout and prose survive: only weights and odds paragraphs are rewritten.
 6. I'm told about every other chest whose odds a retune changes.
-7. A crash or a full disk never leaves me with half a retune.
+7. I'm never stuck with half a retune: a full disk changes nothing, and after a crash the next
+   command puts the old files back.
+
+## Other rules
+
+- Odds that are already within the tolerance change no weight, but stale paragraphs are refreshed.
+- Above 50%, the default tolerance is a 200th of the chance of not getting the prize.
+- Odds of 0% or 100% are refused, and so is a bare number such as `2`, which could be misread.
+- Names are case-sensitive and can't contain `#`. An entry's can't contain `=` or begin with `[`.
+- Entries with the same prize name are one prize, whatever table they're in.
+- A table that draws from itself, even through others, is an error.
+- Prizes are listed likeliest first, then by name. Percentages have up to two decimals, or as many as
+  give three digits near 0% or 100%. Each is rounded by itself, so they may not add up to 100.
+- A broken marker, or one that names no chest, stops `set` and `publish`. Markers count inside code
+  blocks too, but not straight after a backtick.
+- Hidden files and folders are ignored. A symbolic link is skipped with a warning, unless it's named
+  `.loot`, which is an error. So is a table or a page that isn't UTF-8.
+- A read-only file is never replaced, and nor is one that was edited while the command ran.
+- An interrupted run leaves `.retune-pending` in the folder. If a file that it had replaced has been
+  edited since, commands stop and say so, and don't overwrite the edit.
+- Commands on the same folder wait their turn.

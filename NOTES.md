@@ -6,7 +6,9 @@
   paragraphs are in Markdown pages, all below one folder. README.md describes both.
 - **What does "in proportion" cover?** It's taken to mean the chest as a player sees it: the other
   prizes keep their odds relative to each other, whichever table they're in. So a retune changes the
-  entries that lead to the prize as well as the prize's own.
+  entries that lead to the prize as well as the prize's own. Where locks or a protected chest force
+  some drift, each entry counts once, however rare it is and whatever it gives. The free entries are
+  kept in proportion with each other, and aren't dragged after the fixed ones.
 - **Does a lock hold a weight or its odds?** Only the weight. Its odds move when its neighbors do.
 - **Should a table that a protected chest shares stop a retune?** Only if there's no way around it.
   The other tables are tried first, though that moves the shared table's prizes together.

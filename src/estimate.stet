@@ -50,12 +50,16 @@ pub fn pass_down(node: Node, weights: [F64], arrival: F64, edit all_arrivals: [F
 }
 
 // The chance that opening the chest leaves the routes by each slot that leads elsewhere.
-pub fn other_odds(routes: Routes, weights: Weights) -> List<F64> {
-  var found = List<F64>()
+pub data OtherOdds { free: List<F64> = [], fixed: List<F64> = [] }
+
+pub fn other_odds(routes: Routes, weights: Weights) -> OtherOdds {
+  var found = OtherOdds {}
   for at, arrival in arrivals(routes, weights) {
     per_weight = arrival / weights[at].sum()
     for row, slot in routes.nodes[at].slots {
-      if slot.lead is :elsewhere { found.push(per_weight * weights[at][row]) }
+      if slot.lead is not :elsewhere { continue }
+      edit group = if slot.is_fixed { found.fixed } else { found.free }
+      group.push(per_weight * weights[at][row])
     }
   }
 
@@ -65,18 +69,32 @@ pub fn other_odds(routes: Routes, weights: Weights) -> List<F64> {
 // A drift too small to be worth larger weights or a longer search: one part in a thousand.
 pub const negligible_drift = 0.001
 
-// How far two results of `other_odds` are from being in proportion. It's 0 if all have changed by
-// the same factor, and about 0.01 if one has gained 1% on the rest, however rare that one is.
-pub fn drift(before: [F64], after: [F64]) -> F64 {
-  var changes = List<F64>()
+// How far the other odds are from being in proportion. It's 0 if all have changed by the same
+// factor, and about 0.01 if one has gained 1% on the rest, however rare that one is.
+//
+// A fixed slot may be forced to move with the prize. So it's compared with how the free slots have
+// changed as a whole, or the search would drag one of them along just to keep it company.
+pub fn drift(before: OtherOdds, after: OtherOdds) -> F64 {
+  free = gains(before.free, after.free)
+  free_as_a_whole = List.filled(free.size, (after.free.sum() / before.free.sum()).ln())
+  scatter(free) + scatter(free_as_a_whole + gains(before.fixed, after.fixed))
+}
+
+// The logarithm of the factor by which each has changed.
+fn gains(before: [F64], after: [F64]) -> List<F64> {
+  var found = List<F64>()
   for at, odds in before {
     // Odds below about 1e-308 are lost to a float, and have no say in the choice.
-    if odds > 0.0 and after[at] > 0.0 { changes.push((after[at] / odds).ln()) }
+    if odds > 0.0 and after[at] > 0.0 { found.push((after[at] / odds).ln()) }
   }
 
-  if changes.is_empty() { return 0.0 }
-  mean = changes.sum() / F64(changes.size)
-  changes.sum(change => (change - mean).powi(2)).sqrt()
+  found
+}
+
+fn scatter(values: [F64]) -> F64 {
+  if values.is_empty() { return 0.0 }
+  mean = values.sum() / F64(values.size)
+  values.sum(value => (value - mean).powi(2)).sqrt()
 }
 
 // How far the weights have moved in all. Doubling or halving one counts about 0.7.

@@ -52,11 +52,11 @@ fn random_rows(edit rng: random.Rng) -> Rows {
   })
 }
 
-fn Row.child(self, parent: Int) -> Int? {
+pub fn Row.child(self, parent: Int) -> Int? {
   if parent < @drop < 4 { @drop } else { none }
 }
 
-fn Row.prize(self) -> Text { prizes[@drop % 3] }
+pub fn Row.prize(self) -> Text { prizes[@drop % 3] }
 
 pub fn Sketch.text(self) -> Text {
   var text = ""
@@ -69,6 +69,26 @@ pub fn Sketch.text(self) -> Text {
   }
 
   text
+}
+
+pub fn Sketch.without_locks(self) -> Sketch {
+  var unlocked = copy self
+  for edit rows in unlocked.tables {
+    for edit row in rows { row.is_locked = false }
+  }
+
+  unlocked
+}
+
+// Whether a draw from one table can come to another, or is that table.
+pub fn Sketch.leads_to(self, from: Int, to: Int) -> Bool {
+  from == to or @tables[from].any(row => row.child(from) is some(child) and @leads_to(child, to))
+}
+
+// The chance that this row of the table `at` ends in an Egg.
+pub fn Sketch.egg_odds(self, at: Int, row: Row) -> Fraction {
+  if row.child(at) is some(child) { return @odds(child, "Egg") }
+  ratio(if row.prize() == "Egg" { 1 } else { 0 }, 1)
 }
 
 // Follows each route in turn, in plain integers.

@@ -3,7 +3,7 @@
 // Beside a lock, a table can't scale, so no single step may be fine enough to land within the
 // tolerance. Once inside, the same moves look for better proportions.
 
-import ./estimate { Target, Weights, negligible_drift }
+import ./estimate { OtherOdds, Target, Weights, negligible_drift }
 import ./levers { Lever, Mix }
 import ./routes { Routes }
 
@@ -22,7 +22,7 @@ type Search {
   routes: read Routes,
   target: Target,
   levers: [Lever],
-  original_odds: List<F64>,
+  original_odds: OtherOdds,
   slot_count: Int,
   start: read Weights,
   best: Weights,

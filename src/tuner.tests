@@ -76,6 +76,15 @@ test "uses the chest's own entry for the prize, so that a shared table stays in 
     == [15, 935, 50, 9, 1, 1]
 }
 
+test "a prize that's free to stay in proportion isn't dragged along with a held table's" {
+  common = "[table Common]\nCoins = 1\n-> Rare = 1\n{protected_rare}"
+  odds = retune(
+    loot_of("[chest Box]\nGems = 1\n-> Common = 1\n{common}"),
+    egg_goal(ratio(1, 1000)),
+  ).after.odds(0)
+  expect odds["Gems"].over(odds["Coins"]).distance_to(whole(2)).is_below(ratio(6, 1000))
+}
+
 test "names the protected chest when there's no way around it" {
   expect tuned("Coins = 95\n-> Rare = 5\n{protected_rare}", "20%") fails Refusal.alters_protected([
     "Starter",

@@ -14,7 +14,8 @@
   The other tables are tried first, though that moves the shared table's prizes together.
   It doesn't look for changes to the protected chest that would cancel out those to the table.
 - **How close is "as closely as it can"?** Ever larger weights get ever closer, so it stops at about
-  one part in a thousand. It takes the exact weights if they need no more digits than that.
+  one part in a thousand. It takes the exact weights if they need no more digits than that, going by
+  the longest weight in the tables that lead to the prize.
 - **Is there a largest weight?** The spec gives none, so it's 2^63 - 1. An engine with 32-bit
   weights could be given one that's too large, mostly under `--tolerance 0`.
 

@@ -67,6 +67,16 @@ pub fn Routes.holding(self, tables: Set<Size>) -> Routes {
 // Whether all the weights can be multiplied together, to make room for finer odds.
 pub fn Node.can_scale(self) -> Bool { not @slots.any(slot => slot.is_fixed) }
 
+pub fn Node.weights_after(self, changes: Changes) -> List<Weight> {
+  @slots.map(slot => changes.get(slot.place) else slot.weight)
+}
+
+// The smallest weights that the node could have with the same odds.
+pub fn Node.shortest_weights_after(self, changes: Changes) -> List<Weight> {
+  weights = @weights_after(changes)
+  if @can_scale() { in_lowest_terms(weights) } else { weights }
+}
+
 // The changes that give each node's slots these relative weights, or none if the fixed ones can't
 // have them.
 pub fn Routes.changes_for(self, ratios: [List<Weight>]) -> Changes? {

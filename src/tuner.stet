@@ -57,14 +57,14 @@ fn best_changes(loot: Loot, goal: Goal, routes: Routes) -> Changes {
   rounded = best_of(rounded_candidates(loot, goal, routes), goal)
   perfect = exact.propose(routes, goal.odds) else return rounded.changes
   is_good = goal.accepts(rounded.odds) and rounded.drift <= negligible_drift
-  if is_good and most_digits(rounded.changes) < most_digits(perfect) {
-    rounded.changes
-  } else {
-    perfect
-  }
+  rounded_digits = most_digits(routes.nodes.map(node => node.weights_after(rounded.changes)))
+  perfect_digits = most_digits(routes.nodes.map(node => node.shortest_weights_after(perfect)))
+  if is_good and rounded_digits < perfect_digits { rounded.changes } else { perfect }
 }
 
-fn most_digits(changes: Changes) -> Int { changes.map((_, weight) => "{weight}".size).max() else 0 }
+fn most_digits(tables: [List<Weight>]) -> Int {
+  tables.flat_map(weights => weights.map(weight => "{weight}".size)).max() else 0
+}
 
 // Among the candidates that keep proportions about as well as any does, picks the one with the
 // least upheaval. If none is within the tolerance, it picks the closest.
@@ -151,8 +151,7 @@ fn as_changes(routes: Routes, weights: Weights) -> Changes? {
 
 fn assess(loot: Loot, goal: Goal, routes: Routes, changes: Changes) -> Candidate {
   before = estimate.original_weights(routes)
-  after =
-    routes.nodes.map(node => node.slots.map(slot => F64(changes.get(slot.place) else slot.weight)))
+  after = routes.nodes.map(node => node.weights_after(changes).map(weight => F64(weight)))
   Candidate {
     changes,
     odds: goal.odds_in(loot.with_changes(changes)),

@@ -23,6 +23,10 @@ test "changes only the prize's weight, if that's close enough" {
   expect tuned("Egg = 1\nCoins = 701\nGems = 280", "2%") == [20, 701, 280]
 }
 
+test "takes the exact weights if they're no longer than those that rounding leaves" {
+  expect tuned("Egg = 1\nCoins = 186", "1/6") == [31, 155]
+}
+
 test "scales a table up when its weights are too coarse" {
   expect tuned("Egg = 1\nCoins = 71\nGems = 32", "2%") == [21, 710, 320]
   expect tuned("Egg = 1\nCoins = 2\nGems = 1", "0.0001%") == [1, 666_666, 333_333]

@@ -1,5 +1,7 @@
 // Exact fractions of any size, none of them negative.
 
+part proofs/fraction
+
 import big { Nat }
 
 // Always in lowest terms, so `==` compares values.

@@ -1,8 +1,11 @@
 // All of a game's tables, and the exact odds that they give.
 
-import big { Nat }
+part proofs/loot
+
 import graph { Graph }
-import ./fraction { Fraction, whole }
+import ./chances { Chances, Progress }
+import ./fraction { Fraction }
+import ./outcomes { Drop, entry_drop, prize_drop, table_drop }
 import ./source { Place, Replacement, Source }
 import ./syntax { Entry, Table, Weight }
 
@@ -14,6 +17,10 @@ pub type Loot {
   draws: Graph,
   parents_first: List<Size>,
 }
+  claim every table in @tables { table.entries.size > 0 }
+  claim is_index(@positions, @tables)
+  claim is_linked(@draws, @tables, @positions)
+  claim is_order(@parents_first, @tables, @positions)
 
 // Each prize's odds, with the likeliest first.
 pub type Odds = Map<Text, Fraction>
@@ -24,18 +31,31 @@ pub fn Loot.parse(files: [Source]) -> Loot {
 
   positions = index_names(tables)
   draws = link(tables, positions)
+  Loot { files, tables, positions, draws, parents_first: sort(tables, positions, draws) }
+}
+
+fn sort(tables: [Table], positions: Map<Text, Size>, draws: Graph) -> List<Size> {
+  proved require is_index(positions, tables), is_linked(draws, tables, positions)
+  claim if succeeds { is_order(result, tables, positions) }
+
   children_first = draws.reverse_toposort() catch cycle {
     first = tables[cycle.nodes[0]]
     route = cycle.nodes.map(at => tables[at].name).join(" -> ")
     fail first.place.mistake("a table draws from itself: {route} -> {first.name}")
   }
 
-  Loot { files, tables, positions, draws, parents_first: children_first.reversed().map(at => at) }
+  prove every at in 0..tables.size { children_first.has(u32(at)) }
+  proof pigeonhole(range_list(0, tables.size), at => u32.wrap(at), children_first)
+  children_first.reversed().map(at => at)
 }
 
 fn index_names(tables: [Table]) -> Map<Text, Size> {
+  claim if succeeds { is_index(result, tables) }
+
   var positions = Map<Text, Size>()
   for at, table in tables {
+    invariant is_index(positions, tables[..at])
+
     if positions.get(table.name) is some(first) {
       fail table.place.mistake("\"{table.name}\" is already defined at {tables[first].place}")
     }
@@ -47,19 +67,41 @@ fn index_names(tables: [Table]) -> Map<Text, Size> {
 }
 
 fn link(tables: [Table], positions: Map<Text, Size>) -> Graph {
-  var draws = Graph.new()
-  for table in tables {
-    for entry in table.entries {
+  claim if succeeds { is_linked(result, tables, positions) }
+
+  var edges = List<(Int, Int)>()
+  for at, table in tables {
+    invariant every done in 0..at {
+      every entry in tables[done].entries {
+        if entry.is_table {
+          positions.get(entry.name) is some(child) and edges.has((done, child))
+        }
+      }
+    }
+
+    for row, entry in table.entries {
+      invariant every done in 0..at {
+        every each in tables[done].entries {
+          if each.is_table {
+            positions.get(each.name) is some(child) and edges.has((done, child))
+          }
+        }
+      }
+
+      invariant every each in table.entries[..row] {
+        if each.is_table {
+          positions.get(each.name) is some(child) and edges.has((at, child))
+        }
+      }
+
       if not entry.is_table { continue }
       child = positions.get(entry.name)
         else fail entry.place.mistake("no table is named \"{entry.name}\"")
-      draws.add(child)
+      edges.push((at, child))
     }
-
-    draws.end_node()
   }
 
-  draws
+  Graph.from_edges(tables.size, edges) else panic("no game has a billion tables or arrows")
 }
 
 // New weights, by the place of their entries.
@@ -107,32 +149,79 @@ pub fn Loot.reached_from(self, starts: [Int]) -> List<Size> {
   @parents_first.filter(at => is_reached[at])
 }
 
+spec fn Loot.in_order(self) -> List<Table> { @parents_first.map(at => @tables[at]) }
+
+// How many equally likely outcomes the game's dice have.
+pub spec fn Loot.outcome_count(self) -> Int { outcomes.count(@in_order()) }
+
+// In how many of them this drop ends in the prize.
+pub spec fn Loot.wins(self, from: Drop, prize: Text) -> Int {
+  outcomes.leading(@in_order(), from, prize_drop(prize))
+}
+
+// What `wins` counts is what the game does: a prize is just that prize, and a table picks one of
+// its entries by weight. As no table draws from itself, no other odds would fit.
+pub proof fn wins_follow_the_weights(loot: Loot, prize: Text) {
+  claim loot.outcome_count() > 0
+  claim every name: Text {
+    loot.wins(prize_drop(name), prize) == if name == prize { loot.outcome_count() } else { 0 }
+  } by {
+    outcomes.a_prize_leads_to_itself(loot.in_order(), prize_drop(name), prize_drop(prize))
+  }
+
+  claim every at, table in loot.tables {
+    table.entries.sum(entry => entry.weight) * loot.wins(table_drop(table), prize)
+      == table.entries.sum(entry => entry.weight * loot.wins(entry_drop(entry), prize))
+  } by {
+    table_wins_by_weight(loot, at, prize)
+  }
+}
+
 // Adds up every route from a chest to each prize. Routes can be far too many to list, so this
 // visits each table once, with the whole chance of getting there.
 pub fn Loot.odds(self, chest: Size) -> Odds {
-  var table_odds = Odds(), prize_odds = Odds()
-  table_odds[@tables[chest].name] = whole(1)
-  for at in @reached_from([chest]) {
-    table = @tables[at]
-    arrival = table_odds.get(table.name) else panic("a table comes after its parents")
-    per_weight = arrival.over(total_weight(table))
-    for entry in table.entries {
-      edit odds = if entry.is_table { table_odds } else { prize_odds }
-      edit sum = odds.get_or_insert(entry.name, whole(0))
-      sum = sum.plus(per_weight.times(whole(entry.weight)))
+  require chest < @tables.size
+  claim every prize: Text {
+    outcomes.is_share(result.get(prize), @wins(table_drop(@tables[chest]), prize), @outcome_count())
+  }
+
+  // The odds add up to 1.
+  claim result.keys().sum(prize => @wins(table_drop(@tables[chest]), prize)) == @outcome_count()
+
+  is_reached = @draws.reached([chest])
+  prove is_reached[chest]
+  prove every at in 0..@tables.size {
+    every child in 0..@tables.size {
+      if is_reached[at] and @draws.has_edge(at, u32.wrap(child)) { is_reached[child] }
     }
   }
 
-  likeliest_first(prize_odds)
-}
+  spec start = table_drop(@tables[chest])
+  var so_far = Chances.at(@tables[chest])
+  for step, at in @parents_first {
+    invariant so_far.are_true(Progress { start, done: @in_order()[..step] })
+    invariant every each, table in @tables {
+      is_reached[each] or so_far.of(table_drop(table)) is none
+    }
 
-pub fn total_weight(table: Table) -> Fraction {
-  var total = Nat.zero()
-  for entry in table.entries { total = total.add(Nat.from_u64(u64(entry.weight))) }
-  Fraction(total, Nat.from_u64(1))
+    spec progress = Progress { start, done: @in_order()[..step] }
+    prove @in_order()[..step + 1] == progress.done + [@tables[at]]
+    if is_reached[at] {
+      so_far.draw_from(@tables[at], proof_only(progress))
+    } else {
+      proof chances.skip(so_far, @tables[at], progress)
+    }
+  }
+
+  prove every prize: Text { so_far.prizes.get(prize) == so_far.of(prize_drop(prize)) }
+  odds = likeliest_first(so_far.prizes)
+  proof all_outcomes_are_listed(self, chest, odds)
+  odds
 }
 
 fn likeliest_first(odds: Odds) -> Odds {
+  claim every prize: Text { result.get(prize) == odds.get(prize) }
+
   var prizes = odds.entry_list()
   prizes.sort_with((a, b) => if a.value == b.value {
     a.key < b.key

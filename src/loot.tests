@@ -1,4 +1,4 @@
-import ./fraction { ratio }
+import ./fraction { ratio, whole }
 import ./samples { Sketch, loot_of }
 
 fn mistake_in(text: Str) -> Text {

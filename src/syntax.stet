@@ -24,6 +24,10 @@ pub data Entry {
 pub fn Table.is_chest(self) -> Bool { @kind is not :plain }
 
 pub fn parse(file: Source) -> List<Table> {
+  claim if succeeds {
+    every table in result { table.entries.size > 0 }
+  }
+
   var tables = List<Table>()
   for line in file.lines() {
     (code, _) = line.text.cut('#')

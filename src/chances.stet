@@ -1,9 +1,11 @@
 // Follows one opening of a chest down through its tables.
 
+part proofs/chances
+
 import big { Nat }
 import ./fraction { Fraction, whole }
 import ./outcomes { Drop, entry_drop, table_drop }
-import ./syntax { Table }
+import ./syntax { Entry, Table }
 
 // The chance of having come to each prize, and to each table that's yet to be drawn from.
 pub type Chances { tables: Map<Text, Fraction>, pub readonly prizes: Map<Text, Fraction> }
@@ -46,83 +48,38 @@ pub fn Chances.draw_from(edit self, table: Table, progress: ProofOnly<Progress>)
     }
   }
 
-  spec was = self
-  spec arrivals = progress.leading_to(table_drop(table))
-  spec count = outcomes.count(progress.done) * outcomes.sides(table)
   arrival = @tables.swap_remove(table.name) else panic("a table comes after its parents")
-  prove was.of(table_drop(table)) == arrival
+  prove (old self).of(table_drop(table)) == arrival
   total = total_weight(table)
   per_weight = arrival.over(total)
-  proof fraction.quotient_of(
-    arrival,
-    total,
-    per_weight,
-    arrivals,
-    outcomes.count(progress.done),
-    outcomes.sides(table),
-  )
+  proof weight_is_priced(arrival, total, per_weight, table, progress)
   for row, entry in table.entries {
-    invariant every drop: Drop {
-      outcomes.is_share(
-        @of(drop),
-        outcomes.kept(table, drop) * progress.leading_to(drop)
-          + outcomes.weight_on(table.entries[..row], drop) * arrivals,
-        count,
-      )
-    }
-
-    invariant every drop: Drop {
-      if @of(drop) is not none {
-        was.of(drop) is not none or any each in table.entries { entry_drop(each) == drop }
-      }
-    }
+    invariant @are_partway(progress, table, row)
 
     spec before = self
-    spec here = entry_drop(entry)
-    spec so_far = outcomes.kept(table, here) * progress.leading_to(here)
-      + outcomes.weight_on(table.entries[..row], here) * arrivals
-    prove outcomes.is_share(@of(here), so_far, count)
     weight = whole(entry.weight)
     share = per_weight.times(weight)
-    proof fraction.product_of(per_weight, weight, share, arrivals, count, entry.weight)
-    edit odds = if entry.is_table { @tables } else { @prizes }
-    edit sum = odds.get_or_insert(entry.name, whole(0))
-    spec addend = sum
-    prove addend.equals(so_far, count)
-    sum = sum.plus(share)
-    proof fraction.sum_of(addend, share, sum, so_far, arrivals * entry.weight, count)
-    prove outcomes.is_share(@of(here), so_far + arrivals * entry.weight, count)
-    prove every drop: Drop { drop == here or @of(drop) == before.of(drop) }
-    prove every drop: Drop {
-      outcomes.weight_on(table.entries[..row + 1], drop)
-        == outcomes.weight_on(table.entries[..row], drop)
-          + if drop == here { entry.weight } else { 0 }
-    }
+    proof fraction.product_of(
+      per_weight,
+      weight,
+      share,
+      progress.arrivals(table),
+      progress.count_after(table),
+      entry.weight,
+    )
+    @add(entry, share)
+    proof entry_is_added(before, self, share, progress, table, row)
   }
 
-  proof outcomes.count_with_last(progress.done, table)
-  prove every drop: Drop {
-    outcomes.is_share(@of(drop), progress.after(table).leading_to(drop), count)
-  } by {
-    outcomes.leading_with_last(progress.done, table, progress.start, drop)
-  }
+  proof draw_is_done(self, progress, table)
 }
 
-// A table that the opening never comes to changes no chance.
-pub proof fn skip(chances: Chances, table: Table, progress: Progress) {
-  require chances.are_true(progress), table.entries.size > 0, chances.of(table_drop(table)) is none
-  claim chances.are_true(progress.after(table))
+fn Chances.add(edit self, entry: Entry, share: Fraction) {
+  claim is_added(old self, self, entry_drop(entry), share)
 
-  outcomes.count_with_last(progress.done, table)
-  prove every drop: Drop {
-    outcomes.is_share(
-      chances.of(drop),
-      progress.after(table).leading_to(drop),
-      outcomes.count(progress.done) * outcomes.sides(table),
-    )
-  } by {
-    outcomes.leading_with_last(progress.done, table, progress.start, drop)
-  }
+  edit odds = if entry.is_table { @tables } else { @prizes }
+  edit sum = odds.get_or_insert(entry.name, whole(0))
+  sum = sum.plus(share)
 }
 
 fn total_weight(table: Table) -> Fraction {

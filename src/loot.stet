@@ -54,8 +54,6 @@ fn index_names(tables: [Table]) -> Map<Text, Size> {
 
   var positions = Map<Text, Size>()
   for at, table in tables {
-    invariant is_index(positions, tables[..at])
-
     if positions.get(table.name) is some(first) {
       fail table.place.mistake("\"{table.name}\" is already defined at {tables[first].place}")
     }
@@ -79,21 +77,7 @@ fn link(tables: [Table], positions: Map<Text, Size>) -> Graph {
       }
     }
 
-    for row, entry in table.entries {
-      invariant every done in 0..at {
-        every each in tables[done].entries {
-          if each.is_table {
-            positions.get(each.name) is some(child) and edges.has((done, child))
-          }
-        }
-      }
-
-      invariant every each in table.entries[..row] {
-        if each.is_table {
-          positions.get(each.name) is some(child) and edges.has((at, child))
-        }
-      }
-
+    for entry in table.entries {
       if not entry.is_table { continue }
       child = positions.get(entry.name)
         else fail entry.place.mistake("no table is named \"{entry.name}\"")
@@ -199,6 +183,7 @@ pub fn Loot.odds(self, chest: Size) -> Odds {
   spec start = table_drop(@tables[chest])
   var so_far = Chances.at(@tables[chest])
   for step, at in @parents_first {
+    // The chances are true so far, and the chest never comes to a table that's skipped.
     invariant so_far.are_true(Progress { start, done: @in_order()[..step] })
     invariant every each, table in @tables {
       is_reached[each] or so_far.of(table_drop(table)) is none

@@ -10,9 +10,6 @@ pub proof fn sum_of(a: Fraction, b: Fraction, sum: Fraction, x: Int, y: Int, cou
   )
   claim sum.equals(x + y, count)
 
-  prove (a.top.value() * b.bottom.value() + b.top.value() * a.bottom.value()) * count
-    == (x + y) * (a.bottom.value() * b.bottom.value())
-
   same_value(
     sum,
     a.top.value() * b.bottom.value() + b.top.value() * a.bottom.value(),
@@ -67,11 +64,4 @@ pub proof fn quotient_of(
 pub proof fn same_value(a: Fraction, top: Int, bottom: Int, new_top: Int, new_bottom: Int) {
   require a.equals(top, bottom), bottom > 0, top * new_bottom == new_top * bottom
   claim a.equals(new_top, new_bottom)
-
-  cancel(a.top.value() * new_bottom, new_top * a.bottom.value(), bottom)
-}
-
-proof fn cancel(a: Int, b: Int, factor: Int) {
-  require a * factor == b * factor, factor > 0
-  claim a == b
 }

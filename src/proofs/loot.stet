@@ -59,7 +59,5 @@ proof fn all_outcomes_are_listed(loot: Loot, chest: Int, odds: Odds) {
 
   claim odds.keys().sum(prize => loot.wins(start, prize)) == loot.outcome_count()
 
-  order_is_valid(loot)
-  prove loot.parents_first.has(chest)
   outcomes.prizes_share_all(loot.in_order(), start, odds.keys())
 }

@@ -29,7 +29,6 @@ pub proof fn leading_with_last(tables: [Table], last: Table, from: Drop, to: Dro
   if tables.size == 0 {
     by_weight_at_the_end(last.entries, to)
   } else {
-    prove (tables + [last])[1..] == tables[1..] + [last]
     leading_with_last(tables[1..], last, from, to)
     by_weight_with_last(tables[0].entries, tables[1..], last, to)
   }
@@ -76,23 +75,13 @@ proof fn by_weight_skips(entries: [Entry], tables: [Table], to: Drop) {
   if entries.size > 0 { by_weight_skips(entries[..entries.size - 1], tables, to) }
 }
 
-proof fn rest_is_in_order(tables: [Table]) {
-  require tables.size > 0, is_parents_first(tables), has_unique_names(tables)
-  claim is_parents_first(tables[1..]), has_unique_names(tables[1..])
-}
-
 pub proof fn a_table_leads_by_weight(tables: [Table], at: Int, to: Drop) {
   require is_parents_first(tables), has_unique_names(tables), 0 <= at < tables.size
   claim sides(tables[at]) * leading(tables, table_drop(tables[at]), to)
     == by_weight(tables[at].entries, tables, to)
 
-  prove every entry in tables[at].entries { entry_drop(entry) != table_drop(tables[0]) }
-
   by_weight_skips(tables[at].entries, tables, to)
-  if at > 0 {
-    rest_is_in_order(tables)
-    a_table_leads_by_weight(tables[1..], at - 1, to)
-  }
+  if at > 0 { a_table_leads_by_weight(tables[1..], at - 1, to) }
 }
 
 spec fn is_known(tables: [Table], drop: Drop) -> Bool {
@@ -111,16 +100,7 @@ pub proof fn prizes_share_all(tables: [Table], from: Drop, prizes: [Text]) {
 
   if tables.size == 0 {
     prove leading(tables, from, prize_drop(from.name)) == 1
-    only_one(prizes, from)
   } else if from == table_drop(tables[0]) {
-    prove is_parents_first(tables[1..])
-    prove every name: Text {
-      prizes.has(name) or by_weight(tables[0].entries, tables[1..], prize_drop(name)) == 0
-    } by {
-      prove leading(tables, from, prize_drop(name))
-        == by_weight(tables[0].entries, tables[1..], prize_drop(name))
-    }
-
     entries_share_all(tables[0].entries, tables[1..], prizes)
     sum_same(
       prizes,
@@ -128,14 +108,6 @@ pub proof fn prizes_share_all(tables: [Table], from: Drop, prizes: [Text]) {
       name => by_weight(tables[0].entries, tables[1..], prize_drop(name)),
     )
   } else {
-    prove is_parents_first(tables[1..])
-    prove every name: Text {
-      prizes.has(name) or leading(tables[1..], from, prize_drop(name)) == 0
-    } by {
-      prove leading(tables, from, prize_drop(name))
-        == sides(tables[0]) * leading(tables[1..], from, prize_drop(name))
-    }
-
     prizes_share_all(tables[1..], from, prizes)
     sum_scaled(
       prizes,
@@ -144,12 +116,6 @@ pub proof fn prizes_share_all(tables: [Table], from: Drop, prizes: [Text]) {
       name => leading(tables, from, prize_drop(name)),
     )
   }
-}
-
-proof fn only_one(prizes: [Text], from: Drop) {
-  require prizes.all_distinct(name => name), not from.is_table
-  claim prizes.sum(name => leading([], from, prize_drop(name)))
-    == if prizes.has(from.name) { 1 } else { 0 }
 }
 
 proof fn entries_share_all(entries: [Entry], tables: [Table], prizes: [Text]) {
@@ -165,15 +131,6 @@ proof fn entries_share_all(entries: [Entry], tables: [Table], prizes: [Text]) {
 
   if entries.last() is some(last) {
     others = entries[..entries.size - 1]
-    prove every name: Text {
-      prizes.has(name)
-        or (by_weight(others, tables, prize_drop(name)) == 0
-          and leading(tables, entry_drop(last), prize_drop(name)) == 0)
-    } by {
-      prove by_weight(entries, tables, prize_drop(name))
-        == by_weight(others, tables, prize_drop(name))
-          + last.weight * leading(tables, entry_drop(last), prize_drop(name))
-    }
 
     entries_share_all(others, tables, prizes)
     prizes_share_all(tables, entry_drop(last), prizes)

@@ -108,7 +108,12 @@ pub fn Loot.with_changes(self, changes: Changes) -> Loot {
 }
 
 // The positions in `tables` of all the chests.
-pub fn Loot.chests(self) -> List<Size> { @positions.values().filter(at => @tables[at].is_chest()) }
+pub fn Loot.chests(self) -> List<Size> {
+  claim every at, table in @tables { result.has(at) == (table.kind is not :plain) }
+  claim every at in result { at < @tables.size }
+
+  @positions.values().filter(at => @tables[at].is_chest())
+}
 
 pub data UnknownChest { name: Text }
 
@@ -117,6 +122,9 @@ pub UnknownChest is Shown {
 }
 
 pub fn Loot.chest_named(self, name: Str) -> Size {
+  claim if succeeds { result < @tables.size and @tables[result].name == name }
+  claim succeeds == any table in @tables { table.name == name and table.kind is not :plain }
+
   if @positions.get(name) is some(at) and @tables[at].is_chest() { return at }
   fail UnknownChest { name }
 }
@@ -136,7 +144,11 @@ pub fn Loot.reached_from(self, starts: [Int]) -> List<Size> {
 spec fn Loot.in_order(self) -> List<Table> { @parents_first.map(at => @tables[at]) }
 
 // How many equally likely outcomes the game's dice have.
-pub spec fn Loot.outcome_count(self) -> Int { outcomes.count(@in_order()) }
+pub spec fn Loot.outcome_count(self) -> Int {
+  claim result > 0
+
+  outcomes.count(@in_order())
+}
 
 // In how many of them this drop ends in the prize.
 pub spec fn Loot.wins(self, from: Drop, prize: Text) -> Int {
@@ -146,7 +158,6 @@ pub spec fn Loot.wins(self, from: Drop, prize: Text) -> Int {
 // What `wins` counts is what the game does: a prize is just that prize, and a table picks one of
 // its entries by weight. As no table draws from itself, no other odds would fit.
 pub proof fn wins_follow_the_weights(loot: Loot, prize: Text) {
-  claim loot.outcome_count() > 0
   claim every name: Text {
     loot.wins(prize_drop(name), prize) == if name == prize { loot.outcome_count() } else { 0 }
   } by {

@@ -1,22 +1,32 @@
 // What a retune has to satisfy before it's saved. New weights are only ever proposed elsewhere, and
 // this module decides, in exact arithmetic.
 
+part proofs/rules
+
 import ./fraction { Fraction, whole }
 import ./loot { Loot }
+import ./outcomes { Drop, table_drop }
 import ./percent
-import ./syntax { Table }
+import ./syntax { Entry, Table }
 
 // `chest` is a position in the Loot's tables.
 pub data Goal { chest: Size, prize: Text, odds: Fraction, tolerance: Fraction }
 
-pub fn Goal.odds_in(self, loot: Loot) -> Fraction { loot.odds(@chest).get(@prize) else whole(0) }
+pub fn Goal.odds_in(self, loot: Loot) -> Fraction {
+  claim @chest < loot.tables.size
+    and result.equals(loot.wins(table_drop(loot.tables[@chest]), @prize), loot.outcome_count())
+
+  loot.odds(@chest).get(@prize) else whole(0)
+}
+
+// Whether `wins` out of `count` is within the tolerance.
+pub spec fn Goal.is_met_by(self, wins: Int, count: Int) -> Bool {
+  gap = (wins * @odds.bottom.value() - @odds.top.value() * count).abs()
+  gap * @tolerance.bottom.value() <= @tolerance.top.value() * (count * @odds.bottom.value())
+}
 
 pub fn Goal.accepts(self, odds: Fraction) -> Bool {
-  spec gap =
-    (odds.top.value() * @odds.bottom.value() - @odds.top.value() * odds.bottom.value()).abs()
-  claim result
-    == (gap * @tolerance.bottom.value()
-      <= @tolerance.top.value() * (odds.bottom.value() * @odds.bottom.value()))
+  claim result == @is_met_by(odds.top.value(), odds.bottom.value())
 
   not @tolerance.is_below(odds.distance_to(@odds))
 }
@@ -44,42 +54,144 @@ pub type Retune {
   pub readonly after: Loot,
   pub readonly changed_chests: List<Size>,
 }
+  claim has_same_structure(@before.tables, @after.tables)
+  claim keeps_locked_weights(@before.tables, @after.tables)
 
-pub fn approve(goal: Goal, before: Loot, after: Loot) -> Retune {
-  claim if succeeds {
-    identical(result.before, before) and identical(result.after, after)
-  }
+  // The prize's true odds are within the tolerance.
+  claim @goal.chest < @after.tables.size
+    and @goal.is_met_by(
+      @after.wins(table_drop(@after.tables[@goal.chest]), @goal.prize),
+      @after.outcome_count(),
+    )
 
-  claim if succeeds { goal.accepts(goal.odds_in(after)) }
-  claim if succeeds { keeps_locks(before.tables, after.tables) }
-
-  // A chest's odds change only if it's listed, and isn't protected.
-  claim if succeeds {
-    every chest in before.chests() {
-      if before.odds(chest) != after.odds(chest) {
-        result.changed_chests.has(chest) and before.tables[chest].kind is not :protected_chest
-      }
+  // A chest's true odds have changed only if it's listed, and isn't protected.
+  claim every at, table in @before.tables {
+    if table.kind is :protected_chest or (table.kind is :chest and not @changed_chests.has(at)) {
+      has_same_odds(@before, @after, table_drop(table))
     }
   }
 
-  if not keeps_locks(before.tables, after.tables) { panic("the tuner never moves a locked weight") }
+// The same tables have the same names, protections, entries, arrows and locks. The rules in these
+// spec functions are stated apart from the code that checks them, so that one slip can't change
+// both.
+spec fn has_same_structure(before: [Table], after: [Table]) -> Bool {
+  before.size == after.size and every at, was in before {
+    now = after[at]
+    now.name == was.name
+      and now.kind == was.kind
+      and now.entries.size == was.entries.size
+      and every row, entry in was.entries {
+        now.entries[row].name == entry.name
+          and now.entries[row].is_table == entry.is_table
+          and now.entries[row].is_locked == entry.is_locked
+      }
+  }
+}
+
+spec fn keeps_locked_weights(before: [Table], after: [Table]) -> Bool {
+  every at, table in before {
+    every row, entry in table.entries {
+      if entry.is_locked { after.get(at)?.entries.get(row)?.weight == entry.weight }
+    }
+  }
+}
+
+spec fn has_same_odds(before: Loot, after: Loot, chest: Drop) -> Bool {
+  every prize: Text {
+    before.wins(chest, prize) * after.outcome_count()
+      == after.wins(chest, prize) * before.outcome_count()
+  }
+}
+
+pub fn approve(goal: Goal, before: Loot, after: Loot) -> Retune {
+  claim if succeeds {
+    result.goal == goal and identical(result.before, before) and identical(result.after, after)
+  }
+
+  claim if succeeds { goal.accepts(goal.odds_in(after)) }
+
+  // It refuses for no other reason.
+  claim if fails {
+    not goal.accepts(goal.odds_in(after)) or any at, table in before.tables {
+      table.kind is :protected_chest and before.odds(at) != after.odds(at)
+    }
+  }
+
+  if not changes_only_free_weights(before.tables, after.tables) {
+    panic("the tuner only moves unlocked weights")
+  }
 
   reached = goal.odds_in(after)
   if not goal.accepts(reached) { fail Refusal.misses(goal, reached) }
 
-  changed_chests = before.chests().filter(chest => before.odds(chest) != after.odds(chest))
+  changed_chests = chests_that_differ(before, after)
   altered = changed_chests.filter(chest => before.tables[chest].kind is :protected_chest)
   if not altered.is_empty() {
+    prove changed_chests.has(altered[0]) and before.tables[altered[0]].kind is :protected_chest
+    prove before.odds(altered[0]) != after.odds(altered[0])
     fail Refusal.alters_protected(altered.map(chest => before.tables[chest].name))
   }
 
+  proof met_by_true_odds(
+    goal,
+    reached,
+    after.wins(table_drop(after.tables[goal.chest]), goal.prize),
+    after.outcome_count(),
+  )
   Retune { goal, before, after, changed_chests }
 }
 
-fn keeps_locks(before: [Table], after: [Table]) -> Bool {
-  before.size == after.size and every at, table in before {
-    table.entries.size == after[at].entries.size and every row, entry in table.entries {
-      not entry.is_locked or after[at].entries[row].weight == entry.weight
+fn chests_that_differ(before: Loot, after: Loot) -> List<Size> {
+  proved require before.tables.size == after.tables.size
+  proved require every at, table in before.tables { after.tables[at].name == table.name }
+  claim every at in result {
+    at < before.tables.size and before.odds(at) != after.odds(at)
+  }
+
+  claim every at, table in before.tables {
+    if table.is_chest() and not result.has(at) { has_same_odds(before, after, table_drop(table)) }
+  }
+
+  var differing = List<Size>()
+  chests = before.chests()
+  for done, chest in chests {
+    invariant every at in differing {
+      at < before.tables.size and before.odds(at) != after.odds(at)
     }
+
+    invariant every at in chests[..done] {
+      differing.has(at) or has_same_odds(before, after, table_drop(before.tables[at]))
+    }
+
+    was = before.odds(chest)
+    now = after.odds(chest)
+    if was != now {
+      differing.push(chest)
+    } else {
+      proof same_true_odds(before, after, table_drop(before.tables[chest]), was, now)
+    }
+  }
+
+  differing
+}
+
+fn changes_only_free_weights(before: [Table], after: [Table]) -> Bool {
+  claim if result {
+    has_same_structure(before, after) and keeps_locked_weights(before, after)
+  }
+
+  before.size == after.size and every at, table in before {
+    Table { ..after[at], entries: [] } == Table { ..table, entries: [] }
+      and table.entries.size == after[at].entries.size
+      and every row, entry in table.entries { may_become(entry, after[at].entries[row]) }
+  }
+}
+
+// Its digits move along when an earlier weight gets longer.
+fn may_become(was: Entry, now: Entry) -> Bool {
+  now == Entry {
+    ..was,
+    weight: if was.is_locked { was.weight } else { now.weight },
+    digits: now.digits,
   }
 }

@@ -44,7 +44,26 @@ test "protection is about odds, and not weights" {
 
 test "notices a locked weight that has moved" {
   before = loot_of("[chest Box]\nEgg = 1\nCoins = 9 locked").tables
-  expect keeps_locks(before, loot_of("[chest Box]\nEgg = 2\nCoins = 9 locked").tables)
-  expect not keeps_locks(before, loot_of("[chest Box]\nEgg = 1\nCoins = 8 locked").tables)
-  expect not keeps_locks(before, loot_of("[chest Box]\nEgg = 1").tables)
+  expect changes_only_free_weights(before, loot_of("[chest Box]\nEgg = 2\nCoins = 9 locked").tables)
+  expect not changes_only_free_weights(
+    before,
+    loot_of("[chest Box]\nEgg = 1\nCoins = 8 locked").tables,
+  )
+  expect not changes_only_free_weights(before, loot_of("[chest Box]\nEgg = 1").tables)
+}
+
+test "notices a name, an arrow, a lock or a protection that has changed" {
+  text = "[chest Box] protected\nEgg = 1 locked\n-> Rare = 9\n[table Rare]\nGems = 1"
+  (was, now) = each(
+    ("Box", "Bag"),
+    ("Egg", "Eggs"),
+    ("-> ", ""),
+    (" locked", ""),
+    ("= 9", "= 9 locked"),
+    (" protected", ""),
+    ("[table", "[chest"),
+    ("Gems = 1", "Gems = 1\n[table More]\nGems = 1"),
+  )
+  expect changes_only_free_weights(loot_of(text).tables, loot_of(text.replace("9", "1000")).tables)
+  expect not changes_only_free_weights(loot_of(text).tables, loot_of(text.replace(was, now)).tables)
 }

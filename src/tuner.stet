@@ -35,6 +35,11 @@ pub fn retune(loot: Loot, goal: Goal) -> Retune {
     last rules.approve(goal, loot, _) returned approved and identical(result, approved)
   }
 
+  claim if succeeds { result.goal == goal and identical(result.before, loot) }
+
+  // Odds that are already within the tolerance change no weight.
+  claim if succeeds and goal.accepts(goal.odds_in(loot)) { identical(result.after, loot) }
+
   routes = Routes.find(loot, goal.chest, goal.prize)
     else fail UnknownPrize { chest: loot.tables[goal.chest].name, prize: goal.prize }
   if goal.accepts(goal.odds_in(loot)) { return rules.approve(goal, loot, loot) }

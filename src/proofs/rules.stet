@@ -1,0 +1,64 @@
+part of rules
+
+proof fn met_by_true_odds(goal: Goal, odds: Fraction, wins: Int, count: Int) {
+  require goal.is_met_by(odds.top.value(), odds.bottom.value()), odds.equals(wins, count), count > 0
+  claim goal.is_met_by(wins, count)
+
+  gap = odds.top.value() * goal.odds.bottom.value() - goal.odds.top.value() * odds.bottom.value()
+  true_gap = wins * goal.odds.bottom.value() - goal.odds.top.value() * count
+  prove gap * count == true_gap * odds.bottom.value()
+  same_bound(
+    gap,
+    odds.bottom.value(),
+    true_gap,
+    count,
+    goal.tolerance.top.value() * goal.odds.bottom.value(),
+    goal.tolerance.bottom.value(),
+  )
+}
+
+proof fn same_bound(a: Int, b: Int, c: Int, d: Int, top: Int, bottom: Int) {
+  require b > 0, d > 0, a * d == c * b, a.abs() * bottom <= top * b
+  claim c.abs() * bottom <= top * d
+
+  prove a.abs() * d == c.abs() * b
+
+  mul_monotonic(a.abs() * bottom, top * b, d)
+  prove c.abs() * bottom * b <= top * d * b
+}
+
+proof fn same_true_odds(before: Loot, after: Loot, chest: Drop, was: loot.Odds, now: loot.Odds) {
+  require was == now
+  require every prize: Text {
+    outcomes.is_share(was.get(prize), before.wins(chest, prize), before.outcome_count())
+  }
+
+  require every prize: Text {
+    outcomes.is_share(now.get(prize), after.wins(chest, prize), after.outcome_count())
+  }
+
+  claim has_same_odds(before, after, chest)
+
+  prove every prize: Text {
+    before.wins(chest, prize) * after.outcome_count()
+      == after.wins(chest, prize) * before.outcome_count()
+  } by {
+    prove was.get(prize) == now.get(prize)
+    same_share(
+      was.get(prize),
+      before.wins(chest, prize),
+      before.outcome_count(),
+      after.wins(chest, prize),
+      after.outcome_count(),
+    )
+  }
+}
+
+proof fn same_share(odds: Fraction?, a: Int, b: Int, c: Int, d: Int) {
+  require outcomes.is_share(odds, a, b), outcomes.is_share(odds, c, d)
+  claim a * d == c * b
+
+  if odds is some(share) {
+    prove a * d * share.bottom.value() == c * b * share.bottom.value()
+  }
+}

@@ -9,7 +9,6 @@ import ./outcomes { Drop, entry_drop, prize_drop, table_drop }
 import ./source { Place, Replacement, Source }
 import ./syntax { Entry, Table, Weight }
 
-// Only `parse` makes one, so the tables are always what the files say.
 pub type Loot {
   pub readonly files: List<Source>,
   pub readonly tables: List<Table>,
@@ -17,17 +16,49 @@ pub type Loot {
   draws: Graph,
   parents_first: List<Size>,
 }
+  // The tables are always what the files say.
+  claim are_parsed_from(@tables, @files)
+  claim every table in @tables {
+    every entry in table.entries {
+      any file in @files { entry.is_written_in(file) }
+    }
+  }
+
   claim every table in @tables { table.entries.size > 0 }
   claim is_index(@positions, @tables)
   claim is_linked(@draws, @tables, @positions)
   claim is_order(@parents_first, @tables, @positions)
 
+spec fn are_parsed_from(tables: [Table], files: [Source]) -> Bool {
+  decreases files.size
+
+  last = files.last() else return tables.size == 0
+  syntax.parse(last) returns own
+    and own.size <= tables.size
+    and tables[tables.size - own.size..] == own
+    and are_parsed_from(tables[..tables.size - own.size], files[..files.size - 1])
+}
+
 // Each prize's odds, with the likeliest first.
 pub type Odds = Map<Text, Fraction>
 
 pub fn Loot.parse(files: [Source]) -> Loot {
+  claim if succeeds { result.files == files }
+
   var tables = List<Table>()
-  for file in files { tables.append(syntax.parse(file)) }
+  for at, file in files {
+    invariant are_parsed_from(tables, files[..at])
+    invariant every table in tables { table.entries.size > 0 }
+    invariant every table in tables {
+      every entry in table.entries {
+        any each in files { entry.is_written_in(each) }
+      }
+    }
+
+    spec before = tables
+    tables.append(syntax.parse(file))
+    prove tables[..before.size] == before and files[..at + 1][..at] == files[..at]
+  }
 
   positions = index_names(tables)
   draws = link(tables, positions)
@@ -91,20 +122,68 @@ fn link(tables: [Table], positions: Map<Text, Size>) -> Graph {
 // New weights, by the place of their entries.
 pub type Changes = Map<Place, Weight>
 
+// Whether these are the same files, with some weights' digits replaced by other digits.
+pub spec fn Loot.differs_only_in_weights(self, files: [Source]) -> Bool {
+  files.size == @files.size and every at, file in @files {
+    any replacements: List<Replacement> { @rewrites_weights(file, files[at], replacements) }
+  }
+}
+
+spec fn Loot.rewrites_weights(
+  self,
+  file: Source,
+  after: Source,
+  replacements: [Replacement],
+) -> Bool {
+  file.becomes(after, replacements)
+    and every each in replacements { @is_new_weight(file.path, each) }
+}
+
+spec fn Loot.is_new_weight(self, path: Text, replacement: Replacement) -> Bool {
+  replacement.text.bytes.parse_digits(10) is not none and any table in @tables {
+    any entry in table.entries {
+      entry.place.path == path and entry.digits == replacement.span
+    }
+  }
+}
+
 // Rewrites those weights' digits, and parses the files afresh. So whatever is checked or published
 // afterward comes from the very text that will be saved.
 pub fn Loot.with_changes(self, changes: Changes) -> Loot {
+  claim @differs_only_in_weights(result.files)
+
+  by_path = @replacements_for(changes)
+  var files = List<Source>()
+  for at, file in @files {
+    invariant files.size == at and every done in 0..at {
+      any each: List<Replacement> { @rewrites_weights(@files[done], files[done], each) }
+    }
+
+    replacements = by_path.get(file.path) else []
+    files.push(file.with_replacements(replacements))
+    prove @rewrites_weights(file, files[at], replacements)
+  }
+
+  Loot.parse(files) catch _ { panic("new weights can't make a file invalid") }
+}
+
+fn Loot.replacements_for(self, changes: Changes) -> Map<Text, List<Replacement>> {
+  claim every path, replacements in result {
+    every each in replacements { @is_new_weight(path, each) }
+  }
+
   var by_path = Map<Text, List<Replacement>>()
   for table in @tables {
     for entry in table.entries {
       weight = changes.get(entry.place) else continue
       replacement = Replacement { span: entry.digits, text: "{weight}" }
+      proof number_reads_back(weight, 0)
+      prove @is_new_weight(entry.place.path, replacement)
       by_path.get_or_insert(entry.place.path, []).push(replacement)
     }
   }
 
-  files = @files.map(file => file.with_replacements(by_path.get(file.path) else []))
-  Loot.parse(files) catch _ { panic("new weights can't make a file invalid") }
+  by_path
 }
 
 // The positions in `tables` of all the chests.

@@ -54,6 +54,7 @@ pub type Retune {
   pub readonly after: Loot,
   pub readonly changed_chests: List<Size>,
 }
+  claim @before.differs_only_in_weights(@after.files)
   claim has_same_structure(@before.tables, @after.tables)
   claim keeps_locked_weights(@before.tables, @after.tables)
 
@@ -104,6 +105,7 @@ spec fn has_same_odds(before: Loot, after: Loot, chest: Drop) -> Bool {
 }
 
 pub fn approve(goal: Goal, before: Loot, after: Loot) -> Retune {
+  proved require before.differs_only_in_weights(after.files)
   claim if succeeds {
     result.goal == goal and identical(result.before, before) and identical(result.after, after)
   }

@@ -23,13 +23,30 @@ pub data Entry {
 
 pub fn Table.is_chest(self) -> Bool { @kind is not :plain }
 
+// Whether the entry's span of the file is all digits, and they spell its weight.
+pub spec fn Entry.is_written_in(self, file: Source) -> Bool {
+  @place.path == file.path
+    and @digits.end <= file.text.size
+    and file.text.bytes[@digits.start..@digits.end].parse_digits(10) == @weight
+}
+
 pub fn parse(file: Source) -> List<Table> {
   claim if succeeds {
     every table in result { table.entries.size > 0 }
   }
 
+  claim if succeeds {
+    every table in result {
+      every entry in table.entries { entry.is_written_in(file) }
+    }
+  }
+
   var tables = List<Table>()
   for line in file.lines() {
+    invariant every table in tables {
+      every entry in table.entries { entry.is_written_in(file) }
+    }
+
     (code, _) = line.text.cut('#')
     if code.is_blank() { continue }
 
@@ -52,6 +69,8 @@ const heading_help = "expected [table NAME], [chest NAME] or [chest NAME] protec
 
 // `heading` is what follows the opening bracket.
 fn parse_heading(heading: Str, place: Place) -> Table {
+  claim if succeeds { result.entries.is_empty() }
+
   (inside, some(mark)) = heading.cut_last(']') else fail place.mistake(heading_help)
   (keyword, some(name)) = inside.trim().cut(' ') else fail place.mistake(heading_help)
   kind: Kind = match (keyword, mark.trim()) {
@@ -66,6 +85,15 @@ fn parse_heading(heading: Str, place: Place) -> Table {
 
 // `code` is the line from its first byte up to any comment.
 fn parse_entry(code: Str, line: Line) -> Entry {
+  claim if succeeds {
+    span = result.digits
+    result.place == line.place
+      and line.start <= span.start
+      and span.end <= line.start + code.size
+      and code.bytes[span.start - line.start..span.end - line.start].parse_digits(10)
+        == result.weight
+  }
+
   place = line.place
   (label, some(value)) = code.cut('=') else fail place.mistake("expected NAME = WEIGHT")
   (digits, is_locked) = match value.words().list() {
@@ -75,6 +103,8 @@ fn parse_entry(code: Str, line: Line) -> Entry {
   }
 
   start = line.start + code.size - value.trim_start().size
+  prove digits == value.word_list()[0]
+  prove appears_at(value, digits, value.size - value.trim_start().size)
   Entry {
     name: parse_name(label.trim().trim_prefix("->"), place),
     is_table: label.trim().starts_with("->"),

@@ -42,6 +42,7 @@ pub fn retune(loot: Loot, goal: Goal) -> Retune {
 
   routes = Routes.find(loot, goal.chest, goal.prize)
     else fail UnknownPrize { chest: loot.tables[goal.chest].name, prize: goal.prize }
+  proof loot.unchanged_is_allowed()
   if goal.accepts(goal.odds_in(loot)) { return rules.approve(goal, loot, loot) }
 
   protected = loot.chests().filter(chest => loot.tables[chest].kind is :protected_chest)

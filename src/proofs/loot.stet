@@ -61,3 +61,9 @@ proof fn all_outcomes_are_listed(loot: Loot, chest: Int, odds: Odds) {
 
   outcomes.prizes_share_all(loot.in_order(), start, odds.keys())
 }
+
+pub proof fn Loot.unchanged_is_allowed(self) {
+  claim @differs_only_in_weights(@files)
+
+  prove every file in @files { @rewrites_weights(file, file, List<Replacement>()) }
+}

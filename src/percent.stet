@@ -1,5 +1,7 @@
 // Odds as people type and read them.
 
+part proofs/percent
+
 import big { Nat }
 import ./fraction { Fraction, whole }
 
@@ -34,23 +36,79 @@ fn parse_percentage(number: Str) -> Fraction? {
   Fraction(try Nat.parse_decimal(units + decimals), steps_in_certainty(decimals.size))
 }
 
+// What a figure says: the odds are `steps` out of `certainty`, or about that.
+pub spec data Reading { is_rounded: Bool, steps: Int, certainty: Int }
+
+// How a player reads a text such as "about 33.33%". It's none for anything else.
+pub spec fn reading(text: [u8]) -> Reading? {
+  figure = try text.strip_suffix("%")
+  is_rounded = figure.starts_with("about ")
+  (steps, certainty) = try number_read(if is_rounded { figure[6..] } else { figure })
+  Reading { is_rounded, steps, certainty }
+}
+
+spec fn number_read(number: [u8]) -> (Int, Int)? {
+  (units, after_point) = number.cut('.')
+  decimals = after_point else []
+  if units.size == 0 or not (every digit in units + decimals { '0' <= digit <= '9' }) {
+    return none
+  }
+
+  (value_of_digits(units + decimals, 10), big.power(10, decimals.size + 2))
+}
+
+pub spec fn Reading.is_fair_to(self, odds: Fraction) -> Bool {
+  top = odds.top.value()
+  bottom = odds.bottom.value()
+
+  // These three are all out of `certain`.
+  certain = bottom * @certainty
+  truth = top * @certainty
+  error = (@steps * bottom - truth).abs()
+
+  // It says "about" just when it's rounded. It's off by at most 0.005 percentage points, and by at
+  // most a 200th of the chance to win or to lose, so nothing is rounded to 0% or 100%.
+  @is_rounded == (error != 0)
+    and 20_000 * error <= certain
+    and 200 * error <= truth
+    and 200 * error <= (certain - truth).abs()
+}
+
 // Writes odds as "2%", or as "about 33.33%" if they had to be rounded.
 pub fn show(odds: Fraction) -> Text {
+  claim reading(result) is some(shown) and shown.is_fair_to(odds)
+
   places = decimal_places(odds)
   certainty = steps_in_certainty(places)
   steps = nearest_step(odds, certainty)
   number = with_decimal_point(steps, places)
-  if Fraction(steps, certainty) == odds { "{number}%" } else { "about {number}%" }
+  is_exact = steps.mul(odds.bottom).compare(odds.top.mul(certainty)) == 0
+  text = if is_exact { "{number}%" } else { "about {number}%" }
+  proof rounding_is_fair(odds, places, steps.value())
+  proof text_is_fair(text, number, odds, Reading {
+    is_rounded: not is_exact,
+    steps: steps.value(),
+    certainty: certainty.value(),
+  })
+
+  text
 }
 
 // Two places, or as many as it takes to show three digits of the distance to 0% or 100%. So a rare
 // prize never reads as impossible, and a likely one never reads as certain.
 fn decimal_places(odds: Fraction) -> Size {
-  to_certainty = odds.distance_to(whole(1))
+  claim is_fine_enough(odds, result)
+
+  one = whole(1)
+  to_certainty = odds.distance_to(one)
+  proof distance_to_one(odds, one, to_certainty)
   gap = if odds.is_below(to_certainty) { odds } else { to_certainty }
   var places = 2
-  if gap.is_zero() { return places }
-  while gap.top.mul(power_of_ten(places)).compare(gap.bottom) < 0 { places += 1 }
+  while not gap.is_zero() and gap.top.mul(power_of_ten(places)).compare(gap.bottom) < 0 {
+    places += 1
+  }
+
+  proof gap_is_covered(odds, to_certainty, places)
   places
 }
 
@@ -65,10 +123,32 @@ fn nearest_step(odds: Fraction, certainty: Nat) -> Nat {
   if is_below_half { division.quotient } else { division.quotient.add(Nat.from_u64(1)) }
 }
 
+// It leaves out the zeros at the end of the decimals.
 fn with_decimal_point(steps: Nat, places: Size) -> Text {
+  claim number_read(result) is some((shown, certainty))
+    and shown * big.power(10, places + 2) == steps.value() * certainty
+
   digits = steps.decimal().pad_start(places + 1, '0')
+  proof padded_digits(steps.value(), places + 1)
   point = digits.size - places
-  "{digits[..point]}.{digits[point..]}".without_trailing_zeros()
+  var end = digits.size
+  while end > point and digits[end - 1] == '0' {
+    invariant point <= end <= digits.size
+    invariant value_of_digits(digits.bytes[..end], 10) * big.power(10, places + 2)
+      == steps.value() * big.power(10, end - point + 2)
+
+    prove value_of_digits(digits.bytes[..end], 10)
+        == 10 * value_of_digits(digits.bytes[..end - 1], 10) by {
+      prove digits.bytes[..end][..end - 1] == digits.bytes[..end - 1]
+    }
+
+    prove big.power(10, end - point + 2) == 10 * big.power(10, end - point + 1)
+    end -= 1
+  }
+
+  number = if end == point { "{digits[..point]}" } else { "{digits[..point]}.{digits[point..end]}" }
+  proof point_reads_back(number, digits.bytes[..end], point)
+  number
 }
 
 fn steps_in_certainty(places: Size) -> Nat { power_of_ten(places + 2) }

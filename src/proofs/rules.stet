@@ -7,7 +7,7 @@ proof fn met_by_true_odds(goal: Goal, odds: Fraction, wins: Int, count: Int) {
   gap = odds.top.value() * goal.odds.bottom.value() - goal.odds.top.value() * odds.bottom.value()
   true_gap = wins * goal.odds.bottom.value() - goal.odds.top.value() * count
   prove gap * count == true_gap * odds.bottom.value()
-  same_bound(
+  fraction.same_bound(
     gap,
     odds.bottom.value(),
     true_gap,
@@ -15,16 +15,6 @@ proof fn met_by_true_odds(goal: Goal, odds: Fraction, wins: Int, count: Int) {
     goal.tolerance.top.value() * goal.odds.bottom.value(),
     goal.tolerance.bottom.value(),
   )
-}
-
-proof fn same_bound(a: Int, b: Int, c: Int, d: Int, top: Int, bottom: Int) {
-  require b > 0, d > 0, a * d == c * b, a.abs() * bottom <= top * b
-  claim c.abs() * bottom <= top * d
-
-  prove a.abs() * d == c.abs() * b
-
-  mul_monotonic(a.abs() * bottom, top * b, d)
-  prove c.abs() * bottom * b <= top * d * b
 }
 
 proof fn same_true_odds(before: Loot, after: Loot, chest: Drop, was: loot.Odds, now: loot.Odds) {

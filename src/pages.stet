@@ -4,7 +4,11 @@
 //     Each Gold Chest holds one of these: Coins (98%), Dragon Egg (2%).
 //     <!-- /odds -->
 
+part pages_meaning
+
+import ./fraction { Fraction }
 import ./loot { Loot }
+import ./outcomes { table_drop }
 import ./percent
 import ./source { Line, Replacement, Source, Span }
 
@@ -14,45 +18,82 @@ type Marker = opening(chest: Text) | closing
 
 // Returns the page with each of its odds paragraphs written afresh from `loot`.
 pub fn refresh(page: Source, loot: Loot) -> Source {
-  page.with_replacements(paragraphs(page, loot).map(paragraph => Replacement {
-    span: paragraph.body,
-    text: "{paragraph.indent}{describe(loot, paragraph.chest)}{paragraph.line_end}",
-  }))
+  claim if succeeds { is_refreshed(page, result, loot) }
+
+  lines = page.lines()
+  found = paragraphs(lines, loot)
+  var replacements = List<Replacement>()
+  for at, paragraph in found {
+    invariant replacements.size == at and every done in 0..at {
+      replacements[done].span == found[done].body
+        and is_true_line(replacements[done].text, loot, found[done].chest)
+    }
+
+    sentence = describe(loot, paragraph.chest)
+    text = "{paragraph.indent}{sentence}{paragraph.line_end}"
+    spec from = paragraph.indent.size
+    prove text.bytes[..from] == paragraph.indent
+      and text.bytes[from..from + sentence.size] == sentence
+      and text.bytes[from + sentence.size..] == paragraph.line_end
+    prove is_true_between(text, from, from + sentence.size, loot, paragraph.chest)
+    replacements.push(Replacement { span: paragraph.body, text })
+  }
+
+  refreshed = page.with_replacements(replacements)
+  prove refreshes(page, refreshed, replacements, loot)
+  refreshed
 }
 
 // The chests that have an odds paragraph on any of these pages.
 pub fn published_chests(pages: [Source], loot: Loot) -> Set<Size> {
-  Set.of(pages.flat_map(page => paragraphs(page, loot).map(paragraph => paragraph.chest)))
+  Set.of(pages.flat_map(page => paragraphs(page.lines(), loot).map(paragraph => paragraph.chest)))
 }
 
-fn paragraphs(page: Source, loot: Loot) -> List<Paragraph> {
-  var found = List<Paragraph>(), opened: (Line, Size)? = none
-  for line in page.lines() {
+fn paragraphs(lines: [Line], loot: Loot) -> List<Paragraph> {
+  claim if succeeds { are_paragraphs(result, lines, loot) }
+  claim if succeeds {
+    every line in lines { is_covered(line, result) }
+  }
+
+  var found = List<Paragraph>(), opened: (Size, Size)? = none
+  for at, line in lines {
+    invariant are_paragraphs(found, lines, loot)
+    invariant if opened is some((first, chest)) {
+      chest < loot.tables.size and is_open(lines, first, at, loot.tables[chest].name)
+    }
+
+    invariant every done in 0..at { opened?.0 == done or is_covered(lines[done], found) }
+
     match marker_on(line) {
       none => {}
       some(:opening(name)) => {
         if opened is not none { break }
-        opened = (line, loot.chest_named(name) catch e { fail line.place.mistake("{e}") })
+        opened = (at, loot.chest_named(name) catch e { fail line.place.mistake("{e}") })
       }
       some(:closing) => {
         (first, chest) = opened.take() else fail line.place.mistake("this closes no odds paragraph")
-        found.push(paragraph_between(first, line, chest))
+        found.push(paragraph_between(lines[first], line, chest))
       }
     }
   }
 
   if opened is some((first, _)) {
-    fail first.place.mistake("this odds paragraph has no <!-- /odds -->")
+    fail lines[first].place.mistake("this odds paragraph has no <!-- /odds -->")
   }
 
   found
 }
 
 fn paragraph_between(opening: Line, closing: Line, chest: Size) -> Paragraph {
+  claim result.chest == chest
+    and result.body.start == opening.end() + 1
+    and result.body.end == closing.start
+  claim result.indent.trim().is_empty() and result.line_end.trim().is_empty()
+
   Paragraph {
     chest,
     body: Span { start: opening.start + opening.text.size + 1, end: closing.start },
-    indent: opening.text.cut('<').0,
+    indent: opening.text[..opening.text.size - opening.text.trim_start().size],
     line_end: if opening.text.ends_with("\r") { "\r\n" } else { "\n" },
   }
 }
@@ -77,8 +118,21 @@ fn mentions_marker(line: Str) -> Bool {
 }
 
 fn describe(loot: Loot, chest: Size) -> Text {
-  prizes = loot.odds(chest).map((prize, odds) => "{escape(prize)} ({percent.show(odds)})")
-  "Each {escape(loot.tables[chest].name)} holds one of these: {prizes.join(", ")}."
+  claim is_true_sentence(result, loot, chest)
+
+  prizes = loot.odds(chest).entry_list()
+  var items = List<Text>()
+  for at, prize in prizes {
+    invariant items.size == at
+      and every done in 0..at { is_true_item(items[done], prizes[done].key, loot, chest) }
+
+    items.push("{escape(prize.key)} ({percent.show(prize.value)})")
+    prove shows(items[at], prize.key, prize.value)
+  }
+
+  sentence = "Each {escape(loot.tables[chest].name)} holds one of these: {items.join(", ")}."
+  prove lists(sentence, items, loot, chest)
+  sentence
 }
 
 // Keeps a name from being read as Markdown, or as one of our markers.

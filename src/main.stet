@@ -1,14 +1,15 @@
 import cli
 import io
-import ./folder
+import ./folder { Files }
 import ./fraction { whole }
-import ./journal { Edit }
+import ./journal
 import ./loot { Loot }
 import ./pages
 import ./percent
 import ./report
-import ./rules { Goal, Retune }
-import ./source { Source }
+import ./rules { Goal }
+import ./saving { Plan }
+import ./source
 import ./tuner
 
 // Only the journal writes. Opening the folder and locking it change nothing.
@@ -20,7 +21,15 @@ claim never uses files except [
   journal.recover,
 ]
 
-claim never uses journal.commit except [set, publish]
+claim never uses journal.commit except [Plan.save]
+claim never uses Plan.save except [set, publish]
+
+// What's saved was planned from the files that were read.
+claim before Plan.save(plan, _) { last folder.read returned files and plan.files == files }
+
+// The folder is locked, and an interrupted run is undone, before anything is read.
+claim before journal.recover(_) { io.Folder.lock returned _ }
+claim before folder.read(_) { journal.recover returned _ }
 
 // Retunes the weights in nested reward tables, and keeps their published odds true.
 data Options {
@@ -75,6 +84,22 @@ fn main() -> u8 {
 
 // Returns what to print.
 fn run(path: Path, command: Command) -> Text {
+  // A retune aims at what the command line asked for.
+  claim before tuner.retune(loot, goal) {
+    command is :set(chest, prize, target, options)
+      and goal.chest < loot.tables.size
+      and loot.tables[goal.chest].name == chest
+      and goal.prize == prize
+      and goal.odds == target.odds
+      and if options.tolerance is some(asked) { goal.tolerance == asked.odds }
+  }
+
+  claim if command is :show(_)
+      | :set(_, _, _, Tuning { dry_run: true, .. })
+      | :publish(Publish { check: true }) {
+    journal.commit never called
+  }
+
   root = io.Folder.open_to_edit(path)
   _lock = root.lock()
   if journal.recover(root) { io.print_error("retune: undid an interrupted run") }
@@ -87,53 +112,48 @@ fn run(path: Path, command: Command) -> Text {
     :set(chest, prize, target, options) => {
       tolerance = options.tolerance?.odds else tuner.default_tolerance(target.odds)
       goal = Goal { chest: loot.chest_named(chest), prize, odds: target.odds, tolerance }
-      set(root, loot, files.pages, goal, options.dry_run)
+      set(root, files, loot, goal, options.dry_run)
     }
-    :publish(options) => publish(root, loot, files.pages, options.check)
+    :publish(options) => publish(root, files, loot, options.check)
   }
 }
 
-fn set(root: io.Folder, loot: Loot, old_pages: [Source], goal: Goal, is_dry_run: Bool) -> Text {
+fn set(root: io.Folder, files: Files, loot: Loot, goal: Goal, is_dry_run: Bool) -> Text {
+  proved require loot.files == files.tables
   claim if is_dry_run { journal.commit never called }
-  claim before journal.commit(_, saved) {
-    last tuner.retune(loot, goal) returned approved and saved == retune_edits(approved, old_pages)
+
+  // Both the tables and the pages come from the retune that was approved.
+  claim before Plan.save(plan, _) {
+    plan.files == files
+      and last tuner.retune(loot, goal) returned approved
+      and identical(plan.loot, approved.after)
   }
+
+  claim if succeeds and not is_dry_run { Plan.save returned _ }
 
   retune = tuner.retune(loot, goal)
-  edits = retune_edits(retune, old_pages)
-  summary = report.retune(retune, pages.published_chests(old_pages, loot))
-  if is_dry_run { return "{summary}\n{report.would_save(edits)}" }
+  plan = Plan.of(files, retune.after)
+  summary = report.retune(retune, pages.published_chests(files.pages, loot))
+  if is_dry_run { return "{summary}\n{report.would_save(plan.edits)}" }
 
-  journal.commit(root, edits)
-  "{summary}\n{report.saved(edits)}"
+  plan.save(root)
+  "{summary}\n{report.saved(plan.edits)}"
 }
 
-fn publish(root: io.Folder, loot: Loot, old_pages: [Source], is_check: Bool) -> Text {
+fn publish(root: io.Folder, files: Files, loot: Loot, is_check: Bool) -> Text {
+  proved require loot.files == files.tables
   claim if is_check { journal.commit never called }
 
-  edits = page_edits(old_pages, loot)
-  if edits.is_empty() { return "The published odds are up to date." }
-  if is_check { fail StalePages { paths: edits.map(file => file.path) } }
+  // The pages come from the tables that were read, which stay as they are.
+  claim before Plan.save(plan, _) { plan.files == files and plan.loot.files == files.tables }
 
-  journal.commit(root, edits)
-  report.saved(edits)
-}
+  // It succeeds without saving only if every page already has the true odds.
+  claim if succeeds { Plan.save returned _ or saving.publishes([], files, loot) }
 
-fn retune_edits(retune: Retune, old_pages: [Source]) -> List<Edit> {
-  edits_between(retune.before.files, retune.after.files) + page_edits(old_pages, retune.after)
-}
+  plan = Plan.of(files, loot)
+  if plan.edits.is_empty() { return "The published odds are up to date." }
+  if is_check { fail StalePages { paths: plan.edits.map(file => file.path) } }
 
-fn page_edits(old_pages: [Source], loot: Loot) -> List<Edit> {
-  edits_between(old_pages, old_pages.map(page => pages.refresh(page, loot)))
-}
-
-fn edits_between(before: [Source], after: [Source]) -> List<Edit> {
-  var edits = List<Edit>()
-  for at, file in before {
-    if after[at] != file {
-      edits.push(Edit { path: file.path, before: file.text, after: after[at].text })
-    }
-  }
-
-  edits
+  plan.save(root)
+  report.saved(plan.edits)
 }

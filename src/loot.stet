@@ -46,19 +46,7 @@ pub fn Loot.parse(files: [Source]) -> Loot {
   claim if succeeds { result.files == files }
 
   var tables = List<Table>()
-  for at, file in files {
-    invariant are_parsed_from(tables, files[..at])
-    invariant every table in tables { table.entries.size > 0 }
-    invariant every table in tables {
-      every entry in table.entries {
-        any each in files { entry.is_written_in(each) }
-      }
-    }
-
-    spec before = tables
-    tables.append(syntax.parse(file))
-    prove tables[..before.size] == before and files[..at + 1][..at] == files[..at]
-  }
+  for file in files { tables.append(syntax.parse(file)) }
 
   positions = index_names(tables)
   draws = link(tables, positions)
@@ -161,7 +149,6 @@ pub fn Loot.with_changes(self, changes: Changes) -> Loot {
 
     replacements = by_path.get(file.path) else []
     files.push(file.with_replacements(replacements))
-    prove @rewrites_weights(file, files[at], replacements)
   }
 
   Loot.parse(files) catch _ { panic("new weights can't make a file invalid") }
@@ -178,7 +165,6 @@ fn Loot.replacements_for(self, changes: Changes) -> Map<Text, List<Replacement>>
       weight = changes.get(entry.place) else continue
       replacement = Replacement { span: entry.digits, text: "{weight}" }
       proof number_reads_back(weight, 0)
-      prove @is_new_weight(entry.place.path, replacement)
       by_path.get_or_insert(entry.place.path, []).push(replacement)
     }
   }

@@ -35,7 +35,6 @@ pub fn refresh(page: Source, loot: Loot) -> Source {
     prove text.bytes[..from] == paragraph.indent
       and text.bytes[from..from + sentence.size] == sentence
       and text.bytes[from + sentence.size..] == paragraph.line_end
-    prove is_true_between(text, from, from + sentence.size, loot, paragraph.chest)
     replacements.push(Replacement { span: paragraph.body, text })
   }
 
@@ -57,6 +56,7 @@ fn paragraphs(lines: [Line], loot: Loot) -> List<Paragraph> {
 
   var found = List<Paragraph>(), opened: (Size, Size)? = none
   for at, line in lines {
+    // Each opening marker so far has its paragraph, apart from the one that's still open.
     invariant are_paragraphs(found, lines, loot)
     invariant if opened is some((first, chest)) {
       chest < loot.tables.size and is_open(lines, first, at, loot.tables[chest].name)

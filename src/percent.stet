@@ -133,16 +133,9 @@ fn with_decimal_point(steps: Nat, places: Size) -> Text {
   point = digits.size - places
   var end = digits.size
   while end > point and digits[end - 1] == '0' {
-    invariant point <= end <= digits.size
     invariant value_of_digits(digits.bytes[..end], 10) * big.power(10, places + 2)
       == steps.value() * big.power(10, end - point + 2)
 
-    prove value_of_digits(digits.bytes[..end], 10)
-        == 10 * value_of_digits(digits.bytes[..end - 1], 10) by {
-      prove digits.bytes[..end][..end - 1] == digits.bytes[..end - 1]
-    }
-
-    prove big.power(10, end - point + 2) == 10 * big.power(10, end - point + 1)
     end -= 1
   }
 

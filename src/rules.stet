@@ -157,10 +157,6 @@ fn chests_that_differ(before: Loot, after: Loot) -> List<Size> {
   var differing = List<Size>()
   chests = before.chests()
   for done, chest in chests {
-    invariant every at in differing {
-      at < before.tables.size and before.odds(at) != after.odds(at)
-    }
-
     invariant every at in chests[..done] {
       differing.has(at) or has_same_odds(before, after, table_drop(before.tables[at]))
     }

@@ -60,9 +60,7 @@ pub fn Plan.of(files: Files, loot: Loot) -> Plan {
     new_pages.push(pages.refresh(page, loot))
   }
 
-  spec refreshed = new_pages
   edits = edits_between(files.tables + files.pages, loot.files + new_pages)
-  prove saves(edits, files, loot, refreshed)
   Plan { edits, files: proof_only(files), loot: proof_only(loot) }
 }
 

@@ -44,14 +44,11 @@ pub fn Source.lines(self) -> List<Line> {
       start == @text.size + 1 and lines.size > 0
     }
 
-    invariant every line in lines { @has_line(line) }
     invariant if lines.size == 0 {
       start == @text.size - body.size
     } else {
       lines[0].start == @text.size - body.size and start == lines[lines.size - 1].end() + 1
     }
-
-    invariant every at in 1..lines.size { lines[at].start == lines[at - 1].end() + 1 }
 
     lines.push(Line { place: Place { path: @path, line: lines.size + 1 }, start, text })
     start += text.size + 1
@@ -89,6 +86,7 @@ pub fn Source.with_replacements(self, replacements: [Replacement]) -> Source {
 
   var text = "", copied = 0
   for at, replacement in replacements {
+    // What's written so far and what's left to do make up the whole.
     invariant if spliced(@text, replacements[at..], copied) is some(rest) {
       spliced(@text, replacements, 0) == some(text.bytes + rest)
     }

@@ -84,13 +84,8 @@ proof fn entry_is_added(
   claim after.are_partway(progress, table, row + 1)
 
   so_far = progress.partway_to(here, table, row)
-  prove outcomes.is_share(before.of(here), so_far, count)
   if after.of(here) is some(sum) {
-    if before.of(here) is some(was) {
-      fraction.sum_of(was, share, sum, so_far, added, count)
-    } else {
-      fraction.same_value(sum, share.top.value(), share.bottom.value(), added, count)
-    }
+    if before.of(here) is some(was) { fraction.sum_of(was, share, sum, so_far, added, count) }
   }
 
   prove outcomes.is_share(after.of(here), so_far + added, count)

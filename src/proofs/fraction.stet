@@ -70,9 +70,4 @@ pub proof fn same_value(a: Fraction, top: Int, bottom: Int, new_top: Int, new_bo
 pub proof fn same_bound(a: Int, b: Int, c: Int, d: Int, top: Int, bottom: Int) {
   require b > 0, d > 0, a * d == c * b, a.abs() * bottom <= top * b
   claim c.abs() * bottom <= top * d
-
-  prove a.abs() * d == c.abs() * b
-
-  mul_monotonic(a.abs() * bottom, top * b, d)
-  prove c.abs() * bottom * b <= top * d * b
 }

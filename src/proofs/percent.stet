@@ -42,13 +42,8 @@ proof fn gap_is_covered(odds: Fraction, distance: Fraction, places: Int) {
 
   prove is_nearer_zero == (odds.top.value() < rest)
   scale = big.power(10, places)
-  if is_nearer_zero {
-    mul_monotonic(odds.top.value(), rest, scale)
-  } else if distance.top.value() > 0 {
+  if is_nearer_zero {} else if distance.top.value() > 0 {
     mul_monotonic(distance.bottom.value(), distance.top.value() * scale, odds.bottom.value())
-    prove rest * scale * distance.bottom.value() >= odds.bottom.value() * distance.bottom.value()
-    prove rest * scale >= odds.bottom.value()
-    mul_monotonic(rest, odds.top.value(), scale)
   }
 }
 
@@ -59,18 +54,6 @@ proof fn rounding_is_fair(odds: Fraction, places: Int, steps: Int) {
   require is_fine_enough(odds, places), 2 * error <= odds.bottom.value()
 
   claim Reading { is_rounded: error != 0, steps, certainty }.is_fair_to(odds)
-
-  prove certainty == 100 * big.power(10, places) and big.power(10, places) >= 100
-  mul_monotonic(10_000, certainty, odds.bottom.value())
-  if odds.top.value() == 0 { less_than_a_step(steps, odds.bottom.value()) }
-  if odds.top.value() == odds.bottom.value() {
-    less_than_a_step(steps - certainty, odds.bottom.value())
-  }
-}
-
-proof fn less_than_a_step(steps: Int, size: Int) {
-  require size > 0, 2 * (steps * size).abs() <= size
-  claim steps == 0
 }
 
 proof fn text_is_fair(text: [u8], number: [u8], odds: Fraction, rounded: Reading) {
@@ -82,7 +65,6 @@ proof fn text_is_fair(text: [u8], number: [u8], odds: Fraction, rounded: Reading
 
   if number_read(number) is some((steps, certainty)) {
     shown = Reading { is_rounded: rounded.is_rounded, steps, certainty }
-    prove number.size > 0 and '0' <= number[0] <= '9'
     prove reading(text) == some(shown)
     same_reading(rounded, shown, odds)
   }
@@ -97,7 +79,6 @@ proof fn same_reading(a: Reading, b: Reading, odds: Fraction) {
   bottom = odds.bottom.value()
   a_error = a.steps * bottom - top * a.certainty
   b_error = b.steps * bottom - top * b.certainty
-  prove a_error * b.certainty == b_error * a.certainty
   fraction.same_bound(a_error, a.certainty, b_error, b.certainty, bottom, 20_000)
   fraction.same_bound(a_error, a.certainty, b_error, b.certainty, top, 200)
   fraction.same_bound(a_error, a.certainty, b_error, b.certainty, (bottom - top).abs(), 200)
@@ -109,7 +90,6 @@ proof fn padded_digits(number: Int, width: Int) {
   spec digits = decimal(number).pad_start(width, '0')
   claim value_of_digits(digits, 10) == number, every digit in digits { '0' <= digit <= '9' }
 
-  decimal_back(number)
   zeros_add_nothing(width - decimal(number).char_count(), decimal(number))
 }
 
@@ -123,6 +103,4 @@ proof fn point_reads_back(number: [u8], digits: [u8], point: Int) {
     == if point == digits.size { digits } else { digits[..point] + ['.'] + digits[point..] }
   claim number_read(number)
     == some((value_of_digits(digits, 10), big.power(10, digits.size - point + 2)))
-
-  prove digits[..point] + digits[point..] == digits
 }

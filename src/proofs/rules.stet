@@ -6,7 +6,6 @@ proof fn met_by_true_odds(goal: Goal, odds: Fraction, wins: Int, count: Int) {
 
   gap = odds.top.value() * goal.odds.bottom.value() - goal.odds.top.value() * odds.bottom.value()
   true_gap = wins * goal.odds.bottom.value() - goal.odds.top.value() * count
-  prove gap * count == true_gap * odds.bottom.value()
   fraction.same_bound(
     gap,
     odds.bottom.value(),
@@ -34,21 +33,5 @@ proof fn same_true_odds(before: Loot, after: Loot, chest: Drop, was: loot.Odds, 
       == after.wins(chest, prize) * before.outcome_count()
   } by {
     prove was.get(prize) == now.get(prize)
-    same_share(
-      was.get(prize),
-      before.wins(chest, prize),
-      before.outcome_count(),
-      after.wins(chest, prize),
-      after.outcome_count(),
-    )
-  }
-}
-
-proof fn same_share(odds: Fraction?, a: Int, b: Int, c: Int, d: Int) {
-  require outcomes.is_share(odds, a, b), outcomes.is_share(odds, c, d)
-  claim a * d == c * b
-
-  if odds is some(share) {
-    prove a * d * share.bottom.value() == c * b * share.bottom.value()
   }
 }

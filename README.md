@@ -52,8 +52,8 @@ A rounded figure says so, as in "about 33.33%", and nothing is ever rounded to 0
 Every route to the prize is boosted alike, so the chest's other prizes keep their odds relative to
 each other. Tables that a protected chest draws from are held as they are, and the rest make up for
 them. A table with no lock is scaled up if its weights are too coarse, until the other prizes are in
-proportion to about one part in a thousand. Locks can force more drift than that, and a wider
-tolerance often allows less.
+proportion to about one part in a thousand. Locks and held tables can force more drift than
+that, and a wider tolerance often allows less.
 
 Around locks, the search isn't exhaustive. With a very tight tolerance it can miss weights that
 exist, or settle for worse proportions than the best, so read what `--dry-run` lists.
@@ -61,21 +61,38 @@ exist, or settle for worse proportions than the best, so read what `--dry-run` l
 ## What you can rely on
 
 **Proved**
-- Fractions are added, multiplied, divided and compared exactly, and so the tolerance is exact.
-- `set` saves nothing unless the checks below have passed.
-- `--dry-run` and `--check` save no change of their own. Like every command, they first undo an
-  interrupted run.
+- The odds worked out for a chest are its true odds over every route, and they add up to 1.
+  src/outcomes.stet defines them apart from the code, by rolling one die for each table.
+- Whatever `set` or `publish` saves gives every odds paragraph the true odds of the tables as they're
+  saved. A paragraph lists each prize that its chest can give, and no other. `publish` changes no
+  table, and `publish --check` passes only if every paragraph is already true.
+- A percentage says "about" just when it's rounded. It's off by at most 0.005 percentage points, and
+  by at most a 200th of the chance to win or to lose, so it's never rounded to 0% or 100%.
+- In a table file, only the digits of weights are replaced, and only by digits. In a page, only what
+  lies between an opening marker and its closing one is replaced.
+- `set` saves nothing unless the checks below have passed, for the chest, prize, odds and
+  `--tolerance` that it was given. Odds that are already within the tolerance change no weight.
+- `show`, `--dry-run` and `--check` save no change of their own. Like every command, they first undo
+  an interrupted run.
 
-**Checked on every retune,** in exact fractions, on a fresh parse of the text that's about to be saved
+**Checked on every retune,** on a fresh parse of the text that's about to be saved. The checks are
+proved to mean what they say here, in true odds.
 - The prize's odds are within the tolerance.
 - Every weight is a positive whole number, and no locked weight has changed.
-- No protected chest's odds have changed.
+- Every table and entry has the same name, arrow, lock and protection as before.
+- No protected chest's odds have changed, and any other chest whose odds have is passed to the report.
 
-**Only tested**
-- Reading the tables and adding up their routes, which those checks rely on. The odds are compared
-  with a plain model that follows each route in turn.
-- The paragraphs show the saved tables' odds, and the report lists every chest that changes.
-- Comments, layout and prose survive.
-- The search finds weights, and keeps the other prizes in proportion.
+**Only tested.** The proofs begin with the tables as they were parsed and the lines that were taken for
+markers, and they end with the list of files to replace. They assume the claims of Stet's libraries.
+- Finding the files, reading the odds and tolerance that you type, and the default tolerance.
+- Reading names, arrows, locks and protections, telling a weight from a comment, and telling a marker
+  from prose.
+- The order of the prizes, escaping their names in a page, and keeping a paragraph's indentation and
+  line ending.
+- All that's printed, such as the list of chests that change. Whole runs of `set` on drawn games are
+  compared with a plain model.
+- That the search finds weights at all, keeps the other prizes in proportion, with or without locks
+  and protected chests, and uses no more digits than it should. Around locks, proportion is compared
+  with edits by hand on a fixed sample, and not with the best possible.
 - Files are saved all or nothing, under simulated kills, power cuts, disk failures and simultaneous
   commands. After a crash, some may be old and some new until the next command undoes that run.

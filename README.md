@@ -63,9 +63,9 @@ exist, or settle for worse proportions than the best, so read what `--dry-run` l
 **Proved**
 - The odds worked out for a chest are its true odds over every route, and they add up to 1.
   src/outcomes.stet defines them apart from the code, by rolling one die for each table.
-- Whatever `set` or `publish` saves gives every odds paragraph the true odds of the tables as they're
-  saved. A paragraph lists each prize that its chest can give, and no other. `publish` changes no
-  table, and `publish --check` passes only if every paragraph is already true.
+- Whatever `set` or `publish` saves gives every odds paragraph the true odds of the tables as
+  they're saved. A paragraph lists each prize that its chest can give, and no other. `publish`
+  changes no table, and `publish --check` passes only if every paragraph is already true.
 - A percentage says "about" just when it's rounded. It's off by at most 0.005 percentage points, and
   by at most a 200th of the chance to win or to lose, so it's never rounded to 0% or 100%.
 - In a table file, only the digits of weights are replaced, and only by digits. In a page, only what
@@ -80,13 +80,15 @@ proved to mean what they say here, in true odds.
 - The prize's odds are within the tolerance.
 - Every weight is a positive whole number, and no locked weight has changed.
 - Every table and entry has the same name, arrow, lock and protection as before.
-- No protected chest's odds have changed, and any other chest whose odds have is passed to the report.
+- No protected chest's odds have changed, and any other chest whose odds have is passed to the
+  report.
 
-**Only tested.** The proofs begin with the tables as they were parsed and the lines that were taken for
-markers, and they end with the list of files to replace. They assume the claims of Stet's libraries.
+**Only tested.** The proofs begin with the tables as they were parsed and the lines that were taken
+for markers, and they end with the list of files to replace. They assume the claims of Stet's
+libraries.
 - Finding the files, reading the odds and tolerance that you type, and the default tolerance.
-- Reading names, arrows, locks and protections, telling a weight from a comment, and telling a marker
-  from prose.
+- Reading names, arrows, locks and protections, telling a weight from a comment, and telling a
+  marker from prose.
 - The order of the prizes, escaping their names in a page, and keeping a paragraph's indentation and
   line ending.
 - All that's printed, such as the list of chests that change. Whole runs of `set` on drawn games are

@@ -42,8 +42,9 @@
   give three digits near 0% or 100%. Each is rounded by itself, so they may not add up to 100.
 - A broken marker, or one that names no chest, stops `set` and `publish`. Markers count inside code
   blocks too, but not straight after a backtick.
-- Hidden files and folders are ignored. A symbolic link is skipped with a warning, unless it's named
-  `.loot`, which is an error. So is a table or a page that isn't UTF-8.
+- Hidden files and folders are ignored. A table or a page that isn't UTF-8 is an error.
+- No symbolic link is followed. One is an error if it's named `.loot`, leads out of the folder, or
+  shows a page or a folder that isn't read by its own name. Any other is skipped with a warning.
 - A read-only file is never replaced, and nor is one that was edited while the command ran.
 - An interrupted run leaves `.retune-pending` in the folder. If a file that it had replaced has been
   edited since, commands stop and say so, and don't overwrite the edit.

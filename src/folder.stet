@@ -1,5 +1,6 @@
 // Finds and reads a game's files.
 
+import file_details
 import io
 import ./source { Source }
 
@@ -11,19 +12,29 @@ pub NoTables is Shown {
   fn text(self) -> Text { "there are no .loot files in {@folder}" }
 }
 
+// A symbolic link that can't be skipped, since a protected chest or stale odds might be behind it.
+pub data UnreadLink { path: Text }
+
+pub UnreadLink is Shown {
+  fn text(self) -> Text {
+    "the symbolic link {@path} may lead to tables or pages, and links aren't followed. Put the "
+      + "real files there, or move the link out of the folder"
+  }
+}
+
 // Reads the .loot and .md files in a folder and below it, apart from hidden ones.
-pub fn read(root: io.Folder) -> Files {
+pub fn read(root: io.Folder, root_path: Path) -> Files {
   var files = Files {}
   for entry in root.walk(enter: below => not is_hidden(below)) {
     path = entry.name
     if is_hidden(path) or entry.stat.kind is :folder { continue }
 
-    if path.lower_ascii().ends_with(".loot") {
-      // This fails for a link, which can't be skipped: it might hold a protected chest.
-      files.tables.push(read_source(root, path))
-    } else if entry.stat.kind is :link {
+    if entry.stat.kind is :link {
+      if not can_skip_link(root, root_path, path) { fail UnreadLink { path } }
       io.print_error("retune: skipped the symbolic link {path}")
-    } else if path.lower_ascii().ends_with(".md") {
+    } else if is_table(path) {
+      files.tables.push(read_source(root, path))
+    } else if is_page(path) {
       files.pages.push(read_source(root, path))
     }
   }
@@ -32,8 +43,28 @@ pub fn read(root: io.Folder) -> Files {
   files
 }
 
+// Whether any tables and pages that the link shows are read anyway, by their own names.
+fn can_skip_link(root: io.Folder, root_path: Path, link: Str) -> Bool {
+  if is_table(link) { return false }
+
+  target = file_details.resolve_inside_text(root_path, link, :follow) catch e {
+    return match e.reason {
+      :missing => true
+      :denied => false  // It leads out of the folder, where we can't look.
+      else => fail e
+    }
+  }
+
+  if is_page(link) { return is_page(target) and not is_hidden(target) }
+  not (is_hidden(target) and root.stat(target)?.kind is some(:folder))
+}
+
 fn read_source(root: io.Folder, path: Str) -> Source {
   Source { path, text: root.read(path).into_text() else fail root.error(path, :not_utf8) }
 }
+
+fn is_table(path: Str) -> Bool { path.lower_ascii().ends_with(".loot") }
+
+fn is_page(path: Str) -> Bool { path.lower_ascii().ends_with(".md") }
 
 fn is_hidden(path: Str) -> Bool { path.starts_with(".") or path.contains("/.") }

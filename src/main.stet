@@ -29,7 +29,7 @@ claim before Plan.save(plan, _) { last folder.read returned files and plan.files
 
 // The folder is locked, and an interrupted run is undone, before anything is read.
 claim before journal.recover(_) { io.Folder.lock returned _ }
-claim before folder.read(_) { journal.recover returned _ }
+claim before folder.read(_, _) { journal.recover returned _ }
 
 // Retunes the weights in nested reward tables, and keeps their published odds true.
 data Options {
@@ -74,7 +74,7 @@ fn main() -> u8 {
     return match e {
       rules.Refusal(_) | StalePages(_) => 1
       source.Mistake(_) | loot.UnknownChest(_) | tuner.UnknownPrize(_) | folder.NoTables(_) => 2
-      io.Error(_) | journal.Stuck(_) | journal.Unsettled(_) => 3
+      io.Error(_) | folder.UnreadLink(_) | journal.Stuck(_) | journal.Unsettled(_) => 3
     }
   }
 
@@ -104,7 +104,7 @@ fn run(path: Path, command: Command) -> Text {
   _lock = root.lock()
   if journal.recover(root) { io.print_error("retune: undid an interrupted run") }
 
-  files = folder.read(root)
+  files = folder.read(root, path)
   loot = Loot.parse(files.tables)
   match command {
     :show(some(name)) => report.odds_of_chests(loot, [loot.chest_named(name)])

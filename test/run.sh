@@ -27,7 +27,8 @@ grep -qxF 'Each Box holds one of these: Coins (98%), Egg (2%).' game/odds.md
 ls -l game/box.loot | grep -q '^-rw-r-----'
 [ "$(ls -A game | wc -l)" -eq 2 ]
 
-# No link is followed. One to a page is reported, and one to a table stops the command.
+# No link is followed. One to a page that's read anyway is reported, and one to a table stops the
+# command.
 ln -s odds.md game/alias.md
 expect_exit 0 game publish --check
 grep -qF 'skipped the symbolic link alias.md' err

@@ -52,3 +52,8 @@ test "other mistakes give their line" {
 }
 
 test "no line makes it panic" (line: Text) { _ = mistake_in("[table A]\n{line}") }
+
+test "a comment doesn't swallow the rest of a file whose lines end in CR" {
+  expect mistake_in("# Retail\r[chest Starter] protected\r-> Rare = 1\r")
+    == "a.loot:1: a line has to end with LF or CR LF"
+}

@@ -57,3 +57,35 @@ test "a comment doesn't swallow the rest of a file whose lines end in CR" {
   expect mistake_in("# Retail\r[chest Starter] protected\r-> Rare = 1\r")
     == "a.loot:1: a line has to end with LF or CR LF"
 }
+
+// All that Unicode counts as the end of a line.
+const line_ends: List<Text> = [
+  "\n",
+  "\r\n",
+  "\r",
+  "\u{b}",
+  "\u{c}",
+  "\u{85}",
+  "\u{2028}",
+  "\u{2029}",
+]
+
+type LineEnd = Int where 0 <= it < 8
+
+data LineStyle { end: LineEnd, has_comment: Bool }
+
+test "however its lines end, a file is read in full or refused" (styles: [LineStyle; 4]) {
+  var text = ""
+  for at, line in ["", "[chest A] protected", "B = 1 locked", "C = 2"] {
+    text += "{line}{if styles[at].has_comment { " # Why." } else { "" }}{line_ends[styles[at].end]}"
+  }
+
+  tables = parse_text(text) catch _ {
+    expect styles.any(style => not line_ends[style.end].ends_with("\n"))
+    return
+  }
+
+  expect tables.map(table => (table.name, table.kind)) == [("A", :protected_chest)]
+  expect tables[0].entries.map(entry => (entry.name, entry.weight, entry.is_locked))
+    == [("B", 1, true), ("C", 2, false)]
+}

@@ -35,6 +35,7 @@
 - Odds that are already within the tolerance change no weight, but stale paragraphs are refreshed.
 - Above 50%, the default tolerance is a 200th of the chance of not getting the prize.
 - Odds of 0% or 100% are refused, and so is a bare number such as `2`, which could be misread.
+- Lines in a table file end with LF or CR LF. Any other line break inside a line is an error.
 - Names are case-sensitive and can't contain `#`. An entry's can't contain `=` or begin with `[`.
 - Entries with the same prize name are one prize, whatever table they're in.
 - A table that draws from itself, even through others, is an error.

@@ -4,6 +4,7 @@
 //     Coins        = 70 locked  # A comment.
 //     -> Rare Gear = 5
 
+import unicode
 import ./source { Line, Place, Source, Span }
 
 pub type Weight = Int where it >= 1
@@ -47,6 +48,10 @@ pub fn parse(file: Source) -> List<Table> {
       every entry in table.entries { entry.is_written_in(file) }
     }
 
+    if has_line_break(line.text) {
+      fail line.place.mistake("a line has to end with LF or CR LF")
+    }
+
     (code, _) = line.text.cut('#')
     if code.is_blank() { continue }
 
@@ -63,6 +68,14 @@ pub fn parse(file: Source) -> List<Table> {
   }
 
   tables
+}
+
+// An editor may start a new line at any of these, and then what follows doesn't look like a
+// comment.
+fn has_line_break(line: Str) -> Bool {
+  unicode.trim(line)
+    .char_list()
+    .any(char => char is '\r' | '\u{b}' | '\u{c}' | '\u{85}' | '\u{2028}' | '\u{2029}')
 }
 
 const heading_help = "expected [table NAME], [chest NAME] or [chest NAME] protected"

@@ -89,3 +89,7 @@ test "however its lines end, a file is read in full or refused" (styles: [LineSt
   expect tables[0].entries.map(entry => (entry.name, entry.weight, entry.is_locked))
     == [("B", 1, true), ("C", 2, false)]
 }
+
+test "a protection inside the brackets isn't taken for part of the name" {
+  expect mistake_in("[chest Starter (protected)]\nB = 1") == "a.loot:1: {heading_help}"
+}

@@ -93,3 +93,16 @@ test "however its lines end, a file is read in full or refused" (styles: [LineSt
 test "a protection inside the brackets isn't taken for part of the name" {
   expect mistake_in("[chest Starter (protected)]\nB = 1") == "a.loot:1: {heading_help}"
 }
+
+test "wherever a heading says protected, the chest is, or the heading is refused" {
+  var parts: List<Text> = ["[", each("chest ", "table "), "Gold", " Box", "]"]
+  (open, close) = each((" ", " "), (" (", ")"), (" [", "]"), (", ", ""), (":", ""), (" ", "]"))
+  parts.insert(each(0..=parts.size), "{open}protected{close}")
+  tables = parse_text("{parts.join("")}\nB = 1") catch _ { return }
+  expect tables[0].kind is :protected_chest
+}
+
+test "a name may have brackets, or a word that only resembles the keyword" {
+  name = each("Box [Rare]", "Protected Vault", "unprotected box", "protected_vault")
+  expect parse_text("[chest {name}]\nB = 1")[0].name == name
+}

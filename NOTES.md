@@ -37,6 +37,8 @@
 - Odds of 0% or 100% are refused, and so is a bare number such as `2`, which could be misread.
 - Lines in a table file end with LF or CR LF. Any other line break inside a line is an error.
 - Names are case-sensitive and can't contain `#`. An entry's can't contain `=` or begin with `[`.
+- An unprotected table's name can't have the word `protected` in lower case, as in
+  `[chest Box protected]`, since that's likely a protection in the wrong place.
 - Entries with the same prize name are one prize, whatever table they're in.
 - A table that draws from itself, even through others, is an error.
 - Prizes are listed likeliest first, then by name. Percentages have up to two decimals, or as many as

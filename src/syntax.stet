@@ -93,7 +93,12 @@ fn parse_heading(heading: Str, place: Place) -> Table {
     else => fail place.mistake(heading_help)
   }
 
+  if kind is not :protected_chest and mentions_protection(name) { fail place.mistake(heading_help) }
   Table { name: parse_name(name, place), kind, place }
+}
+
+fn mentions_protection(name: Str) -> Bool {
+  unicode.split_where(name, char => not unicode.is_letter(char) and char != '_').has("protected")
 }
 
 // `code` is the line from its first byte up to any comment.

@@ -96,7 +96,7 @@ test "a protection inside the brackets isn't taken for part of the name" {
 
 test "wherever a heading says protected, the chest is, or the heading is refused" {
   var parts: List<Text> = ["[", each("chest ", "table "), "Gold", " Box", "]"]
-  (open, close) = each((" ", " "), (" (", ")"), (" [", "]"), (", ", ""), (":", ""), (" ", "]"))
+  (open, close) = each((" ", " "), (" (", ")"), (" [", "]"), (", ", " "), (":", " "), (" ", "]"))
   parts.insert(each(0..=parts.size), "{open}protected{close}")
   tables = parse_text("{parts.join("")}\nB = 1") catch _ { return }
   expect tables[0].kind is :protected_chest

@@ -70,3 +70,13 @@ test "changing weights rewrites only their digits" {
     "[table Rare]\nSword = 7\nEgg   = 1  # = 700\n",
   ]
 }
+
+test "a no-break space doesn't split a prize in two" {
+  expect mistake_in("[chest A]\nDragon Egg = 1\n-> B = 1\n[table B]\nDragon\u{a0}Egg = 1")
+    .starts_with("a.loot:5: ")
+}
+
+test "a no-break space doesn't turn an arrow into a prize" {
+  expect mistake_in("[chest A] protected\n\u{a0}-> B = 1\n[table B]\nEgg = 1")
+    .starts_with("a.loot:2: ")
+}

@@ -80,3 +80,28 @@ test "a no-break space doesn't turn an arrow into a prize" {
   expect mistake_in("[chest A] protected\n\u{a0}-> B = 1\n[table B]\nEgg = 1")
     .starts_with("a.loot:2: ")
 }
+
+// Every one of these reads as "Old Épée".
+fn each_spelling() -> Text {
+  gap = each(" ", "  ", "\u{a0}", " \u{200b}")
+  "Old{gap}{each("É", "E\u{301}")}pée{each("", "\u{3000}", "\u{feff}")}"
+}
+
+test "names that look the same are one name, or are refused" {
+  (first, second) = (each_spelling(), each_spelling())
+  prizes = "[chest {first}]\n{first} = 1\n-> B = 1\n[table B]\n{second} = 1"
+  expect (mistake_in(prizes) == "no mistake") == (first == second)
+  expect mistake_in("[chest {first}]\nEgg = 1\n[chest {second}]\nEgg = 1") != "no mistake"
+}
+
+test "an arrow behind an unseen character is never a prize" {
+  unseen = each("\u{a0}", "\u{3000}", "\u{200b}", "\u{2060}", "\u{feff}", "\u{ad}")
+  arrow = each("{unseen}->", " {unseen} ->")
+  expect mistake_in("[chest A]\n{arrow} B = 1\n[table B]\nEgg = 1").starts_with("a.loot:2: ")
+}
+
+test "names that a person can tell apart are different prizes" {
+  names = ["Épée", "Epee", "épée", "Épée 2", "Épée2", "Épée²", "Épée -> Sabre"]
+  loot = loot_of("[chest A]\n" + names.map(name => "{name} = 1\n").join(""))
+  expect loot.odds(0).size == names.size
+}

@@ -39,7 +39,9 @@
 - Names are case-sensitive and can't contain `#`. An entry's can't contain `=` or begin with `[`.
 - An unprotected table's name can't have the word `protected` in lower case, as in
   `[chest Box protected]`, since that's likely a protection in the wrong place.
-- Entries with the same prize name are one prize, whatever table they're in.
+- Entries with the same prize name are one prize, whatever table they're in. Two prizes or two
+  tables whose names differ only in spacing, invisible characters or how an accent is encoded are an
+  error. So is an arrow behind an invisible character or an unusual space.
 - A table that draws from itself, even through others, is an error.
 - Prizes are listed likeliest first, then by name. Percentages have up to two decimals, or as many as
   give three digits near 0% or 100%. Each is rounded by itself, so they may not add up to 100.

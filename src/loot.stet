@@ -7,6 +7,7 @@ import ./chances { Chances, Progress }
 import ./fraction { Fraction }
 import ./outcomes { Drop, entry_drop, prize_drop, table_drop }
 import ./source { Place, Replacement, Source }
+import ./spelling
 import ./syntax { Entry, Table, Weight }
 
 pub type Loot {
@@ -48,6 +49,7 @@ pub fn Loot.parse(files: [Source]) -> Loot {
   var tables = List<Table>()
   for file in files { tables.append(syntax.parse(file)) }
 
+  spelling.check_names(tables)
   positions = index_names(tables)
   draws = link(tables, positions)
   Loot { files, tables, positions, draws, parents_first: sort(tables, positions, draws) }

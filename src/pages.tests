@@ -62,3 +62,7 @@ test "a quoted marker is prose" {
   prose = "Write `<!-- odds: CHEST -->` above it."
   expect refreshed(prose) == prose
 }
+
+test "markers that were pasted with no-break spaces don't leave their odds stale" {
+  expect refreshed("<!--\u{a0}odds: Box -->\nStale.\n<!--\u{a0}/odds -->").starts_with("a.md:1: ")
+}

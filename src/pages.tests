@@ -66,3 +66,12 @@ test "a quoted marker is prose" {
 test "markers that were pasted with no-break spaces don't leave their odds stale" {
   expect refreshed("<!--\u{a0}odds: Box -->\nStale.\n<!--\u{a0}/odds -->").starts_with("a.md:1: ")
 }
+
+test "however its markers are spaced or dashed, a paragraph is refreshed or refused" {
+  dashes = each("--", "---", "-", "–", "—")
+  gap = each("", " ", "\t", "\u{a0}", "\u{3000}", " \u{200b}")
+  before_colon = each("", gap)
+  page = "<!{dashes}{gap}odds{before_colon}: Box {dashes}>\nStale.\n<!{dashes}{gap}/odds {dashes}>"
+  expect refreshed(page) == page.replace("Stale.", box_odds)
+    or refreshed(page).starts_with("a.md:1: ")
+}

@@ -6,11 +6,13 @@
 
 part pages_meaning
 
+import unicode
 import ./fraction { Fraction }
 import ./loot { Loot }
 import ./outcomes { table_drop }
 import ./percent
 import ./source { Line, Replacement, Source, Span }
+import ./spelling
 
 data Paragraph { chest: Size, body: Span, indent: Text, line_end: Text }
 
@@ -113,8 +115,15 @@ fn marker_on(line: Line) -> Marker? {
 
 // A marker that follows a backtick is only being quoted.
 fn mentions_marker(line: Str) -> Bool {
-  squeezed = line.replace("`<!--", "").words().list().join("").lower_ascii()
-  squeezed.contains("<!--odds:") or squeezed.contains("<!--/odds")
+  if not line.has('<') { return false }
+
+  seen = spelling.appearance(line).replace("`<!", "").lower_ascii()
+  squeezed = unicode.split_where(seen, is_space_or_dash).join("")
+  squeezed.contains("<!odds:") or squeezed.contains("<!/odds")
+}
+
+fn is_space_or_dash(char: Char) -> Bool {
+  char.is_space() or unicode.category(char) is :dash_punctuation
 }
 
 fn describe(loot: Loot, chest: Size) -> Text {

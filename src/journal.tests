@@ -89,3 +89,23 @@ test "a damaged journal isn't taken for a finished change" {
   root.save(journal_path, "?")
   expect recover(root) fails Stuck { .. }
 }
+
+// A pending folder can also arrive in a clone or an archive, with whatever its maker put there.
+fn open_game_with_planted_journal(path: Str) -> io.Folder {
+  root = open_game()
+  root.make_folders(".git")
+  root.save(".git/config", "mine")
+  root.make_folders(pending)
+  root.save(old_copy(0), "planted")
+  root.save(journal_path, bytes.encode(Journal {
+    edits: [Edit { path, before: "planted", after: "mine" }],
+  }))
+
+  root
+}
+
+test "a planted journal doesn't overwrite git's settings" {
+  root = open_game_with_planted_journal(".git/config")
+  expect recover(root) fails Stuck { .. }
+  expect root.read_text(".git/config") == "mine"
+}

@@ -5,8 +5,8 @@ import system { FakeDisk }
 with Fs, Disk, FileInfo, FileControl = FakeDisk.new()
 
 const edits: List<Edit> = [
-  Edit { path: "a", before: "old a", after: "new a" },
-  Edit { path: "b", before: "old b", after: "new b" },
+  Edit { path: "a.loot", before: "old a", after: "new a" },
+  Edit { path: "b.md", before: "old b", after: "new b" },
 ]
 
 fn open_game() -> io.Folder {
@@ -23,7 +23,7 @@ fn open_interrupted_game() -> io.Folder {
   root.save(old_copy(1), "old b")
   root.save(new_copy(1), "new b")
   root.save(journal_path, bytes.encode(Journal { edits }))
-  root.save("a", "new a")
+  root.save("a.loot", "new a")
   root
 }
 
@@ -33,7 +33,7 @@ test "replaces every file, and leaves nothing behind" {
   root = open_game()
   commit(root, edits)
   expect contents(root) == ["new a", "new b"]
-  expect root.list_names() == ["a", "b"]
+  expect root.list_names() == ["a.loot", "b.md"]
 }
 
 test "a full disk changes nothing" {
@@ -41,7 +41,7 @@ test "a full disk changes nothing" {
   Fs.free_bytes = each(0..30)
   expect commit(root, edits) fails io.Error { reason: :full, .. }
   expect contents(root) == ["old a", "old b"]
-  expect root.list_names() == ["a", "b"]
+  expect root.list_names() == ["a.loot", "b.md"]
 }
 
 test "after one disk error, it fails only if the files are as they were" {
@@ -57,15 +57,15 @@ test "after one disk error, it fails only if the files are as they were" {
 
 test "a read-only file changes nothing" {
   root = open_game()
-  root.remove("b")
-  root.save("b", "old b", mode: 0o444)
+  root.remove("b.md")
+  root.save("b.md", "old b", mode: 0o444)
   expect commit(root, edits) fails io.Error { reason: :denied, .. }
   expect contents(root) == ["old a", "old b"]
 }
 
 test "an edit made while the command runs is kept, and the rest is undone" {
   root = open_game()
-  root.save("b", "mine")
+  root.save("b.md", "mine")
   expect commit(root, edits) fails io.Error { reason: :changed, .. }
   expect contents(root) == ["old a", "mine"]
 }
@@ -79,7 +79,7 @@ test "an interrupted change is undone" {
 
 test "undoing never overwrites a later edit" {
   root = open_interrupted_game()
-  root.save("a", "mine")
+  root.save("a.loot", "mine")
   expect recover(root) fails Stuck { .. }
   expect contents(root) == ["mine", "old b"]
 }
@@ -94,7 +94,8 @@ test "a damaged journal isn't taken for a finished change" {
 fn open_game_with_planted_journal(path: Str) -> io.Folder {
   root = open_game()
   root.make_folders(".git")
-  root.save(".git/config", "mine")
+  root.make_folders("tools/.cache")
+  root.save(path, "mine")
   root.make_folders(pending)
   root.save(old_copy(0), "planted")
   root.save(journal_path, bytes.encode(Journal {
@@ -108,4 +109,11 @@ test "a planted journal doesn't overwrite git's settings" {
   root = open_game_with_planted_journal(".git/config")
   expect recover(root) fails Stuck { .. }
   expect root.read_text(".git/config") == "mine"
+}
+
+test "undoing touches no file that a command couldn't have saved" {
+  path = each(".env", ".git/a.md", "tools/build.sh", "tools/.a.loot", "tools/.cache/a.md")
+  root = open_game_with_planted_journal(path)
+  expect recover(root) fails Stuck { .. }
+  expect root.read_text(path) == "mine"
 }

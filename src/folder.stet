@@ -63,6 +63,8 @@ fn read_source(root: io.Folder, path: Str) -> Source {
   Source { path, text: root.read(path).into_text() else fail root.error(path, :not_utf8) }
 }
 
+pub fn is_game_file(path: Str) -> Bool { (is_table(path) or is_page(path)) and not is_hidden(path) }
+
 fn is_table(path: Str) -> Bool { path.lower_ascii().ends_with(".loot") }
 
 fn is_page(path: Str) -> Bool { path.lower_ascii().ends_with(".md") }

@@ -6,6 +6,7 @@
 
 import bytes { Bytes }
 import io
+import ./folder
 
 const pending = ".retune-pending"
 const journal_path = ".retune-pending/journal"
@@ -88,6 +89,11 @@ pub fn recover(root: io.Folder) -> Bool {
 fn undo(root: io.Folder, edits: [Edit]) {
   var replaced = List<Size>()
   for at, file in edits {
+    // The journal may not be ours, if the folder is a clone or was unpacked from an archive.
+    if not folder.is_game_file(file.path) {
+      fail Stuck { reason: "{file.path} isn't a table or a page" }
+    }
+
     if holds(root, file.path, file.after) {
       replaced.push(at)
     } else if not root.exists(new_copy(at)) and not holds(root, file.path, file.before) {

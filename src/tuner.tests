@@ -55,6 +55,15 @@ test "a fine table isn't blown up to make up for a coarse one above it" {
   expect tuned(entries, "25/64").all(weight => weight < 100_000)
 }
 
+test "asking for exact odds doesn't halve the prize's neighbors, if a table can be scaled up" {
+  rare = "[table Rare]\nEgg = 50\nSword = 70 locked\nShield = 70 locked"
+  before = loot_of("[chest Box]\nCoins = 700\nGems = 10\n-> Rare = 90\n{rare}")
+  was = before.odds(0)
+  now = retune(before, egg_goal(ratio(1, 50), whole(0))).after.odds(0)
+  gain = now["Sword"].over(was["Sword"]).over(now["Coins"].over(was["Coins"]))
+  expect (gain.to_float() - 1.0).abs() < 0.02
+}
+
 test "refuses what the locks rule out, and says how close it came" {
   expect tuned("Egg = 1\nCoins = 9 locked", "15%") fails Refusal.misses(_, _)
   _ = tuned("Egg = 1 locked\nCoins = 9 locked\nGems = 5", "50%") catch refusal {

@@ -154,3 +154,23 @@ test "around locks, it keeps proportions as well as an edit by hand that gives t
       or free_drift(sketch, after) < free_drift(sketch, edited) - allowed_drift
   }
 }
+
+// This too is a fixed sample, since it compares two searches.
+test "if the chest has no lock and a prize of its own, exact odds cost next to no proportion" {
+  set_time_limit(120s)
+  var rng = random.new(3)
+  for _ in 0..40 {
+    var sketch = samples.random_sketch(edit rng)
+    sketch.tables[0] = sketch.without_locks().tables[0]
+    sketch.tables[0][0].drop = 4
+    if not can_retune(sketch) { continue }
+
+    // The chest's entries can make up for a miss of this size by moving about as much.
+    odds = ratio(1 + rng.below(300), 1000)
+    near = retuned(sketch.text(), odds, strictness: 100) catch Refusal(_) { continue }
+    goal = Goal { chest: 0, prize: "Egg", odds, tolerance: whole(0) }
+    exact = tuner.retune(loot_of(sketch.text()), goal).after
+    expect drift(sketch, exact) < drift(sketch, near) + allowed_drift
+      or free_drift(sketch, exact) < free_drift(sketch, near) - allowed_drift
+  }
+}

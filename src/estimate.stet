@@ -49,6 +49,21 @@ pub fn pass_down(node: Node, weights: [F64], arrival: F64, edit all_arrivals: [F
   }
 }
 
+// Of the nodes that can scale, the one whose weights have the most effect on the prize's odds.
+pub fn strongest_free_node(routes: Routes) -> Size? {
+  weights = original_weights(routes)
+  node_chances = chances(routes, weights)
+  node_arrivals = arrivals(routes, weights)
+  free = List.filled_by(routes.nodes.size, at => at).filter(at => routes.nodes[at].can_scale())
+  free.max_by(at => {
+    spread = routes.nodes[at].slots.sum(slot => {
+      F64(slot.weight) * (chance_of(slot.lead, node_chances) - node_chances[at]).abs()
+    })
+
+    node_arrivals[at] * spread / weights[at].sum()
+  })
+}
+
 // The chance that opening the chest leaves the routes by each slot that leads elsewhere.
 pub data OtherOdds { free: List<F64> = [], fixed: List<F64> = [] }
 

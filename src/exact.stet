@@ -1,12 +1,13 @@
-// The perfect retune, which hits the target exactly and keeps all the other prizes exactly in
-// proportion. It exists whenever no lock is in the way, but its weights may be huge.
+// Weights that hit the target exactly, however long that makes them.
 
 import big { Nat }
 import ./fraction { Fraction, whole }
 import ./loot { Changes }
-import ./routes { Routes, Slot }
+import ./routes { Lead, Routes, Slot }
 import ./syntax { Weight }
 
+// The perfect retune, which keeps all the other prizes exactly in proportion. It exists whenever no
+// lock is in the way, but its weights may be too large.
 pub fn propose(routes: Routes, target: Fraction) -> Changes? {
   require not target.is_zero() and target.is_below(whole(1))
 
@@ -29,6 +30,44 @@ pub fn propose(routes: Routes, target: Fraction) -> Changes? {
   }
 
   routes.changes_for(ratios)
+}
+
+// Takes changes that nearly hit the target the rest of the way, by reweighting the node `at`.
+pub fn finish(routes: Routes, near: Changes, at: Size, target: Fraction) -> Changes? {
+  changed = routes.with_changes(near)
+  least = odds_if_all_lead(changed, at, :elsewhere)
+  most = odds_if_all_lead(changed, at, :prize)
+  if not (least.is_below(target) and target.is_below(most)) { return none }
+
+  wanted = target.distance_to(least).over(most.distance_to(least))
+  var ratios = routes.nodes.map(node => node.weights_after(near))
+  ratios[at] = try balanced(changed.nodes[at].slots, node_chances(changed), wanted)
+  routes.changes_for(ratios)
+}
+
+// The chest's odds, if every slot of the node `at` had this lead.
+fn odds_if_all_lead(routes: Routes, at: Size, lead: Lead) -> Fraction {
+  var nodes = copy routes.nodes
+  for edit slot in nodes[at].slots { slot.lead = lead }
+  node_chances(Routes { nodes })[0]
+}
+
+// Weights that give a node the wanted chance. The slots that are likelier than that to give the
+// prize are scaled together, until they make up for those that are less likely.
+fn balanced(slots: [Slot], chances: [Fraction], wanted: Fraction) -> List<Weight>? {
+  var surplus = whole(0), shortfall = whole(0)
+  for slot in slots {
+    chance = slot_chance(slot, chances)
+    edit side = if wanted.is_below(chance) { surplus } else { shortfall }
+    side = side.plus(chance.distance_to(wanted).times(whole(slot.weight)))
+  }
+
+  if surplus.is_zero() or shortfall.is_zero() { return none }
+
+  as_whole_numbers(slots.map(slot => {
+    factor = if wanted.is_below(slot_chance(slot, chances)) { shortfall } else { surplus }
+    factor.times(whole(slot.weight))
+  }))
 }
 
 // The chance that a draw from each node gives the prize.

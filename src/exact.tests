@@ -40,3 +40,16 @@ test "hits the target, and keeps the other prizes in proportion" (
     expect odds == if prize == "Egg" { target } else { sketch.odds(0, prize).times(factor) }
   }
 }
+
+test "finishing hits the target, whichever free table makes up the difference" (
+  sketch: Sketch,
+  percent: Percent,
+) {
+  before = loot_of(sketch.text())
+  routes = Routes.find(before, 0, "Egg") else return
+  for at, node in routes.nodes {
+    if not node.can_scale() { continue }
+    changes = finish(routes, Changes(), at, ratio(percent, 100)) else continue
+    expect before.with_changes(changes).odds(0).get("Egg") == ratio(percent, 100)
+  }
+}

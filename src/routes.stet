@@ -64,6 +64,15 @@ pub fn Routes.holding(self, tables: Set<Size>) -> Routes {
   Routes { nodes }
 }
 
+pub fn Routes.with_changes(self, changes: Changes) -> Routes {
+  var nodes = copy @nodes
+  for edit node in nodes {
+    for edit slot in node.slots { slot.weight = changes.get(slot.place) else slot.weight }
+  }
+
+  Routes { nodes }
+}
+
 // Whether all the weights can be multiplied together, to make room for finer odds.
 pub fn Node.can_scale(self) -> Bool { not @slots.any(slot => slot.is_fixed) }
 

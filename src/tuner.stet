@@ -61,11 +61,25 @@ data Candidate { changes: Changes, odds: Fraction, drift: F64, upheaval: F64 }
 // The exact weights win if they're no harder to read than the rounded ones.
 fn best_changes(loot: Loot, goal: Goal, routes: Routes) -> Changes {
   rounded = best_of(rounded_candidates(loot, goal, routes), goal)
-  perfect = exact.propose(routes, goal.odds) else return rounded.changes
+  perfect = exact.propose(routes, goal.odds)
+    else return with_exact_finish(loot, goal, routes, rounded).changes
   is_good = goal.accepts(rounded.odds) and rounded.drift <= negligible_drift
   rounded_digits = most_digits(routes.nodes.map(node => node.weights_after(rounded.changes)))
   perfect_digits = most_digits(routes.nodes.map(node => node.shortest_weights_after(perfect)))
   if is_good and rounded_digits < perfect_digits { rounded.changes } else { perfect }
+}
+
+// Rounded weights meet a very tight tolerance only by luck, and may be far out of proportion. So
+// this also looks for weights that merely come near, and has one table make up the difference
+// exactly.
+fn with_exact_finish(loot: Loot, goal: Goal, routes: Routes, rounded: Candidate) -> Candidate {
+  loose = Goal { ..goal, tolerance: default_tolerance(goal.odds).times(ratio(1, 10)) }
+  if not goal.tolerance.is_below(loose.tolerance) { return rounded }
+
+  near = best_of(rounded_candidates(loot, loose, routes), loose).changes
+  node = estimate.strongest_free_node(routes.with_changes(near)) else return rounded
+  finished = exact.finish(routes, near, node, goal.odds) else return rounded
+  best_of([rounded, assess(loot, goal, routes, finished)], goal)
 }
 
 fn most_digits(tables: [List<Weight>]) -> Int {

@@ -196,5 +196,6 @@ table Concurrent | arguments: Str {
 }
 
 test "two commands at once act as if one ran after the other" (other: Concurrent) with scenarios {
+  set_time_limit(120s)
   with_example(() => check_concurrent(set_silver_egg, other.arguments, reads: reads))
 }

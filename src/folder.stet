@@ -49,8 +49,8 @@ fn can_skip_link(root: io.Folder, root_path: Path, link: Str) -> Bool {
 
   target = file_details.resolve_inside_text(root_path, link, :follow) catch e {
     return match e.reason {
-      :missing => true
-      :denied => false  // It leads out of the folder, where we can't look.
+      :missing | :not_folder | :invalid => true  // It leads to nothing, or round in a loop.
+      :denied => false                           // It leads out of the folder, where we can't look.
       else => fail e
     }
   }

@@ -79,7 +79,7 @@ test "whatever a link shows is either taken into account, or stops the command" 
 }
 
 test "a link that hides no table or page is no obstacle" with scenarios {
-  target = each("art/egg.png", ".cache/egg.png", "art", ".", "missing")
+  target = each("art/egg.png", ".cache/egg.png", "art", ".", "missing", "alias", "box.loot/a")
   with_box(() => {
     write_file("game/art/egg.png", "")
     write_file("game/.cache/egg.png", "")

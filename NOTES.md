@@ -9,6 +9,12 @@
   entries that lead to the prize as well as the prize's own. Where locks or a protected chest force
   some drift, each entry counts once, however rare it is and whatever it gives. The free entries are
   kept in proportion with each other, and aren't dragged after the fixed ones.
+- **Should a prize with two entries count once?** The spec says "entries", so it counts twice. Take
+  Coins 700 locked, Gems 250 and an arrow of 50 to Egg 1 locked and Coins 9 locked. An Egg at 2%
+  moves Gems from 25% to 26.59%, where counting by prize would give about 24.62%.
+- **Should symbolic links be followed?** The program may only touch the game's folder, so it can't
+  tell a linked picture outside it from a folder of protected chests, and stops at both. Following
+  links would let it read and rewrite files elsewhere.
 - **Does a lock hold a weight or its odds?** Only the weight. Its odds move when its neighbors do.
 - **Should a table that a protected chest shares stop a retune?** Only if there's no way around it.
   The other tables are tried first, though that moves the shared table's prizes together.

@@ -20,7 +20,8 @@ The first argument is your game's folder. Every `.loot` and `.md` file below it 
 ones. The default is a 200th of the odds, so 2% means 1.99% to 2.01%.
 
 It exits with 1 if it refuses a retune or finds a stale page, 2 for a mistake in the command or in a
-file, and 3 if a file can't be read or saved.
+file, and 3 if a file can't be read or saved, or a symbolic link may hide one. It prints after it
+has saved, so 101 or 141, for output that was lost, doesn't mean that the files are as they were.
 
 ## Tables
 
@@ -53,10 +54,11 @@ Every route to the prize is boosted alike, so the chest's other prizes keep thei
 each other. Tables that a protected chest draws from are held as they are, and the rest make up for
 them. A table with no lock is scaled up if its weights are too coarse, until the other prizes are in
 proportion to about one part in a thousand. Locks and held tables can force more drift than
-that, and a wider tolerance often allows less.
+that, and a wider tolerance often allows less. A very tight one can take very long weights.
 
-Around locks, the search isn't exhaustive. With a very tight tolerance it can miss weights that
-exist, or settle for worse proportions than the best, so read what `--dry-run` lists.
+The search isn't exhaustive. Around locks it can settle for worse proportions than the best, and
+with a very tight tolerance or enormous weights it can miss weights that exist. So read what
+`--dry-run` lists.
 
 ## What you can rely on
 
@@ -86,9 +88,10 @@ proved to mean what they say here, in true odds.
 **Only tested.** The proofs begin with the tables as they were parsed and the lines that were taken
 for markers, and they end with the list of files to replace. They assume the claims of Stet's
 libraries.
-- Finding the files, reading the odds and tolerance that you type, and the default tolerance.
-- Reading names, arrows, locks and protections, telling a weight from a comment, and telling a
-  marker from prose.
+- Finding the files, and stopping at a link that may hide one.
+- Reading the odds and tolerance that you type, the default tolerance and the exit codes.
+- Reading every entry, with its name, arrow and lock, and every protection. Refusing names that only
+  look alike, telling a weight from a comment, and telling a marker from prose.
 - The order of the prizes, escaping their names in a page, and keeping a paragraph's indentation and
   line ending.
 - All that's printed, such as the list of chests that change. Whole runs of `set` on drawn games are

@@ -58,6 +58,6 @@
   shows a page or a folder that isn't read by its own name. Any other is skipped with a warning.
 - A read-only file is never replaced, and nor is one that was edited while the command ran.
 - An interrupted run leaves `.retune-pending` in the folder. If a file that it had replaced has been
-  edited since, commands stop and say so, and don't overwrite the edit. They also stop if it names a file
-  that isn't a table or a page.
+  edited since, commands stop and say so, and don't overwrite the edit. They also stop if it names
+  a file that isn't a table or a page.
 - Commands on the same folder wait their turn.

@@ -9,21 +9,19 @@
   entries that lead to the prize as well as the prize's own. Where locks or a protected chest force
   some drift, each entry counts once, however rare it is and whatever it gives. The free entries are
   kept in proportion with each other, and aren't dragged after the fixed ones.
-- **Should a prize with two entries count once?** The spec says "entries", so it counts twice. Take
-  Coins 700 locked, Gems 250 and an arrow of 50 to Egg 1 locked and Coins 9 locked. An Egg at 2%
-  moves Gems from 25% to 26.59%, where counting by prize would give about 24.62%.
-- **Should symbolic links be followed?** The program may only touch the game's folder, so it can't
-  tell a linked picture outside it from a folder of protected chests, and stops at both. Following
-  links would let it read and rewrite files elsewhere.
 - **Does a lock hold a weight or its odds?** Only the weight. Its odds move when its neighbors do.
 - **Should a table that a protected chest shares stop a retune?** Only if there's no way around it.
   The other tables are tried first, though that moves the shared table's prizes together.
-  It doesn't look for changes to the protected chest that would cancel out those to the table.
 - **How close is "as closely as it can"?** Ever larger weights get ever closer, so it stops at about
   one part in a thousand. It takes the exact weights if they need no more digits than that, going by
   the longest weight in the tables that lead to the prize.
-- **Is there a largest weight?** The spec gives none, so it's 2^63 - 1. An engine with 32-bit
-  weights could be given one that's too large, mostly under `--tolerance 0`.
+- **Which chest gives way, when two with targets pull a shared tier apart?** They share the drift.
+  A chest with no target has no say in it.
+- **When is a table connected to a missed target?** When it's on a route from that target's chest to
+  its subject. A met target with such a table on its own routes brings those in too, and so on.
+  A table that can't change connects nothing.
+- **Which try is the best, when targets clash?** It meets `set`'s request if it can, then the targets
+  that were already met, and then the others in order. A refusal names those that are left.
 
 ## Rules that must always hold
 
@@ -35,10 +33,22 @@
 6. I'm told about every other chest whose odds a retune changes.
 7. I'm never stuck with half a retune: a full disk changes nothing, and after a crash the next
    command puts the old files back.
+8. Whatever `set` or `tune` saves meets every written target, in true odds. Otherwise nothing is
+   written.
+9. No table that they change totals more than the cap.
+10. My target lines are never rewritten.
 
 ## Other rules
 
 - Odds that are already within the tolerance change no weight, but stale paragraphs are refreshed.
+- Each entry counts for proportion, so a prize with two entries counts twice.
+- A protected chest isn't reweighted to cancel a change to a table that it shares.
+- A table's total includes its locked weights. One that's over the cap is either left as it is or
+  brought within it.
+- A prize and a table of the same name are different subjects. A chest never draws from itself, so
+  it can't be its own target.
+- Where targeted tiers are nested, an entry is kept in proportion within the innermost one.
+- `set` also meets written targets that were missed before it ran, even in unrelated chests.
 - Above 50%, the default tolerance is a 200th of the chance of not getting the prize.
 - Odds of 0% or 100% are refused, and so is a bare number such as `2`, which could be misread.
 - Lines in a table file end with LF or CR LF. Any other line break inside a line is an error.
@@ -51,8 +61,8 @@
 - A table that draws from itself, even through others, is an error.
 - Prizes are listed likeliest first, then by name. Percentages have up to two decimals, or as many as
   give three digits near 0% or 100%. Each is rounded by itself, so they may not add up to 100.
-- A broken marker, or one that names no chest, stops `set` and `publish`. Markers count inside code
-  blocks too, but not straight after a backtick.
+- A broken marker, or one that names no chest, stops `set`, `tune` and `publish`. Markers count
+  inside code blocks too, but not straight after a backtick.
 - Hidden files and folders are ignored. A table or a page that isn't UTF-8 is an error.
 - No symbolic link is followed. One is an error if it's named `.loot`, leads out of the folder, or
   shows a page or a folder that isn't read by its own name. Any other is skipped with a warning.

@@ -8,7 +8,7 @@ import ./fraction { Fraction }
 import ./outcomes { Drop, entry_drop, prize_drop, table_drop }
 import ./source { Place, Replacement, Source }
 import ./spelling
-import ./syntax { Entry, Table, Weight }
+import ./syntax { Entry, Subject, Table, Weight }
 
 pub type Loot {
   pub readonly files: List<Source>,
@@ -52,7 +52,31 @@ pub fn Loot.parse(files: [Source]) -> Loot {
   spelling.check_names(tables)
   positions = index_names(tables)
   draws = link(tables, positions)
-  Loot { files, tables, positions, draws, parents_first: sort(tables, positions, draws) }
+  parents_first = sort(tables, positions, draws)
+  for at, table in tables {
+    if not table.targets.is_empty() { check_targets(table, subjects_drawn(at, tables, draws)) }
+  }
+
+  Loot { files, tables, positions, draws, parents_first }
+}
+
+fn check_targets(chest: Table, drawn: Set<Subject>) {
+  var places = Map<Subject, Place>()
+  for target in chest.targets {
+    if not drawn.has(target.subject) {
+      fail target.place.mistake("{chest.name} never draws \"{target.subject}\"")
+    }
+
+    if places.get(target.subject) is some(first) {
+      fail target.place.mistake("\"{target.subject}\" already has a target at {first}")
+    }
+
+    places[target.subject] = target.place
+  }
+}
+
+fn subjects_drawn(chest: Size, tables: [Table], draws: Graph) -> Set<Subject> {
+  Set.of(draws.reachable([chest]).flat_map(at => tables[at].entries.map(entry => entry.subject())))
 }
 
 fn sort(tables: [Table], positions: Map<Text, Size>, draws: Graph) -> List<Size> {

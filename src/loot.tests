@@ -105,3 +105,13 @@ test "names that a person can tell apart are different prizes" {
   loot = loot_of("[chest A]\n" + names.map(name => "{name} = 1\n").join(""))
   expect loot.odds(0).size == names.size
 }
+
+test "a target names something that its chest draws, and only once" {
+  game = "[chest C]\nHat = 1\n[table B]\nEgg = 1\nB = 1\n[chest A]\n-> B = 1\n"
+  expect mistake_in(game + "target Egg: 1%\ntarget B: 1%\ntarget -> B: 1%") == "no mistake"
+  expect mistake_in(game + "target -> B: 1%\ntarget ->B: 1%")
+    == `a.loot:9: "-> B" already has a target at a.loot:8`
+
+  subject = each("Hat", "egg", "Egg\u{a0}", "-> Egg", "-> C", "-> A")
+  expect mistake_in(game + "target {subject}: 1%") == "a.loot:8: A never draws \"{subject}\""
+}

@@ -1,7 +1,6 @@
 import cli
 import io
 import ./folder { Files }
-import ./fraction { whole }
 import ./journal
 import ./loot { Loot }
 import ./pages
@@ -43,8 +42,7 @@ type Command =
   | set(chest: Text, prize: Text, odds: Target, Tuning)
   | publish(Publish)  // refresh the odds paragraphs from the tables
 
-type Target = percent.Typed
-  where not it.odds.is_zero() and it.odds.is_below(whole(1)), "must be above 0% and below 100%"
+type Target = percent.Typed where percent.is_uncertain(it.odds), "must be above 0% and below 100%"
 
 data Tuning {
   tolerance: percent.Typed?,  // how far off the odds may be, as in 0.05% (default: a 200th of them)
@@ -110,7 +108,7 @@ fn run(path: Path, command: Command) -> Text {
     :show(some(name)) => report.odds_of_chests(loot, [loot.chest_named(name)])
     :show(none) => report.odds_of_chests(loot, loot.chests())
     :set(chest, prize, target, options) => {
-      tolerance = options.tolerance?.odds else tuner.default_tolerance(target.odds)
+      tolerance = options.tolerance?.odds else percent.default_tolerance(target.odds)
       goal = Goal { chest: loot.chest_named(chest), prize, odds: target.odds, tolerance }
       set(root, files, loot, goal, options.dry_run)
     }

@@ -36,6 +36,9 @@ fn parse_percentage(number: Str) -> Fraction? {
   Fraction(try Nat.parse_decimal(units + decimals), steps_in_certainty(decimals.size))
 }
 
+// Only such odds can be asked for.
+pub fn is_uncertain(odds: Fraction) -> Bool { not odds.is_zero() and odds.is_below(whole(1)) }
+
 // What a figure says: the odds are `steps` out of `certainty`, or about that.
 pub spec data Reading { is_rounded: Bool, steps: Int, certainty: Int }
 
@@ -147,3 +150,10 @@ fn with_decimal_point(steps: Nat, places: Size) -> Text {
 fn steps_in_certainty(places: Size) -> Nat { power_of_ten(places + 2) }
 
 fn power_of_ten(exponent: Size) -> Nat { Nat.from_u64(10).pow(exponent) }
+
+// A 200th of the chance to win, or of the chance to lose if that's smaller. A fixed margin would
+// swamp a very rare prize.
+pub fn default_tolerance(odds: Fraction) -> Fraction {
+  rarer = if odds.is_below(fraction.ratio(1, 2)) { odds } else { odds.complement() }
+  rarer.times(fraction.ratio(1, 200))
+}

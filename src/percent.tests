@@ -39,3 +39,8 @@ test "what's shown is within a 200th of the chance to win, and of the chance to 
   expect not odds.is_below(magnified_error)
   expect not odds.complement().is_below(magnified_error)
 }
+
+test "the default tolerance suits both rare and common prizes" {
+  expect default_tolerance(ratio(2, 100)) == ratio(1, 10_000)
+  expect default_tolerance(ratio(98, 100)) == ratio(1, 10_000)
+}

@@ -6,6 +6,7 @@ import ./loot { Loot }
 import ./rules { Goal, Refusal }
 import ./samples { Row, Sketch, loot_of }
 import ./tuner
+import ./percent
 
 type PerMille = Int where 1 <= it <= 999
 
@@ -13,7 +14,7 @@ type PerMille = Int where 1 <= it <= 999
 const allowed_drift = 0.003
 
 fn retuned(text: Str, odds: Fraction, strictness: Int = 1) -> Loot {
-  tolerance = tuner.default_tolerance(odds).over(whole(strictness))
+  tolerance = percent.default_tolerance(odds).over(whole(strictness))
   goal = Goal { chest: 0, prize: "Egg", odds, tolerance }
   tuner.retune(loot_of(text), goal).after
 }

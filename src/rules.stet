@@ -72,14 +72,15 @@ pub type Retune {
     }
   }
 
-// The same tables have the same names, protections, entries, arrows and locks. The rules in these
-// spec functions are stated apart from the code that checks them, so that one slip can't change
-// both.
+// The same tables have the same names, protections, targets, entries, arrows and locks. The rules
+// in these spec functions are stated apart from the code that checks them, so that one slip can't
+// change both.
 spec fn has_same_structure(before: [Table], after: [Table]) -> Bool {
   before.size == after.size and every at, was in before {
     now = after[at]
     now.name == was.name
       and now.kind == was.kind
+      and now.targets == was.targets
       and now.entries.size == was.entries.size
       and every row, entry in was.entries {
         now.entries[row].name == entry.name
@@ -179,7 +180,10 @@ fn changes_only_free_weights(before: [Table], after: [Table]) -> Bool {
   }
 
   before.size == after.size and every at, table in before {
-    Table { ..after[at], entries: [] } == Table { ..table, entries: [] }
+    after[at].name == table.name
+      and after[at].kind == table.kind
+      and after[at].place == table.place
+      and after[at].targets == table.targets
       and table.entries.size == after[at].entries.size
       and every row, entry in table.entries { may_become(entry, after[at].entries[row]) }
   }

@@ -52,8 +52,9 @@ test "notices a locked weight that has moved" {
   expect not changes_only_free_weights(before, loot_of("[chest Box]\nEgg = 1").tables)
 }
 
-test "notices a name, an arrow, a lock or a protection that has changed" {
-  text = "[chest Box] protected\nEgg = 1 locked\n-> Rare = 9\n[table Rare]\nGems = 1"
+test "notices a name, an arrow, a lock, a protection or a target that has changed" {
+  text =
+    "[chest Box] protected\ntarget Egg: 2%\nEgg = 1 locked\n-> Rare = 9\n[table Rare]\nGems = 1"
   (was, now) = each(
     ("Box", "Bag"),
     ("Egg", "Eggs"),
@@ -61,6 +62,7 @@ test "notices a name, an arrow, a lock or a protection that has changed" {
     (" locked", ""),
     ("= 9", "= 9 locked"),
     (" protected", ""),
+    ("2%", "3%"),
     ("[table", "[chest"),
     ("Gems = 1", "Gems = 1\n[table More]\nGems = 1"),
   )

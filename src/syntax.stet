@@ -3,15 +3,24 @@
 //     [chest Gold Chest] protected
 //     Coins        = 70 locked  # A comment.
 //     -> Rare Gear = 5
+//     target Dragon Egg: 2% within 0.05%
 
 import unicode
+import ./fraction { Fraction }
+import ./percent
 import ./source { Line, Place, Source, Span }
 
 pub type Weight = Int where it >= 1
 
 pub type Kind = plain | chest | protected_chest
 
-pub data Table { name: Text, kind: Kind, place: Place, entries: List<Entry> = [] }
+pub data Table {
+  name: Text,
+  kind: Kind,
+  place: Place,
+  entries: List<Entry> = [],
+  targets: List<Target> = [],
+}
 
 pub data Entry {
   name: Text,
@@ -21,6 +30,20 @@ pub data Entry {
   place: Place,
   digits: Span,
 }
+
+// A prize, or a table to draw from.
+pub data Subject { name: Text, is_table: Bool = false }
+
+pub Subject is Shown {
+  fn text(self) -> Text {
+    if @is_table { "-> {@name}" } else { @name }
+  }
+}
+
+// The odds that a chest is meant to give.
+pub data Target { subject: Subject, odds: Fraction, tolerance: Fraction, place: Place }
+
+pub fn Entry.subject(self) -> Subject { Subject { name: @name, is_table: @is_table } }
 
 pub fn Table.is_chest(self) -> Bool { @kind is not :plain }
 
@@ -57,6 +80,12 @@ pub fn parse(file: Source) -> List<Table> {
 
     if code.trim().strip_prefix("[") is some(heading) {
       tables.push(parse_heading(heading, line.place))
+    } else if not code.has('=') and code.words().first() == "target" {
+      if tables.is_empty() or not tables[tables.size - 1].is_chest() {
+        fail line.place.mistake("a target has to be under a chest's heading")
+      }
+
+      tables[tables.size - 1].targets.push(parse_target(code, line.place))
     } else {
       if tables.is_empty() { fail line.place.mistake(heading_help) }
       tables[tables.size - 1].entries.push(parse_entry(code, line))
@@ -132,6 +161,39 @@ fn parse_entry(code: Str, line: Line) -> Entry {
     place,
     digits: Span { start, end: start + digits.size },
   }
+}
+
+const target_help = "expected target NAME: ODDS, and then only \"within MARGIN\" or a comment"
+
+fn parse_target(code: Str, place: Place) -> Target {
+  (label, some(value)) =
+    code.trim().trim_prefix("target").trim().cut_last(':') else fail place.mistake(target_help)
+  words = value.words().list()
+  if words is not [_] | [_, "within", _] { fail place.mistake(target_help) }
+
+  odds = parse_odds(words[0], place)
+  if not percent.is_uncertain(odds) {
+    fail place.mistake("a target must be above 0% and below 100%")
+  }
+
+  Target {
+    subject: Subject {
+      name: parse_name(label.trim_prefix("->"), place),
+      is_table: label.starts_with("->"),
+    },
+    odds,
+    tolerance: if words.get(2) is some(margin) {
+      parse_odds(margin, place)
+    } else {
+      percent.default_tolerance(odds)
+    },
+    place,
+  }
+}
+
+fn parse_odds(text: Str, place: Place) -> Fraction {
+  percent.parse(text)
+    else fail place.mistake("expected a percentage or a fraction, such as 2% or 1/50")
 }
 
 fn parse_weight(digits: Str) -> Weight? { Weight.of(try digits.parse_digits(10)) }

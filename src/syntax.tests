@@ -1,3 +1,5 @@
+import ./fraction { ratio }
+
 fn parse_text(text: Str) -> List<Table> { parse(Source { path: "a.loot", text }) }
 
 fn mistake_in(text: Str) -> Text {
@@ -105,4 +107,54 @@ test "wherever a heading says protected, the chest is, or the heading is refused
 test "a name may have brackets, or a word that only resembles the keyword" {
   name = each("Box [Rare]", "Protected Vault", "unprotected box", "protected_vault")
   expect parse_text("[chest {name}]\nB = 1")[0].name == name
+}
+
+test "reads targets anywhere under a chest's heading" {
+  chest = parse_text("""
+    [chest Gold]
+    target Egg: Red: 2%  # odds = headline
+    target Dummy: 1% = 5
+    \ttarget\t->Rare Gear :1/10  within\t0.05%\r
+    target target: 99% within 0
+    """)[0]
+
+  expect chest.entries.map(entry => entry.name) == ["target Dummy: 1%"]
+  expect chest.targets.map(each => ("{each.subject}", each.odds, each.tolerance, each.place.line))
+    == [
+      ("Egg: Red", ratio(1, 50), ratio(1, 10_000), 2),
+      ("-> Rare Gear", ratio(1, 10), ratio(1, 2000), 4),
+      ("target", ratio(99, 100), ratio(0, 1), 5),
+    ]
+}
+
+test "a malformed target gives its line" {
+  rest = each(
+    "",
+    "B",
+    "B 2%",
+    "B:",
+    ": 2%",
+    "->: 2%",
+    "B: 2",
+    "B: 0",
+    "B: 0%",
+    "B: 100%",
+    "B: 3/2",
+    "B: 1/0",
+    "B: -2%",
+    "B: 2% within",
+    "B: 2% within 1",
+    "B: 2% near 1%",
+    "B: 2% within 1% locked",
+  )
+  expect mistake_in("[chest A]\nB = 1\ntarget {rest}").starts_with("a.loot:3: ")
+}
+
+test "a target has to be under a chest" {
+  expect mistake_in("{each("", "[table A]")}\ntarget B: 2%\nB = 1")
+    == "a.loot:2: a target has to be under a chest's heading"
+}
+
+test "no target makes it panic" (name: Text, odds: Text) {
+  _ = mistake_in("[chest A]\ntarget {name}:{odds}")
 }

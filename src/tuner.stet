@@ -10,6 +10,7 @@ import ./routes { Routes }
 import ./rules { Goal, Retune }
 import ./search
 import ./syntax { Weight }
+import ./percent
 
 // A float holds about 15 digits, so a table gains nothing from being scaled up further.
 const max_digits = 15
@@ -21,13 +22,6 @@ pub data UnknownPrize { chest: Text, prize: Text }
 
 pub UnknownPrize is Shown {
   fn text(self) -> Text { "{@chest} has no prize named \"{@prize}\"" }
-}
-
-// A 200th of the chance to win, or of the chance to lose if that's smaller. A fixed margin would
-// swamp a very rare prize.
-pub fn default_tolerance(odds: Fraction) -> Fraction {
-  rarer = if odds.is_below(ratio(1, 2)) { odds } else { odds.complement() }
-  rarer.times(ratio(1, 200))
 }
 
 pub fn retune(loot: Loot, goal: Goal) -> Retune {
@@ -73,7 +67,7 @@ fn best_changes(loot: Loot, goal: Goal, routes: Routes) -> Changes {
 // this also looks for weights that merely come near, and has one table make up the difference
 // exactly.
 fn with_exact_finish(loot: Loot, goal: Goal, routes: Routes, rounded: Candidate) -> Candidate {
-  loose = Goal { ..goal, tolerance: default_tolerance(goal.odds).times(ratio(1, 10)) }
+  loose = Goal { ..goal, tolerance: percent.default_tolerance(goal.odds).times(ratio(1, 10)) }
   if not goal.tolerance.is_below(loose.tolerance) { return rounded }
 
   near = best_of(rounded_candidates(loot, loose, routes), loose).changes

@@ -5,18 +5,13 @@ import ./rules { Refusal }
 import ./samples { Sketch, SmallWeight, loot_of }
 
 fn egg_goal(odds: Fraction, tolerance: Fraction? = none) -> Goal {
-  Goal { chest: 0, prize: "Egg", odds, tolerance: tolerance else default_tolerance(odds) }
+  Goal { chest: 0, prize: "Egg", odds, tolerance: tolerance else percent.default_tolerance(odds) }
 }
 
 // Retunes Egg in a chest that begins with these entries, and returns all the weights.
 fn tuned(entries: Str, odds: Str, tolerance: Str = "default") -> List<Int> {
   goal = egg_goal(percent.parse(odds) else panic("valid odds"), percent.parse(tolerance))
   samples.weights(retune(loot_of("[chest Box]\n{entries}"), goal).after)
-}
-
-test "the default tolerance suits both rare and common prizes" {
-  expect default_tolerance(ratio(2, 100)) == ratio(1, 10_000)
-  expect default_tolerance(ratio(98, 100)) == ratio(1, 10_000)
 }
 
 test "changes only the prize's weight, if that's close enough" {

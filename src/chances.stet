@@ -5,7 +5,7 @@ part proofs/chances
 import big { Nat }
 import ./fraction { Fraction, whole }
 import ./outcomes { Drop, entry_drop, table_drop }
-import ./syntax { Entry, Table }
+import ./syntax { Entry, Subject, Table }
 
 // The chance of having come to each prize, and to each table that's yet to be drawn from.
 pub type Chances { tables: Map<Text, Fraction>, pub readonly prizes: Map<Text, Fraction> }
@@ -21,6 +21,12 @@ pub spec fn Progress.leading_to(self, drop: Drop) -> Int { outcomes.leading(@don
 
 pub spec fn Chances.of(self, drop: Drop) -> Fraction? {
   if drop.is_table { @tables.get(drop.name) } else { @prizes.get(drop.name) }
+}
+
+pub fn Chances.get(self, subject: Subject) -> Fraction? {
+  claim result == @of(Drop { is_table: subject.is_table, name: subject.name })
+
+  if subject.is_table { @tables.get(subject.name) } else { @prizes.get(subject.name) }
 }
 
 pub spec fn Chances.are_true(self, progress: Progress) -> Bool {

@@ -36,7 +36,13 @@ fn most_digits(tables: [List<Nat>]) -> Int {
 
 fn check_digits(sketch: Sketch, target: Fraction) {
   odds = sketch.odds(0, "Egg")
-  goal = Goal { chest: 0, prize: "Egg", odds: target, tolerance: percent.default_tolerance(target) }
+  goal = Goal {
+    chest: 0,
+    subject: samples.egg,
+    odds: target,
+    tolerance: percent.default_tolerance(target),
+  }
+
   if odds == whole(0) or odds == whole(1) or goal.accepts(odds) { return }
 
   after = tuner.retune(loot_of(sketch.text()), goal).after

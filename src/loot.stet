@@ -4,7 +4,7 @@ part proofs/loot
 
 import graph { Graph }
 import ./chances { Chances, Progress }
-import ./fraction { Fraction }
+import ./fraction { Fraction, whole }
 import ./outcomes { Drop, entry_drop, prize_drop, table_drop }
 import ./source { Place, Replacement, Source }
 import ./spelling
@@ -263,8 +263,36 @@ pub proof fn wins_follow_the_weights(loot: Loot, prize: Text) {
   }
 }
 
-// Adds up every route from a chest to each prize. Routes can be far too many to list, so this
-// visits each table once, with the whole chance of getting there.
+// The tables whose dice decide whether an opening comes to the subject. For a table, they're the
+// ones before it, which include all that draw from it.
+spec fn Loot.dice_for(self, subject: Subject) -> [Table] {
+  if subject.is_table and @step_of(subject.name) is some(step) {
+    @in_order()[..step]
+  } else {
+    @in_order()
+  }
+}
+
+fn Loot.step_of(self, table: Str) -> Size? {
+  @parents_first.find_where(at => @tables[at].name == table)
+}
+
+// How many equally likely outcomes those dice have.
+pub spec fn Loot.rolls(self, subject: Subject) -> Int {
+  claim result > 0
+
+  outcomes.count(@dice_for(subject))
+}
+
+// In how many of them this drop comes to the subject. For a prize, these are its `wins`.
+pub spec fn Loot.hits(self, from: Drop, subject: Subject) -> Int {
+  outcomes.leading(@dice_for(subject), from, Drop {
+    is_table: subject.is_table,
+    name: subject.name,
+  })
+}
+
+// Adds up every route from a chest to each prize.
 pub fn Loot.odds(self, chest: Size) -> Odds {
   require chest < @tables.size
   claim every prize: Text {
@@ -273,6 +301,34 @@ pub fn Loot.odds(self, chest: Size) -> Odds {
 
   // The odds add up to 1.
   claim result.keys().sum(prize => @wins(table_drop(@tables[chest]), prize)) == @outcome_count()
+
+  found = @chances_after(chest, @parents_first.size)
+  prove @in_order()[..@parents_first.size] == @in_order()
+  prove every prize: Text { found.prizes.get(prize) == found.of(prize_drop(prize)) }
+  odds = likeliest_first(found.prizes)
+  proof all_outcomes_are_listed(self, chest, odds)
+  odds
+}
+
+// The chance that opening the chest gives that prize, or draws from that table.
+pub fn Loot.chance(self, chest: Size, subject: Subject) -> Fraction {
+  require chest < @tables.size
+  claim result.equals(@hits(table_drop(@tables[chest]), subject), @rolls(subject))
+
+  steps = if subject.is_table and @step_of(subject.name) is some(step) {
+    step
+  } else {
+    @parents_first.size
+  }
+
+  @chances_after(chest, steps).get(subject) else whole(0)
+}
+
+// Opens a chest as far as the first `steps` tables. Routes can be far too many to list, so this
+// visits each table once, with the whole chance of getting there.
+fn Loot.chances_after(self, chest: Size, steps: Size) -> Chances {
+  require chest < @tables.size, steps <= @parents_first.size
+  claim result.are_true(Progress { start: table_drop(@tables[chest]), done: @in_order()[..steps] })
 
   is_reached = @draws.reached([chest])
   prove is_reached[chest]
@@ -284,7 +340,7 @@ pub fn Loot.odds(self, chest: Size) -> Odds {
 
   spec start = table_drop(@tables[chest])
   var so_far = Chances.at(@tables[chest])
-  for step, at in @parents_first {
+  for step, at in @parents_first[..steps] {
     // The chances are true so far, and the chest never comes to a table that's skipped.
     invariant so_far.are_true(Progress { start, done: @in_order()[..step] })
     invariant every each, table in @tables {
@@ -300,10 +356,7 @@ pub fn Loot.odds(self, chest: Size) -> Odds {
     }
   }
 
-  prove every prize: Text { so_far.prizes.get(prize) == so_far.of(prize_drop(prize)) }
-  odds = likeliest_first(so_far.prizes)
-  proof all_outcomes_are_listed(self, chest, odds)
-  odds
+  so_far
 }
 
 fn likeliest_first(odds: Odds) -> Odds {

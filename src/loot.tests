@@ -28,6 +28,17 @@ test "the odds are those of following each route in turn" (sketch: Sketch) {
   }
 }
 
+test "a tier's chance counts every route to it, as a prize's does" (sketch: Sketch) {
+  loot = loot_of(sketch.text())
+  for chest in loot.chests() {
+    expect loot.chance(chest, samples.egg) == sketch.odds(chest, "Egg")
+    for tier in chest + 1..4 {
+      expect loot.chance(chest, Subject { name: "T{tier}", is_table: true })
+        == sketch.tier_odds(chest, tier)
+    }
+  }
+}
+
 test "a prize can share a table's name" {
   odds = loot_of("[chest Box]\nGems = 1\n-> Gems = 1\n[table Gems]\nRuby = 1").odds(0)
   expect odds.get("Gems") == ratio(1, 2) and odds.get("Ruby") == ratio(1, 2)

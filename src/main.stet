@@ -9,6 +9,7 @@ import ./report
 import ./rules { Goal }
 import ./saving { Plan }
 import ./source
+import ./syntax { Subject }
 import ./tuner
 
 // Only the journal writes. Opening the folder and locking it change nothing.
@@ -40,6 +41,7 @@ type Command =
   | show(chest: Text?)  // print the exact odds of one chest, or of all
   // give a prize these odds, as in 2% or 1/50
   | set(chest: Text, prize: Text, odds: Target, Tuning)
+  | targets           // print each written target, and fail if any is missed
   | publish(Publish)  // refresh the odds paragraphs from the tables
 
 type Target = percent.Typed where percent.is_uncertain(it.odds), "must be above 0% and below 100%"
@@ -65,9 +67,11 @@ StalePages is Shown {
   fn text(self) -> Text { "the odds are out of date in {@paths.join(", ")}" }
 }
 
+data Reply { text: Text, exit_code: u8 = 0 }
+
 fn main() -> u8 {
   options = cli.read<Options>("retune") catch e { return cli.report(e) }
-  output = run(options.folder.path(), options.command) catch e {
+  reply = run(options.folder.path(), options.command) catch e {
     io.print_error("retune: {e}")
     return match e {
       rules.Refusal(_) | StalePages(_) => 1
@@ -76,23 +80,23 @@ fn main() -> u8 {
     }
   }
 
-  Console.print(output.trim_end())
-  0
+  Console.print(reply.text.trim_end())
+  reply.exit_code
 }
 
-// Returns what to print.
-fn run(path: Path, command: Command) -> Text {
+fn run(path: Path, command: Command) -> Reply {
   // A retune aims at what the command line asked for.
   claim before tuner.retune(loot, goal) {
     command is :set(chest, prize, target, options)
       and goal.chest < loot.tables.size
       and loot.tables[goal.chest].name == chest
-      and goal.prize == prize
+      and goal.subject == Subject { name: prize }
       and goal.odds == target.odds
       and if options.tolerance is some(asked) { goal.tolerance == asked.odds }
   }
 
   claim if command is :show(_)
+      | :targets
       | :set(_, _, _, Tuning { dry_run: true, .. })
       | :publish(Publish { check: true }) {
     journal.commit never called
@@ -104,16 +108,39 @@ fn run(path: Path, command: Command) -> Text {
 
   files = folder.read(root, path)
   loot = Loot.parse(files.tables)
-  match command {
+  text = match command {
     :show(some(name)) => report.odds_of_chests(loot, [loot.chest_named(name)])
     :show(none) => report.odds_of_chests(loot, loot.chests())
     :set(chest, prize, target, options) => {
       tolerance = options.tolerance?.odds else percent.default_tolerance(target.odds)
-      goal = Goal { chest: loot.chest_named(chest), prize, odds: target.odds, tolerance }
+      goal = Goal {
+        chest: loot.chest_named(chest),
+        subject: Subject { name: prize },
+        odds: target.odds,
+        tolerance,
+      }
+
       set(root, files, loot, goal, options.dry_run)
     }
+    :targets => return list_targets(loot)
     :publish(options) => publish(root, files, loot, options.check)
   }
+
+  Reply { text }
+}
+
+fn list_targets(loot: Loot) -> Reply {
+  goals = rules.written_goals(loot)
+  if goals.is_empty() { return Reply { text: "No targets." } }
+
+  var reply = Reply { text: "" }
+  for goal in goals {
+    odds = goal.odds_in(loot)
+    reply.text += report.standing(loot, goal, odds)
+    if not goal.accepts(odds) { reply.exit_code = 1 }
+  }
+
+  reply
 }
 
 fn set(root: io.Folder, files: Files, loot: Loot, goal: Goal, is_dry_run: Bool) -> Text {

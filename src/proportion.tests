@@ -15,7 +15,7 @@ const allowed_drift = 0.003
 
 fn retuned(text: Str, odds: Fraction, strictness: Int = 1) -> Loot {
   tolerance = percent.default_tolerance(odds).over(whole(strictness))
-  goal = Goal { chest: 0, prize: "Egg", odds, tolerance }
+  goal = Goal { chest: 0, subject: samples.egg, odds, tolerance }
   tuner.retune(loot_of(text), goal).after
 }
 
@@ -169,7 +169,7 @@ test "if the chest has no lock and a prize of its own, exact odds cost next to n
     // The chest's entries can make up for a miss of this size by moving about as much.
     odds = ratio(1 + rng.below(300), 1000)
     near = retuned(sketch.text(), odds, strictness: 100) catch Refusal(_) { continue }
-    goal = Goal { chest: 0, prize: "Egg", odds, tolerance: whole(0) }
+    goal = Goal { chest: 0, subject: samples.egg, odds, tolerance: whole(0) }
     exact = tuner.retune(loot_of(sketch.text()), goal).after
     expect drift(sketch, exact) < drift(sketch, near) + allowed_drift
       or free_drift(sketch, exact) < free_drift(sketch, near) - allowed_drift

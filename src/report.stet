@@ -1,10 +1,11 @@
 // What the commands print.
 
 import unicode
+import ./fraction { Fraction }
 import ./journal { Edit }
 import ./loot { Loot }
 import ./percent
-import ./rules { Retune }
+import ./rules { Goal, Retune }
 
 pub fn odds_of_chests(loot: Loot, chests: [Size]) -> Text {
   chests.map(chest => odds_of_chest(loot, chest)).join("\n")
@@ -20,10 +21,15 @@ fn odds_of_chest(loot: Loot, chest: Size) -> Text {
   )
 }
 
+pub fn standing(loot: Loot, goal: Goal, odds: Fraction) -> Text {
+  verdict = if goal.accepts(odds) { "met" } else { "missed" }
+  "{goal.title(loot)}: {percent.show(odds)}, target {percent.show(goal.odds)}, {verdict}\n"
+}
+
 pub fn retune(change: Retune, published: Set<Size>) -> Text {
   goal = change.goal
   tables = change.before.tables
-  subject = "{goal.prize} in {tables[goal.chest].name}"
+  subject = goal.title(change.before)
   odds = goal.odds_in(change.after)
   outcome = "{percent.show(odds)} (exactly {odds})"
   if change.changed_chests.is_empty() {

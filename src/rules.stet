@@ -3,20 +3,55 @@
 
 part proofs/rules
 
-import ./fraction { Fraction, whole }
+import ./fraction { Fraction }
 import ./loot { Loot }
 import ./outcomes { Drop, table_drop }
 import ./percent
-import ./syntax { Entry, Table }
+import ./source { Place }
+import ./syntax { Entry, Subject, Table, Target }
 
-// `chest` is a position in the Loot's tables.
-pub data Goal { chest: Size, prize: Text, odds: Fraction, tolerance: Fraction }
+// A written target, or the request that `set` was given.
+pub data Goal {
+  chest: Size,  // A position in the Loot's tables.
+  subject: Subject,
+  odds: Fraction,
+  tolerance: Fraction,
+  place: Place? = none,  // A request has none.
+}
+
+// Every target, by file and then line.
+pub fn written_goals(loot: Loot) -> List<Goal> {
+  claim every at, table in loot.tables {
+    every target in table.targets {
+      any goal in result { goal.stands_for(at, target) }
+    }
+  }
+
+  var goals = List<Goal>()
+  for chest, table in loot.tables {
+    for target in table.targets {
+      Target { subject, odds, tolerance, place } = target
+      goals.push(Goal { chest, subject, odds, tolerance, place })
+    }
+  }
+
+  goals
+}
+
+pub spec fn Goal.stands_for(self, chest: Int, target: Target) -> Bool {
+  @chest == chest
+    and @subject == target.subject
+    and @odds == target.odds
+    and @tolerance == target.tolerance
+}
+
+pub fn Goal.title(self, loot: Loot) -> Text { "{@subject} in {loot.tables[@chest].name}" }
 
 pub fn Goal.odds_in(self, loot: Loot) -> Fraction {
   claim @chest < loot.tables.size
-    and result.equals(loot.wins(table_drop(loot.tables[@chest]), @prize), loot.outcome_count())
+    and result.equals(loot.hits(table_drop(loot.tables[@chest]), @subject), loot.rolls(@subject))
 
-  loot.odds(@chest).get(@prize) else whole(0)
+  loot.chance(@chest, @subject)
 }
 
 // Whether `wins` out of `count` is within the tolerance.
@@ -36,7 +71,7 @@ pub type Refusal = misses(goal: Goal, closest: Fraction) | alters_protected(ches
 pub Refusal is Shown {
   fn text(self) -> Text {
     reason = match self {
-      :misses(goal, closest) => "found no weights that put {goal.prize} within "
+      :misses(goal, closest) => "found no weights that put {goal.subject} within "
         + "{percent.show(goal.tolerance)} of {percent.show(goal.odds)}. "
         + "The closest gave {percent.show(closest)}"
       :alters_protected(chests) =>
@@ -61,8 +96,8 @@ pub type Retune {
   // The prize's true odds are within the tolerance.
   claim @goal.chest < @after.tables.size
     and @goal.is_met_by(
-      @after.wins(table_drop(@after.tables[@goal.chest]), @goal.prize),
-      @after.outcome_count(),
+      @after.hits(table_drop(@after.tables[@goal.chest]), @goal.subject),
+      @after.rolls(@goal.subject),
     )
 
   // A chest's true odds have changed only if it's listed, and isn't protected.
@@ -138,8 +173,8 @@ pub fn approve(goal: Goal, before: Loot, after: Loot) -> Retune {
   proof met_by_true_odds(
     goal,
     reached,
-    after.wins(table_drop(after.tables[goal.chest]), goal.prize),
-    after.outcome_count(),
+    after.hits(table_drop(after.tables[goal.chest]), goal.subject),
+    after.rolls(goal.subject),
   )
   Retune { goal, before, after, changed_chests }
 }

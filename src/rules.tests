@@ -1,8 +1,8 @@
-import ./fraction { ratio }
+import ./fraction { ratio, whole }
 import ./samples { loot_of }
 
 fn egg_goal(odds: Fraction, tolerance: Fraction) -> Goal {
-  Goal { chest: 0, prize: "Egg", odds, tolerance }
+  Goal { chest: 0, subject: samples.egg, odds, tolerance }
 }
 
 fn game(egg: Int, coins: Int, mark: Str = "") -> Loot {

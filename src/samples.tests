@@ -5,6 +5,9 @@ import ./fraction { Fraction, ratio }
 import ./loot { Loot }
 import ./routes { Routes }
 import ./source { Source }
+import ./syntax { Subject }
+
+pub const egg = Subject { name: "Egg" }
 
 pub fn loot_of(text: Str) -> Loot { Loot.parse([Source { path: "a.loot", text }]) }
 
@@ -89,6 +92,20 @@ pub fn Sketch.leads_to(self, from: Int, to: Int) -> Bool {
 pub fn Sketch.egg_odds(self, at: Int, row: Row) -> Fraction {
   if row.child(at) is some(child) { return @odds(child, "Egg") }
   ratio(if row.prize() == "Egg" { 1 } else { 0 }, 1)
+}
+
+// The chance that a draw from one table comes to another, by each route in turn.
+pub fn Sketch.tier_odds(self, from: Int, to: Int) -> Fraction {
+  if from == to { return ratio(1, 1) }
+
+  total = @tables[from].sum(row => Int(row.weight))
+  var odds = ratio(0, 1)
+  for row in @tables[from] {
+    child = row.child(from) else continue
+    odds = odds.plus(ratio(row.weight, total).times(@tier_odds(child, to)))
+  }
+
+  odds
 }
 
 // Follows each route in turn, in plain integers.

@@ -34,8 +34,8 @@ pub fn retune(loot: Loot, goal: Goal) -> Retune {
   // Odds that are already within the tolerance change no weight.
   claim if succeeds and goal.accepts(goal.odds_in(loot)) { identical(result.after, loot) }
 
-  routes = Routes.find(loot, goal.chest, goal.prize)
-    else fail UnknownPrize { chest: loot.tables[goal.chest].name, prize: goal.prize }
+  routes = Routes.find(loot, goal.chest, goal.subject.name)
+    else fail UnknownPrize { chest: loot.tables[goal.chest].name, prize: goal.subject.name }
   proof loot.unchanged_is_allowed()
   if goal.accepts(goal.odds_in(loot)) { return rules.approve(goal, loot, loot) }
 

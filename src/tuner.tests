@@ -5,7 +5,12 @@ import ./rules { Refusal }
 import ./samples { Sketch, SmallWeight, loot_of }
 
 fn egg_goal(odds: Fraction, tolerance: Fraction? = none) -> Goal {
-  Goal { chest: 0, prize: "Egg", odds, tolerance: tolerance else percent.default_tolerance(odds) }
+  Goal {
+    chest: 0,
+    subject: samples.egg,
+    odds,
+    tolerance: tolerance else percent.default_tolerance(odds),
+  }
 }
 
 // Retunes Egg in a chest that begins with these entries, and returns all the weights.

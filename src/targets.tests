@@ -1,0 +1,71 @@
+// Runs the real main on games with written targets.
+
+import server/scenarios { CommandResult, read_file, run_command, write_file }
+import ./main
+
+fn with_game(text: Str, scene: fn()) {
+  scenarios.run(main.main, autostart: false, () => {
+    write_file("game/a.loot", text)
+    scene()
+  })
+}
+
+test "targets says which are met, and fails if any is missed" with scenarios {
+  game = """
+    [chest Gold]
+    target Egg: Red: 2%  # odds = headline
+    Coins = 83
+    target Dummy = 5
+    -> Rare = 10
+    -> Epic = 2
+    target -> Epic: 1/25 within 0
+    target Sword: 8.05% within 0.05%
+    [table Rare]
+    Sword = 4
+    -> Epic = 1
+    [table Epic]
+    Crown = 3
+    Egg: Red = 1
+    """
+  with_game(game, () => {
+    expect run_command("game targets") == CommandResult {
+      exit_code: 1,
+      stdout: """
+        Egg: Red in Gold: 1%, target 2%, missed
+        -> Epic in Gold: 4%, target 4%, met
+        Sword in Gold: 8%, target 8.05%, met
+
+        """,
+    }
+
+    expect run_command("game show").exit_code == 0 and run_command("game publish").exit_code == 0
+    expect read_file("game/a.loot") == game
+  })
+}
+
+test "targets goes by file, and passes if none is missed" with scenarios {
+  with_game("[table Rare]\nEgg = 1\nCoins = 2", () => {
+    expect run_command("game targets") == CommandResult { stdout: "No targets.\n" }
+
+    for (path, chest) in [("c", "A"), ("b/a", "B"), ("b", "C")] {
+      write_file("game/{path}.loot", "[chest {chest}]\n-> Rare = 1\ntarget Egg: 1/3")
+    }
+
+    lines = ["C", "B", "A"].map(chest => "Egg in {chest}: about 33.33%, target about 33.33%, met\n")
+    expect run_command("game targets") == CommandResult { stdout: lines.join("") }
+  })
+}
+
+test "a mistaken target stops every command" with scenarios {
+  with_game(
+    "[chest Gold]\nCoins = 9\nEgg = 1\ntarget -> Rare: 5%\n[table Rare]\nSword = 1\n",
+    () => {
+      for command in ["show", "targets", "publish", "set Gold Egg 2%"] {
+        expect run_command("game {command}") == CommandResult {
+          exit_code: 2,
+          stderr: "retune: a.loot:4: Gold never draws \"-> Rare\"\n",
+        }
+      }
+    },
+  )
+}

@@ -2,7 +2,7 @@
 
 import big { Nat }
 import ./fraction { Fraction, ratio, whole }
-import ./rules { Goal }
+import ./rules { Goal, Request }
 import ./samples { Sketch, loot_of }
 import ./tuner
 import ./percent
@@ -45,7 +45,7 @@ fn check_digits(sketch: Sketch, target: Fraction) {
 
   if odds == whole(0) or odds == whole(1) or goal.accepts(odds) { return }
 
-  after = tuner.retune(loot_of(sketch.text()), goal).after
+  after = tuner.retune(loot_of(sketch.text()), Request { goal }).after
   on_routes =
     [0, 1, 2, 3].filter(at => sketch.leads_to(0, at) and not sketch.odds(at, "Egg").is_zero())
   weights = on_routes.map(at => after.tables[at].entries.map(entry => whole(entry.weight)))

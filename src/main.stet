@@ -6,7 +6,7 @@ import ./loot { Loot }
 import ./pages
 import ./percent
 import ./report
-import ./rules { Goal }
+import ./rules { Goal, Request }
 import ./saving { Plan }
 import ./source
 import ./syntax { Subject }
@@ -86,8 +86,9 @@ fn main() -> u8 {
 
 fn run(path: Path, command: Command) -> Reply {
   // A retune aims at what the command line asked for.
-  claim before tuner.retune(loot, goal) {
+  claim before tuner.retune(loot, request) {
     command is :set(chest, prize, target, options)
+      and request.goal is some(goal)
       and goal.chest < loot.tables.size
       and loot.tables[goal.chest].name == chest
       and goal.subject == Subject { name: prize }
@@ -120,7 +121,7 @@ fn run(path: Path, command: Command) -> Reply {
         tolerance,
       }
 
-      set(root, files, loot, goal, options.dry_run)
+      set(root, files, loot, Request { goal }, options.dry_run)
     }
     :targets => return list_targets(loot)
     :publish(options) => publish(root, files, loot, options.check)
@@ -143,20 +144,20 @@ fn list_targets(loot: Loot) -> Reply {
   reply
 }
 
-fn set(root: io.Folder, files: Files, loot: Loot, goal: Goal, is_dry_run: Bool) -> Text {
+fn set(root: io.Folder, files: Files, loot: Loot, request: Request, is_dry_run: Bool) -> Text {
   proved require loot.files == files.tables
   claim if is_dry_run { journal.commit never called }
 
   // Both the tables and the pages come from the retune that was approved.
   claim before Plan.save(plan, _) {
     plan.files == files
-      and last tuner.retune(loot, goal) returned approved
+      and last tuner.retune(loot, request) returned approved
       and identical(plan.loot, approved.after)
   }
 
   claim if succeeds and not is_dry_run { Plan.save returned _ }
 
-  retune = tuner.retune(loot, goal)
+  retune = tuner.retune(loot, request)
   plan = Plan.of(files, retune.after)
   summary = report.retune(retune, pages.published_chests(files.pages, loot))
   if is_dry_run { return "{summary}\n{report.would_save(plan.edits)}" }

@@ -3,7 +3,7 @@
 import random
 import ./fraction { Fraction, ratio, whole }
 import ./loot { Loot }
-import ./rules { Goal, Refusal }
+import ./rules { Goal, Refusal, Request }
 import ./samples { Row, Sketch, loot_of }
 import ./tuner
 import ./percent
@@ -16,7 +16,7 @@ const allowed_drift = 0.003
 fn retuned(text: Str, odds: Fraction, strictness: Int = 1) -> Loot {
   tolerance = percent.default_tolerance(odds).over(whole(strictness))
   goal = Goal { chest: 0, subject: samples.egg, odds, tolerance }
-  tuner.retune(loot_of(text), goal).after
+  tuner.retune(loot_of(text), Request { goal }).after
 }
 
 fn text_of(sketch: Sketch, protects_t2: Bool) -> Text {
@@ -170,7 +170,7 @@ test "if the chest has no lock and a prize of its own, exact odds cost next to n
     odds = ratio(1 + rng.below(300), 1000)
     near = retuned(sketch.text(), odds, strictness: 100) catch Refusal(_) { continue }
     goal = Goal { chest: 0, subject: samples.egg, odds, tolerance: whole(0) }
-    exact = tuner.retune(loot_of(sketch.text()), goal).after
+    exact = tuner.retune(loot_of(sketch.text()), Request { goal }).after
     expect drift(sketch, exact) < drift(sketch, near) + allowed_drift
       or free_drift(sketch, exact) < free_drift(sketch, near) - allowed_drift
   }

@@ -27,21 +27,20 @@ pub fn standing(loot: Loot, goal: Goal, odds: Fraction) -> Text {
 }
 
 pub fn retune(change: Retune, published: Set<Size>) -> Text {
-  goal = change.goal
   tables = change.before.tables
-  subject = goal.title(change.before)
-  odds = goal.odds_in(change.after)
-  outcome = "{percent.show(odds)} (exactly {odds})"
-  if change.changed_chests.is_empty() {
-    return "{subject} is already within the tolerance, at {outcome}.\n"
+  opening = change.goals.map(goal => opening_line(change, goal)).join("")
+  weights = weight_rows(change)
+  if weights.is_empty() { return opening }
+
+  var sections: List<Text> = [opening, section("Weights", weights)]
+  targeted = Set.of(change.goals.map(goal => goal.chest))
+  for chest in targeted {
+    if change.changed_chests.has(chest) {
+      sections.push(section(tables[chest].name, odds_rows(change, chest)))
+    }
   }
 
-  var sections: List<Text> = [
-    "{subject}: {percent.show(goal.odds_in(change.before))} -> {outcome}\n",
-    section("Weights", weight_rows(change)),
-    section(tables[goal.chest].name, odds_rows(change, goal.chest)),
-  ]
-  others = change.changed_chests.filter(chest => chest != goal.chest)
+  others = change.changed_chests.filter(chest => not targeted.has(chest))
   for chest in others {
     sections.push(section("{tables[chest].name} changes too", odds_rows(change, chest)))
   }
@@ -55,6 +54,17 @@ pub fn retune(change: Retune, published: Set<Size>) -> Text {
   }
 
   sections.join("\n")
+}
+
+fn opening_line(change: Retune, goal: Goal) -> Text {
+  title = goal.title(change.before)
+  (was, now) = (goal.odds_in(change.before), goal.odds_in(change.after))
+  outcome = "{percent.show(now)} (exactly {now})"
+  if now == was {
+    return "{title} is already within the tolerance, at {outcome}.\n"
+  }
+
+  "{title}: {percent.show(was)} -> {outcome}\n"
 }
 
 fn weight_rows(change: Retune) -> List<List<Text>> {

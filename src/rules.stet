@@ -21,11 +21,7 @@ pub data Goal {
 
 // Every target, by file and then line.
 pub fn written_goals(loot: Loot) -> List<Goal> {
-  claim every at, table in loot.tables {
-    every target in table.targets {
-      any goal in result { goal.stands_for(at, target) }
-    }
-  }
+  claim covers_targets(result, loot.tables)
 
   var goals = List<Goal>()
   for chest, table in loot.tables {
@@ -38,7 +34,15 @@ pub fn written_goals(loot: Loot) -> List<Goal> {
   goals
 }
 
-pub spec fn Goal.stands_for(self, chest: Int, target: Target) -> Bool {
+spec fn covers_targets(goals: [Goal], tables: [Table]) -> Bool {
+  every at, table in tables {
+    every target in table.targets {
+      any goal in goals { goal.stands_for(at, target) }
+    }
+  }
+}
+
+spec fn Goal.stands_for(self, chest: Int, target: Target) -> Bool {
   @chest == chest
     and @subject == target.subject
     and @odds == target.odds
@@ -66,7 +70,36 @@ pub fn Goal.accepts(self, odds: Fraction) -> Bool {
   not @tolerance.is_below(odds.distance_to(@odds))
 }
 
-pub type Refusal = misses(goal: Goal, closest: Fraction) | alters_protected(chests: List<Text>)
+pub fn Goal.is_met_in(self, loot: Loot) -> Bool { @accepts(@odds_in(loot)) }
+
+// Whether the subject's true odds are within the tolerance.
+spec fn Goal.is_truly_met_in(self, loot: Loot) -> Bool {
+  @chest < loot.tables.size
+    and @is_met_by(loot.hits(table_drop(loot.tables[@chest]), @subject), loot.rolls(@subject))
+}
+
+// How a refusal names it.
+pub fn Goal.citation(self, loot: Loot) -> Text {
+  origin = if @place is some(place) { "{place}" } else { "requested" }
+  "{@title(loot)} within {percent.show(@tolerance)} of {percent.show(@odds)} ({origin})"
+}
+
+// What the command line asks for. `tune` has no goal of its own.
+pub data Request { goal: Goal? = none }
+
+pub fn Request.goals(self, loot: Loot) -> List<Goal> {
+  claim if @goal is some(own) { result.has(own) }
+  claim covers_targets(result, loot.tables)
+
+  var goals = List<Goal>()
+  if @goal is some(own) { goals.push(own) }
+  goals + written_goals(loot)
+}
+
+pub type Refusal =
+  | misses(goal: Goal, closest: Fraction)  // The game has no targets.
+  | misses_targets(citations: List<Text>)
+  | alters_protected(chests: List<Text>)
 
 pub Refusal is Shown {
   fn text(self) -> Text {
@@ -74,6 +107,8 @@ pub Refusal is Shown {
       :misses(goal, closest) => "found no weights that put {goal.subject} within "
         + "{percent.show(goal.tolerance)} of {percent.show(goal.odds)}. "
         + "The closest gave {percent.show(closest)}"
+      :misses_targets(citations) =>
+        "found no weights that meet every target. The best try missed " + citations.join(", ")
       :alters_protected(chests) =>
         "the only weights found would alter a protected chest: " + chests.join(", ")
     }
@@ -84,7 +119,8 @@ pub Refusal is Shown {
 
 // A change that has passed every rule. `changed_chests` are those whose odds differ.
 pub type Retune {
-  pub readonly goal: Goal,
+  pub readonly request: Request,
+  pub readonly goals: List<Goal>,
   pub readonly before: Loot,
   pub readonly after: Loot,
   pub readonly changed_chests: List<Size>,
@@ -93,12 +129,10 @@ pub type Retune {
   claim has_same_structure(@before.tables, @after.tables)
   claim keeps_locked_weights(@before.tables, @after.tables)
 
-  // The prize's true odds are within the tolerance.
-  claim @goal.chest < @after.tables.size
-    and @goal.is_met_by(
-      @after.hits(table_drop(@after.tables[@goal.chest]), @goal.subject),
-      @after.rolls(@goal.subject),
-    )
+  // The request and every written target are met, in true odds.
+  claim if @request.goal is some(own) { @goals.has(own) }
+  claim covers_targets(@goals, @before.tables)
+  claim every goal in @goals { goal.is_truly_met_in(@after) }
 
   // A chest's true odds have changed only if it's listed, and isn't protected.
   claim every at, table in @before.tables {
@@ -140,27 +174,36 @@ spec fn has_same_odds(before: Loot, after: Loot, chest: Drop) -> Bool {
   }
 }
 
-pub fn approve(goal: Goal, before: Loot, after: Loot) -> Retune {
+pub fn approve(request: Request, before: Loot, after: Loot) -> Retune {
   proved require before.differs_only_in_weights(after.files)
   claim if succeeds {
-    result.goal == goal and identical(result.before, before) and identical(result.after, after)
+    result.request == request
+      and identical(result.before, before)
+      and identical(result.after, after)
   }
 
-  claim if succeeds { goal.accepts(goal.odds_in(after)) }
+  claim if succeeds {
+    every goal in request.goals(before) { goal.is_met_in(after) }
+  }
 
   // It refuses for no other reason.
   claim if fails {
-    not goal.accepts(goal.odds_in(after)) or any at, table in before.tables {
-      table.kind is :protected_chest and before.odds(at) != after.odds(at)
-    }
+    (any goal in request.goals(before) { not goal.is_met_in(after) })
+      or any at, table in before.tables {
+        table.kind is :protected_chest and before.odds(at) != after.odds(at)
+      }
   }
 
   if not changes_only_free_weights(before.tables, after.tables) {
     panic("the tuner only moves unlocked weights")
   }
 
-  reached = goal.odds_in(after)
-  if not goal.accepts(reached) { fail Refusal.misses(goal, reached) }
+  goals = request.goals(before)
+  missed = missed_goals(goals, after)
+  if not missed.is_empty() {
+    if goals is [only] and only.place is none { fail Refusal.misses(only, only.odds_in(after)) }
+    fail Refusal.misses_targets(missed.map(goal => goal.citation(before)))
+  }
 
   changed_chests = chests_that_differ(before, after)
   altered = changed_chests.filter(chest => before.tables[chest].kind is :protected_chest)
@@ -170,13 +213,29 @@ pub fn approve(goal: Goal, before: Loot, after: Loot) -> Retune {
     fail Refusal.alters_protected(altered.map(chest => before.tables[chest].name))
   }
 
-  proof met_by_true_odds(
-    goal,
-    reached,
-    after.hits(table_drop(after.tables[goal.chest]), goal.subject),
-    after.rolls(goal.subject),
-  )
-  Retune { goal, before, after, changed_chests }
+  Retune { request, goals, before, after, changed_chests }
+}
+
+fn missed_goals(goals: [Goal], loot: Loot) -> List<Goal> {
+  claim if result.is_empty() {
+    every goal in goals { goal.is_truly_met_in(loot) }
+  }
+
+  claim every goal in result { goals.has(goal) and not goal.is_met_in(loot) }
+  claim every goal in goals { result.has(goal) or goal.is_met_in(loot) }
+
+  var missed = List<Goal>()
+  for goal in goals {
+    odds = goal.odds_in(loot)
+    if goal.accepts(odds) {
+      spec hits = loot.hits(table_drop(loot.tables[goal.chest]), goal.subject)
+      proof met_by_true_odds(goal, odds, hits, loot.rolls(goal.subject))
+    } else {
+      missed.push(goal)
+    }
+  }
+
+  missed
 }
 
 fn chests_that_differ(before: Loot, after: Loot) -> List<Size> {

@@ -5,6 +5,10 @@ fn egg_goal(odds: Fraction, tolerance: Fraction) -> Goal {
   Goal { chest: 0, subject: samples.egg, odds, tolerance }
 }
 
+fn egg_request(odds: Fraction, tolerance: Fraction) -> Request {
+  Request { goal: egg_goal(odds, tolerance) }
+}
+
 fn game(egg: Int, coins: Int, mark: Str = "") -> Loot {
   loot_of("""
     [chest Box]
@@ -21,25 +25,39 @@ test "the tolerance includes its ends, and nothing beyond them" {
   goal = egg_goal(ratio(3, 100), ratio(1, 100))
   expect goal.accepts(ratio(each(2, 3, 4), 100))
   expect not goal.accepts(ratio(each(1_999_999_999, 4_000_000_001), 100_000_000_000))
-  expect approve(goal, game(1, 99), game(5, 95)) fails Refusal.misses(_, _)
+  expect approve(Request { goal }, game(1, 99), game(5, 95)) fails Refusal.misses(_, _)
+}
+
+test "every written target has to be met, as well as the request" {
+  text = "[chest Box]\nEgg = 1\n-> Rare = 9\ntarget -> Rare: 90%\ntarget Gems: 80% within 10%\n[table Rare]\nGems = 1"
+  (before, after) = (loot_of(text), loot_of(text.replace("= 9", "= 4")))
+  request = egg_request(ratio(1, 5), whole(0))
+  expect approve(Request {}, before, before).goals.size == 2
+  expect approve(request, before, before) fails Refusal.misses_targets([
+    "Egg in Box within 0% of 20% (requested)",
+  ])
+  expect approve(request, before, after) fails Refusal.misses_targets([
+    "-> Rare in Box within 0.05% of 90% (a.loot:4)",
+  ])
 }
 
 test "lists every chest whose odds change" {
-  expect approve(egg_goal(ratio(1, 50), whole(0)), game(1, 99), game(2, 98)).changed_chests
+  expect approve(egg_request(ratio(1, 50), whole(0)), game(1, 99), game(2, 98)).changed_chests
     == [0, 1]
 }
 
 test "a protected chest's odds can't move by a hair" {
   before = game(1, Int.max_value(), "protected")
   after = game(1, Int.max_value() - 1, "protected")
-  expect approve(egg_goal(ratio(1, 2), whole(1)), before, after) fails Refusal.alters_protected([
+  expect approve(egg_request(ratio(1, 2), whole(1)), before, after) fails Refusal.alters_protected([
     "Crate",
   ])
 }
 
 test "protection is about odds, and not weights" {
   goal = egg_goal(ratio(1, 2), whole(0))
-  expect approve(goal, game(1, 1, "protected"), game(2, 2, "protected")).changed_chests.is_empty()
+  expect approve(Request { goal }, game(1, 1, "protected"), game(2, 2, "protected")).changed_chests
+    .is_empty()
 }
 
 test "notices a locked weight that has moved" {

@@ -69,3 +69,30 @@ test "a mistaken target stops every command" with scenarios {
     },
   )
 }
+
+test "set's report has a line for each target, and puts their chests first" with scenarios {
+  game = """
+    [chest Bag]
+    -> Box = 1
+    [chest Crate]
+    target -> Box: 50%
+    -> Box = 1
+    Hat = 1
+    [chest Box]
+    Egg = 1
+    Coins = 9
+    """
+  with_game(game, () => {
+    lines = run_command("game set Box Egg 25%").stdout.lines()
+    expect lines.filter(line => not line.is_empty() and not line.starts_with(" ")) == [
+      "Egg in Box: 10% -> 25% (exactly 1/4)",
+      "-> Box in Crate is already within the tolerance, at 50% (exactly 1/2).",
+      "Weights",
+      "Box",
+      "Crate",
+      "Bag changes too",
+      "No page has an odds paragraph for Bag, Crate, Box.",
+      "Saved a.loot.",
+    ]
+  })
+}

@@ -13,10 +13,14 @@ fn egg_goal(odds: Fraction, tolerance: Fraction? = none) -> Goal {
   }
 }
 
+fn egg_request(odds: Fraction, tolerance: Fraction? = none) -> Request {
+  Request { goal: egg_goal(odds, tolerance) }
+}
+
 // Retunes Egg in a chest that begins with these entries, and returns all the weights.
 fn tuned(entries: Str, odds: Str, tolerance: Str = "default") -> List<Int> {
   goal = egg_goal(percent.parse(odds) else panic("valid odds"), percent.parse(tolerance))
-  samples.weights(retune(loot_of("[chest Box]\n{entries}"), goal).after)
+  samples.weights(retune(loot_of("[chest Box]\n{entries}"), Request { goal }).after)
 }
 
 test "changes only the prize's weight, if that's close enough" {
@@ -59,7 +63,7 @@ test "asking for exact odds doesn't halve the prize's neighbors, if a table can 
   rare = "[table Rare]\nEgg = 50\nSword = 70 locked\nShield = 70 locked"
   before = loot_of("[chest Box]\nCoins = 700\nGems = 10\n-> Rare = 90\n{rare}")
   was = before.odds(0)
-  now = retune(before, egg_goal(ratio(1, 50), whole(0))).after.odds(0)
+  now = retune(before, egg_request(ratio(1, 50), whole(0))).after.odds(0)
   gain = now["Sword"].over(was["Sword"]).over(now["Coins"].over(was["Coins"]))
   expect (gain.to_float() - 1.0).abs() < 0.02
 }
@@ -93,7 +97,7 @@ test "a prize that's free to stay in proportion isn't dragged along with a held 
   common = "[table Common]\nCoins = 1\n-> Rare = 1\n{protected_rare}"
   odds = retune(
     loot_of("[chest Box]\nGems = 1\n-> Common = 1\n{common}"),
-    egg_goal(ratio(1, 1000)),
+    egg_request(ratio(1, 1000)),
   ).after.odds(0)
   expect odds["Gems"].over(odds["Coins"]).distance_to(whole(2)).is_below(ratio(6, 1000))
 }
@@ -113,7 +117,7 @@ test "with no locks, any odds are reached, and no other prize gains 0.3% on anot
   if sketch.odds(0, "Egg") == whole(0) or sketch.odds(0, "Egg") == whole(1) { return }
 
   goal = egg_goal(ratio(per_mille, 1000))
-  odds = retune(loot_of(sketch.text().replace(" locked", "")), goal).after.odds(0)
+  odds = retune(loot_of(sketch.text().replace(" locked", "")), Request { goal }).after.odds(0)
   if odds.get("Coins") is some(coins) and odds.get("Gems") is some(gems) {
     gain = coins.over(gems).over(sketch.odds(0, "Coins").over(sketch.odds(0, "Gems")))
     expect gain.distance_to(whole(1)).is_below(ratio(3, 1000))
@@ -128,7 +132,7 @@ test "with locks, a retune keeps them and everything but the digits, or is refus
 
   result = retune(
     loot_of(sketch.text()),
-    egg_goal(ratio(per_mille, 1000)),
+    egg_request(ratio(per_mille, 1000)),
   ) catch Refusal.misses(_, _) {
     return
   }
@@ -151,7 +155,7 @@ test "a protected chest keeps its odds, and every chest that doesn't is listed" 
   if sketch.odds(0, "Egg") == whole(0) { return }
 
   before = loot_of(sketch.text().replace("[chest T2]", "[chest T2] protected"))
-  result = retune(before, egg_goal(ratio(per_mille, 1000))) catch Refusal(_) { return }
+  result = retune(before, egg_request(ratio(per_mille, 1000))) catch Refusal(_) { return }
   for chest in 0..4 {
     is_same = result.after.odds(chest).all((prize, odds) => odds == sketch.odds(chest, prize))
     expect result.changed_chests.has(chest) == not is_same
@@ -185,6 +189,6 @@ test "in nested tables with locks, it reaches odds that other weights are known 
     odds = planted.odds(0, "Egg")
     if odds == whole(0) or odds == whole(1) { continue }
     goal = egg_goal(odds)
-    expect goal.accepts(goal.odds_in(retune(loot_of(sketch.text()), goal).after))
+    expect goal.accepts(goal.odds_in(retune(loot_of(sketch.text()), Request { goal }).after))
   }
 }

@@ -91,7 +91,5 @@ fn Chances.add(edit self, entry: Entry, share: Fraction) {
 fn total_weight(table: Table) -> Fraction {
   claim result.equals(outcomes.sides(table), 1)
 
-  var total = Nat.zero()
-  for entry in table.entries { total = total.add(Nat.from_u64(u64(entry.weight))) }
-  Fraction(total, Nat.from_u64(1))
+  Fraction(table.total(), Nat.from_u64(1))
 }

@@ -1,3 +1,4 @@
+import big { Nat }
 import cli
 import io
 import ./folder { Files }
@@ -46,8 +47,11 @@ type Command =
 
 type Target = percent.Typed where percent.is_uncertain(it.odds), "must be above 0% and below 100%"
 
+type MaxTotal = Nat where not it.is_zero(), "must be a positive whole number"
+
 data Tuning {
   tolerance: percent.Typed?,  // how far off the odds may be, as in 0.05% (default: a 200th of them)
+  max_total: MaxTotal?,       // the most that a changed table may total (default: 2147483647)
   dry_run: Bool,              // show the changes, and write nothing
 }
 
@@ -58,7 +62,7 @@ data Publish {
 Options is cli.Cli { folder as "FOLDER", command as "COMMAND" }
 
 Tuning is cli.Cli {
-  tolerance as "-t --tolerance MARGIN", dry_run as "-n --dry-run"
+  tolerance as "-t --tolerance MARGIN", max_total as "--max-total N", dry_run as "-n --dry-run"
 }
 
 data StalePages { paths: List<Text> }
@@ -88,6 +92,7 @@ fn run(path: Path, command: Command) -> Reply {
   // A retune aims at what the command line asked for.
   claim before tuner.retune(loot, request) {
     command is :set(chest, prize, target, options)
+      and request.max_total == (options.max_total else rules.default_max_total)
       and request.goal is some(goal)
       and goal.chest < loot.tables.size
       and loot.tables[goal.chest].name == chest
@@ -121,7 +126,13 @@ fn run(path: Path, command: Command) -> Reply {
         tolerance,
       }
 
-      set(root, files, loot, Request { goal }, options.dry_run)
+      set(
+        root,
+        files,
+        loot,
+        Request { goal, max_total: options.max_total else rules.default_max_total },
+        options.dry_run,
+      )
     }
     :targets => return list_targets(loot)
     :publish(options) => publish(root, files, loot, options.check)

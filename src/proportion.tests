@@ -1,5 +1,6 @@
 // How well a retune of Egg in T0 keeps the other entries in proportion, on drawn games.
 
+import big { Nat }
 import random
 import ./fraction { Fraction, ratio, whole }
 import ./loot { Loot }
@@ -13,10 +14,17 @@ type PerMille = Int where 1 <= it <= 999
 // NOTES.md says "about one part in a thousand".
 const allowed_drift = 0.003
 
-fn retuned(text: Str, odds: Fraction, strictness: Int = 1) -> Loot {
+const no_cap = Nat.from_u64(2).pow(100)
+
+fn retuned(
+  text: Str,
+  odds: Fraction,
+  strictness: Int = 1,
+  max_total: Nat = rules.default_max_total,
+) -> Loot {
   tolerance = percent.default_tolerance(odds).over(whole(strictness))
   goal = Goal { chest: 0, subject: samples.egg, odds, tolerance }
-  tuner.retune(loot_of(text), Request { goal }).after
+  tuner.retune(loot_of(text), Request { goal, max_total }).after
 }
 
 fn text_of(sketch: Sketch, protects_t2: Bool) -> Text {
@@ -93,7 +101,8 @@ test "one lock in each table costs no proportion, if the weights are large enoug
     if line.starts_with("[") or line.ends_with("locked") { "{line}" } else { "{line}000000000" }
   })
 
-  expect drift(sketch, retuned(large.join("\n"), ratio(per_mille, 1000))) < allowed_drift
+  expect drift(sketch, retuned(large.join("\n"), ratio(per_mille, 1000), max_total: no_cap))
+    < allowed_drift
 }
 
 test "around a protected chest, odds in reach are met and the free tables stay in proportion" (
@@ -170,7 +179,7 @@ test "if the chest has no lock and a prize of its own, exact odds cost next to n
     odds = ratio(1 + rng.below(300), 1000)
     near = retuned(sketch.text(), odds, strictness: 100) catch Refusal(_) { continue }
     goal = Goal { chest: 0, subject: samples.egg, odds, tolerance: whole(0) }
-    exact = tuner.retune(loot_of(sketch.text()), Request { goal }).after
+    exact = tuner.retune(loot_of(sketch.text()), Request { goal, max_total: no_cap }).after
     expect drift(sketch, exact) < drift(sketch, near) + allowed_drift
       or free_drift(sketch, exact) < free_drift(sketch, near) - allowed_drift
   }

@@ -3,6 +3,7 @@
 
 part proofs/rules
 
+import big { Nat }
 import ./fraction { Fraction }
 import ./loot { Loot }
 import ./outcomes { Drop, table_drop }
@@ -84,8 +85,11 @@ pub fn Goal.citation(self, loot: Loot) -> Text {
   "{@title(loot)} within {percent.show(@tolerance)} of {percent.show(@odds)} ({origin})"
 }
 
+// Many engines add up a table's weights in 32 bits.
+pub const default_max_total = Nat.from_u64(2_147_483_647)
+
 // What the command line asks for. `tune` has no goal of its own.
-pub data Request { goal: Goal? = none }
+pub data Request { goal: Goal? = none, max_total: Nat = default_max_total }
 
 pub fn Request.goals(self, loot: Loot) -> List<Goal> {
   claim if @goal is some(own) { result.has(own) }
@@ -99,6 +103,7 @@ pub fn Request.goals(self, loot: Loot) -> List<Goal> {
 pub type Refusal =
   | misses(goal: Goal, closest: Fraction)  // The game has no targets.
   | misses_targets(citations: List<Text>)
+  | exceeds_cap(max_total: Nat, tables: List<Text>)
   | alters_protected(chests: List<Text>)
 
 pub Refusal is Shown {
@@ -109,6 +114,8 @@ pub Refusal is Shown {
         + "The closest gave {percent.show(closest)}"
       :misses_targets(citations) =>
         "found no weights that meet every target. The best try missed " + citations.join(", ")
+      :exceeds_cap(max_total, tables) =>
+        "the only weights found would total more than {max_total} in " + tables.join(", ")
       :alters_protected(chests) =>
         "the only weights found would alter a protected chest: " + chests.join(", ")
     }
@@ -133,6 +140,11 @@ pub type Retune {
   claim if @request.goal is some(own) { @goals.has(own) }
   claim covers_targets(@goals, @before.tables)
   claim every goal in @goals { goal.is_truly_met_in(@after) }
+
+  // A table is within the cap, unless it has all its old weights.
+  claim every at, table in @after.tables {
+    at < @before.tables.size and respects_cap(@before.tables[at], table, @request.max_total)
+  }
 
   // A chest's true odds have changed only if it's listed, and isn't protected.
   claim every at, table in @before.tables {
@@ -167,6 +179,11 @@ spec fn keeps_locked_weights(before: [Table], after: [Table]) -> Bool {
   }
 }
 
+spec fn respects_cap(was: Table, now: Table, max_total: Nat) -> Bool {
+  outcomes.sides(now) <= max_total.value()
+    or every row, entry in now.entries { was.entries.get(row)?.weight == entry.weight }
+}
+
 spec fn has_same_odds(before: Loot, after: Loot, chest: Drop) -> Bool {
   every prize: Text {
     before.wins(chest, prize) * after.outcome_count()
@@ -189,6 +206,9 @@ pub fn approve(request: Request, before: Loot, after: Loot) -> Retune {
   // It refuses for no other reason.
   claim if fails {
     (any goal in request.goals(before) { not goal.is_met_in(after) })
+      or (any at, table in after.tables {
+        not respects_cap(before.tables[at], table, request.max_total)
+      })
       or any at, table in before.tables {
         table.kind is :protected_chest and before.odds(at) != after.odds(at)
       }
@@ -211,6 +231,11 @@ pub fn approve(request: Request, before: Loot, after: Loot) -> Retune {
     prove changed_chests.has(altered[0]) and before.tables[altered[0]].kind is :protected_chest
     prove before.odds(altered[0]) != after.odds(altered[0])
     fail Refusal.alters_protected(altered.map(chest => before.tables[chest].name))
+  }
+
+  too_large = tables_over_cap(before.tables, after.tables, request.max_total)
+  if not too_large.is_empty() {
+    fail Refusal.exceeds_cap(request.max_total, too_large.map(at => after.tables[at].name))
   }
 
   Retune { request, goals, before, after, changed_chests }
@@ -236,6 +261,26 @@ fn missed_goals(goals: [Goal], loot: Loot) -> List<Goal> {
   }
 
   missed
+}
+
+// The positions of the tables that have changed, and now total more than the cap.
+pub fn tables_over_cap(before: [Table], after: [Table], max_total: Nat) -> List<Size> {
+  require before.size == after.size
+  claim every at in result { at < after.size }
+  claim every at, table in after {
+    result.has(at) == not respects_cap(before[at], table, max_total)
+  }
+
+  var found = List<Size>()
+  for at, table in after {
+    has_changed = any row, entry in table.entries {
+      before[at].entries.get(row)?.weight != entry.weight
+    }
+
+    if has_changed and table.total().compare(max_total) > 0 { found.push(at) }
+  }
+
+  found
 }
 
 fn chests_that_differ(before: Loot, after: Loot) -> List<Size> {

@@ -41,6 +41,15 @@ test "every written target has to be met, as well as the request" {
   ])
 }
 
+test "a table that changes may total the cap and no more, and any other may" {
+  request = egg_request(ratio(1, 2), whole(1))
+  huge = game(Int.max_value(), Int.max_value())
+  _ = approve(request, huge, huge)
+  _ = approve(request, huge, game(1, 2_147_483_646))
+  expect approve(request, huge, game(1, 2_147_483_647)) fails Refusal.exceeds_cap(_, ["Box"])
+  expect approve(request, game(1, 1), huge) fails Refusal.exceeds_cap(_, ["Box"])
+}
+
 test "lists every chest whose odds change" {
   expect approve(egg_request(ratio(1, 50), whole(0)), game(1, 99), game(2, 98)).changed_chests
     == [0, 1]

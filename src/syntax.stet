@@ -5,6 +5,7 @@
 //     -> Rare Gear = 5
 //     target Dragon Egg: 2% within 0.05%
 
+import big { Nat }
 import unicode
 import ./fraction { Fraction }
 import ./percent
@@ -46,6 +47,14 @@ pub data Target { subject: Subject, odds: Fraction, tolerance: Fraction, place: 
 pub fn Entry.subject(self) -> Subject { Subject { name: @name, is_table: @is_table } }
 
 pub fn Table.is_chest(self) -> Bool { @kind is not :plain }
+
+pub fn Table.total(self) -> Nat {
+  claim result.value() == @entries.sum(entry => entry.weight)
+
+  var total = Nat.zero()
+  for entry in @entries { total = total.add(Nat.from_u64(u64(entry.weight))) }
+  total
+}
 
 // Whether the entry's span of the file is all digits, and they spell its weight.
 pub spec fn Entry.is_written_in(self, file: Source) -> Bool {

@@ -96,3 +96,26 @@ test "set's report has a line for each target, and puts their chests first" with
     ]
   })
 }
+
+test "set refuses to go over the cap, which --max-total changes" with scenarios {
+  game = "[chest Gold]\nCoins = 99\nEgg = 1 locked\n"
+  with_game(game, () => {
+    command = "game set Gold Egg 1/2147483648 --tolerance 0"
+    expect run_command(command) == CommandResult {
+      exit_code: 1,
+      stderr: "retune: the only weights found would total more than 2147483647 in Gold. "
+        + "Nothing was written.\n",
+    }
+
+    for cap in ["0", "-1", "1.5", "1e9", "many"] {
+      expect run_command("{command} --max-total {cap}").exit_code == 2
+    }
+
+    expect read_file("game/a.loot") == game
+
+    expect run_command("{command} --dry-run --max-total 18446744073709551616").exit_code == 0
+    expect run_command("{command} --max-total 2147483648").exit_code == 0
+    expect read_file("game/a.loot") == game.replace("99", "2147483647")
+    expect run_command("game show").exit_code == 0 and run_command("game publish").exit_code == 0
+  })
+}

@@ -1,7 +1,7 @@
 import ./samples { Sketch, loot_of }
 
 test "the estimate agrees with the exact odds" (sketch: Sketch) {
-  routes = Routes.find(loot_of(sketch.text()), 0, "Egg") else return
+  routes = Routes.find(loot_of(sketch.text()), 0, samples.egg) else return
   weights = original_weights(routes)
   exact = sketch.odds(0, "Egg").to_float()
   expect (chances(routes, weights)[0] - exact).abs() < 1e-12

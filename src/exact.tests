@@ -3,7 +3,7 @@ import ./loot { Loot }
 import ./samples { Sketch, loot_of }
 
 fn retuned(loot: Loot, target: Fraction) -> Loot? {
-  loot.with_changes(try propose(try Routes.find(loot, 0, "Egg"), target))
+  loot.with_changes(try propose(try Routes.find(loot, 0, samples.egg), target))
 }
 
 fn weights_for(text: Str, target: Fraction) -> List<Int>? {
@@ -46,7 +46,7 @@ test "finishing hits the target, whichever free table makes up the difference" (
   percent: Percent,
 ) {
   before = loot_of(sketch.text())
-  routes = Routes.find(before, 0, "Egg") else return
+  routes = Routes.find(before, 0, samples.egg) else return
   for at, node in routes.nodes {
     if not node.can_scale() { continue }
     changes = finish(routes, Changes(), at, ratio(percent, 100)) else continue

@@ -1,8 +1,9 @@
 // The part of the tables that a retune can change: those on a route from the chest to the prize.
+// A targeted tier counts as a prize here, so its routes end at the arrows to it.
 
 import ./loot { Changes, Loot }
 import ./source { Place }
-import ./syntax { Entry, Weight }
+import ./syntax { Entry, Subject, Weight }
 
 // The chest is the first node, and each node comes before those that it draws from.
 pub data Routes { nodes: List<Node> }
@@ -16,7 +17,7 @@ pub data Slot { place: Place, lead: Lead, weight: Weight, is_fixed: Bool }
 pub type Lead = prize | node(Size) | elsewhere
 
 // Returns none if the chest never gives the prize.
-pub fn Routes.find(loot: Loot, chest: Size, prize: Str) -> Routes? {
+pub fn Routes.find(loot: Loot, chest: Size, prize: Subject) -> Routes? {
   tables = tables_that_give(loot, chest, prize)
   if tables.is_empty() { return none }
 
@@ -36,11 +37,11 @@ pub fn Routes.find(loot: Loot, chest: Size, prize: Str) -> Routes? {
   }
 }
 
-fn tables_that_give(loot: Loot, chest: Size, prize: Str) -> List<Size> {
+pub fn tables_that_give(loot: Loot, chest: Size, prize: Subject) -> List<Size> {
   var givers = Set<Size>()
   for table in loot.reached_from([chest]).reversed() {
     for entry in loot.tables[table].entries {
-      gives = if loot.child(entry) is some(child) { givers.has(child) } else { entry.name == prize }
+      gives = entry.is_for(prize) or (loot.child(entry) is some(child) and givers.has(child))
       if gives { givers.add(table) }
     }
   }
@@ -48,8 +49,9 @@ fn tables_that_give(loot: Loot, chest: Size, prize: Str) -> List<Size> {
   givers.keys().reversed()
 }
 
-fn lead_of(entry: Entry, prize: Str, loot: Loot, node_of: Map<Size, Size>) -> Lead {
-  child = loot.child(entry) else return if entry.name == prize { :prize } else { :elsewhere }
+fn lead_of(entry: Entry, prize: Subject, loot: Loot, node_of: Map<Size, Size>) -> Lead {
+  if entry.is_for(prize) { return :prize }
+  child = loot.child(entry) else return :elsewhere
   if node_of.get(child) is some(node) { :node(node) } else { :elsewhere }
 }
 

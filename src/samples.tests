@@ -13,7 +13,7 @@ pub fn loot_of(text: Str) -> Loot { Loot.parse([Source { path: "a.loot", text }]
 
 // The routes from the first chest to Egg.
 pub fn egg_routes(text: Str) -> Routes {
-  Routes.find(loot_of(text), 0, "Egg") else panic("the chest gives an Egg")
+  Routes.find(loot_of(text), 0, egg) else panic("the chest gives an Egg")
 }
 
 // Every weight, in the order of the files.

@@ -46,6 +46,10 @@ pub data Target { subject: Subject, odds: Fraction, tolerance: Fraction, place: 
 
 pub fn Entry.subject(self) -> Subject { Subject { name: @name, is_table: @is_table } }
 
+pub fn Entry.is_for(self, subject: Subject) -> Bool {
+  @is_table == subject.is_table and @name == subject.name
+}
+
 pub fn Table.is_chest(self) -> Bool { @kind is not :plain }
 
 pub fn Table.total(self) -> Nat {

@@ -37,7 +37,7 @@ pub fn retune(loot: Loot, request: Request) -> Retune {
   }
 
   goal = request.goal else panic("only set retunes")
-  routes = Routes.find(loot, goal.chest, goal.subject.name)
+  routes = Routes.find(loot, goal.chest, goal.subject)
     else fail UnknownPrize { chest: loot.tables[goal.chest].name, prize: goal.subject.name }
   proof loot.unchanged_is_allowed()
   if request.goals(loot).all(each => each.is_met_in(loot)) {

@@ -1,0 +1,69 @@
+// Sorts goals into groups that can be met apart, since they share no table that may change.
+
+import big { Nat }
+import graph { UnionFind }
+import ./loot { Changes, Loot }
+import ./routes
+import ./rules { Goal }
+import ./syntax { Table }
+
+// What a search may do: change any table but those that are held, within the cap.
+pub data Freedom { max_total: Nat, held: Set<Size> = Set() }
+
+pub data Group {
+  goals: List<Goal>,
+  tables: List<Size>,  // Those on the goals' routes that may change, parents first.
+  max_total: Nat,
+  // Every goal of the chests that draw from those tables. Their other prizes are kept in
+  // proportion.
+  context: List<Goal>,
+}
+
+// The groups that have a missed goal. Each keeps its goals in the order given.
+pub fn to_search(loot: Loot, goals: [Goal], freedom: Freedom) -> List<Group> {
+  free_tables = goals.map(goal => {
+    routes.tables_that_give(loot, goal.chest, goal.subject)
+      .filter(at => not freedom.held.has(at) and can_change(loot.tables[at], freedom.max_total))
+  })
+
+  var links = UnionFind(), first_goal = Map<Size, Size>()
+  for at, tables in free_tables {
+    for table in tables { _ = links.union(at, first_goal.get_or_insert(table, at)) }
+  }
+
+  var by_root = Map<Size, List<Size>>()
+  for at in 0..goals.size { by_root.get_or_insert(links.find(at), []).push(at) }
+
+  var found = List<Group>()
+  for _, members in by_root {
+    if members.all(at => goals[at].is_met_in(loot)) { continue }
+
+    tables = Set.of(members.flat_map(at => free_tables[at]))
+    found.push(Group {
+      goals: members.map(at => goals[at]),
+      tables: loot.reached_from(tables.keys()).filter(at => tables.has(at)),
+      max_total: copy freedom.max_total,
+      context: goals.filter(goal => loot.reached_from([goal.chest]).any(at => tables.has(at))),
+    })
+  }
+
+  found
+}
+
+fn can_change(table: Table, max_total: Nat) -> Bool {
+  var least = Nat.zero()
+  for entry in table.entries {
+    least = least.add(Nat.from_u64(if entry.is_locked { u64(entry.weight) } else { 1 }))
+  }
+
+  table.entries.size > 1
+    and table.entries.any(entry => not entry.is_locked)
+    and least.compare(max_total) <= 0
+}
+
+// Whether the changes meet the goals within the cap, in exact arithmetic.
+pub fn Group.is_solved_by(self, loot: Loot, changes: Changes) -> Bool {
+  after = loot.with_changes(changes)
+  rules.tables_over_cap(loot.tables, after.tables, @max_total).is_empty()
+    and @goals.all(goal => goal.is_met_in(after))
+}

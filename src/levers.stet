@@ -12,10 +12,10 @@ pub type Lever {
   pub readonly lead: Lead,
   pub readonly step: F64,  // The total is always a multiple of this.
   pub readonly original_total: F64,
-  members: List<Member>,  // The lightest is first.
+  pub readonly members: List<Member>,  // The lightest is first.
 }
 
-data Member { row: Size, original: F64 }
+pub data Member { row: Size, original: F64 }
 
 pub fn all(routes: Routes) -> List<Lever> {
   var found = List<Lever>()

@@ -2,8 +2,11 @@
 
 import random
 import ./fraction { Fraction, ratio }
+import ./groups { Freedom, Group }
 import ./loot { Loot }
+import ./network { Network }
 import ./routes { Routes }
+import ./rules
 import ./source { Source }
 import ./syntax { Subject }
 
@@ -14,6 +17,18 @@ pub fn loot_of(text: Str) -> Loot { Loot.parse([Source { path: "a.loot", text }]
 // The routes from the first chest to Egg.
 pub fn egg_routes(text: Str) -> Routes {
   Routes.find(loot_of(text), 0, egg) else panic("the chest gives an Egg")
+}
+
+// The first group of written targets that has a missed one.
+pub fn group_of(loot: Loot) -> Group {
+  groups.to_search(loot, rules.written_goals(loot), Freedom {
+    max_total: rules.default_max_total,
+  })[0]
+}
+
+pub fn network_of(text: Str) -> Network {
+  loot = loot_of(text)
+  Network.of(loot, group_of(loot))
 }
 
 // Every weight, in the order of the files.

@@ -1,0 +1,196 @@
+// A group's tables as a search sees them: the levers that it can move, and the flows that they
+// steer.
+
+import ./flows { Branch, End, Flow, Quantity }
+import ./groups { Group }
+import ./levers { Lever }
+import ./loot { Loot }
+import ./routes { Node, Routes }
+import ./source { Place }
+import ./syntax { Entry, Subject }
+
+// A float holds every whole number up to 2^53.
+const largest_total = 9_007_199_254_740_991
+
+pub data Network {
+  nodes: List<Node>,  // The group's tables. A slot leads to `:prize` if it's on any goal's route.
+  levers: List<Lever>,
+  levers_of: List<List<Size>>,  // By node.
+  locked_totals: List<F64>,     // By node.
+  max_total: F64,
+  goals: List<Flow>,  // Each has two outlets: a hit and a miss.
+  zones: List<Zone>,
+}
+
+// Entries that should stay in proportion: those below a chest or one of its targeted tiers, as far
+// as the chest's targets. Each outlet stands for this many of them.
+pub data Zone { flow: Flow, entry_counts: List<F64> }
+
+pub fn Network.of(loot: Loot, group: Group) -> Network {
+  all_routes = group.goals.map(
+    goal => Routes.find(loot, goal.chest, goal.subject)
+      else panic("a chest draws its goal's subject")
+  )
+  nodes = merged_nodes(all_routes, group.tables)
+  all_levers = levers.all(Routes { nodes })
+  var levers_of = List.filled(nodes.size, List<Size>())
+  for at, lever in all_levers { levers_of[lever.node].push(at) }
+
+  wiring = Wiring(loot, nodes, all_levers)
+  var zones = List<Zone>()
+  for chest, goals in group.context.group_by(goal => goal.chest) {
+    zones.append(wiring.zones(chest, Set.of(goals.map(goal => goal.subject))))
+  }
+
+  Network {
+    nodes,
+    levers: all_levers,
+    levers_of,
+    locked_totals: nodes.map(node => node.slots.sum(slot => if slot.is_fixed {
+      F64(slot.weight)
+    } else {
+      0.0
+    })),
+    max_total: F64(min(group.max_total.to_u64() else largest_total, largest_total)),
+    goals: all_routes.map(routes => wiring.goal_flow(routes)),
+    zones,
+  }
+}
+
+// The logarithm of how much likelier the goal's subject is to be drawn than not. On this scale,
+// odds near 100% are as easy to tell apart as those near 0%.
+pub fn Network.log_odds(self, goal: Size, totals: [F64], is_free: [Bool]) -> Quantity {
+  outlets = @goals[goal].log_chances(totals, is_free)
+  outlets[0].minus(outlets[1])
+}
+
+pub fn Network.original_totals(self) -> List<F64> { @levers.map(lever => lever.original_total) }
+
+pub fn Network.node_total(self, node: Size, totals: [F64]) -> F64 {
+  @locked_totals[node] + @levers_of[node].sum(lever => totals[lever])
+}
+
+fn merged_nodes(all_routes: [Routes], tables: [Size]) -> List<Node> {
+  var by_table = Map<Size, Node>()
+  for routes in all_routes {
+    for node in routes.nodes {
+      edit merged = by_table.get_or_insert_by(node.table, () => copy node)
+      for row, slot in node.slots {
+        if slot.lead is not :elsewhere { merged.slots[row].lead = :prize }
+      }
+    }
+  }
+
+  tables.map(table => by_table[table])
+}
+
+type Wiring {
+  loot: read Loot,
+  free_tables: Set<Size>,
+  on_routes: Set<Place>,
+  shares: Map<Place, (Size, F64)>,  // Each free entry's lever, and its part of that lever's total.
+}
+
+fn Wiring.new(loot: Loot, nodes: [Node], all_levers: [Lever]) -> Wiring {
+  var shares = Map<Place, (Size, F64)>()
+  for at, lever in all_levers {
+    for member in lever.members {
+      shares[nodes[lever.node].slots[member.row].place] =
+        (at, member.original / lever.original_total)
+    }
+  }
+
+  slots = nodes.flat_map(node => node.slots.filter(slot => slot.lead is :prize))
+  Wiring {
+    loot,
+    free_tables: Set.of(nodes.map(node => node.table)),
+    on_routes: Set.of(slots.map(slot => slot.place)),
+    shares,
+  }
+}
+
+fn Wiring.branch(self, place: Place, weight: Int, end: End) -> Branch {
+  (lever, amount) = @shares.get(place) else return Branch { end, lever: none, amount: F64(weight) }
+  Branch { end, lever, amount }
+}
+
+fn Wiring.goal_flow(self, routes: Routes) -> Flow {
+  stops = routes.nodes.map(node => flows.merged(node.slots.map(slot => {
+    end: End = match slot.lead {
+      :prize => :outlet(0)
+      :elsewhere => :outlet(1)
+      :node(child) => :stop(child)
+    }
+
+    @branch(slot.place, slot.weight, end)
+  })))
+
+  Flow { stops, outlet_count: 2 }
+}
+
+fn Wiring.zones(self, chest: Size, subjects: Set<Subject>) -> List<Zone> {
+  // An arrow to any other table counts as one entry, since nothing below it can drift.
+  var opened = Set<Size>(), roots: List<Size> = [chest]
+  for at in reverse @loot.reached_from([chest]) {
+    table = @loot.tables[at]
+    matters = @free_tables.has(at) or table.entries.any(entry => {
+      subjects.has(entry.subject()) or (@loot.child(entry) is some(child) and opened.has(child))
+    })
+
+    if matters { opened.add(at) }
+    if subjects.any(subject => subject.is_table and subject.name == table.name) { roots.push(at) }
+  }
+
+  roots.map(root => @zone(root, subjects, opened)).filter(zone => zone.entry_counts.size > 1)
+}
+
+fn Wiring.zone(self, root: Size, subjects: Set<Subject>, opened: Set<Size>) -> Zone {
+  stop_of = @stops_below(root, subjects, opened)
+  var stops = List<List<Branch>>(), entry_counts = List<F64>()
+  for table, _ in stop_of {
+    // The entries that are on no route share an outlet. So a free one gains nothing by leaving the
+    // locked ones beside it, to follow others that are forced to drift.
+    var branches = List<Branch>(), outlets = Map<Size?, Size>()
+    for row, entry in @loot.tables[table].entries {
+      end: End = if subjects.has(entry.subject()) {
+        :ignored
+      } else if @loot.child(entry) is some(child) and stop_of.get(child) is some(stop) {
+        :stop(stop)
+      } else {
+        outlet = outlets.get_or_insert(
+          if @on_routes.has(entry.place) { row } else { none },
+          entry_counts.size,
+        )
+        entry_counts.grow_to(outlet + 1, 0.0)
+        entry_counts[outlet] += 1.0
+        :outlet(outlet)
+      }
+
+      branches.push(@branch(entry.place, entry.weight, end))
+    }
+
+    stops.push(flows.merged(branches))
+  }
+
+  Zone { flow: Flow { stops, outlet_count: entry_counts.size }, entry_counts }
+}
+
+// Numbers the opened tables that the root comes to, without going through a targeted tier.
+fn Wiring.stops_below(
+  self,
+  root: Size,
+  subjects: Set<Subject>,
+  opened: Set<Size>,
+) -> Map<Size, Size> {
+  var stop_of = Map<Size, Size>(), entered = Set.of([root])
+  for table in @loot.reached_from([root]) {
+    if not entered.has(table) { continue }
+    stop_of[table] = stop_of.size
+    for entry in @loot.tables[table].entries {
+      child = @loot.child(entry) else continue
+      if opened.has(child) and not subjects.has(entry.subject()) { entered.add(child) }
+    }
+  }
+
+  stop_of
+}

@@ -106,7 +106,7 @@ fn gains(before: [F64], after: [F64]) -> List<F64> {
   found
 }
 
-fn scatter(values: [F64]) -> F64 {
+pub fn scatter(values: [F64]) -> F64 {
   if values.is_empty() { return 0.0 }
   mean = values.sum() / F64(values.size)
   values.sum(value => (value - mean).powi(2)).sqrt()

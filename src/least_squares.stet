@@ -55,6 +55,8 @@ pub fn minimize(
     if was <= noise or damping > most_damping { break }
 
     step = best_step(wishes, point.size, damping)
+    if not step.all(each => each.is_finite()) { break }
+
     trial = moved(point, step)
     trial_wishes = wishes_at(trial)
     gain = was - cost(trial_wishes)

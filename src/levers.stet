@@ -58,16 +58,30 @@ pub fn Lever.nearest(self, wanted: F64) -> F64 {
   max((min(wanted, max_total) / @step).round() * @step, least)
 }
 
-// Shares out a total from `nearest`, in proportion to the original weights. The lightest are
-// rounded first, so the heaviest takes up what's left over, and feels it least.
+// The total has to be one from `nearest`.
 pub fn Lever.set(self, edit weights: Weights, total: F64) {
+  @share_out(total, (member, share) => { weights[@node][member.row] = share })
+}
+
+// Shares out a total in proportion to the original weights. The lightest are rounded first, so the
+// heaviest takes up what's left over, and feels it least.
+pub fn Lever.share_out(self, total: F64, give: fn(Member, F64)) {
   var left = total, original_left = @original_total
   for member in @members {
     share = max((left * (member.original / original_left)).round(), 1.0)
-    weights[@node][member.row] = share
+    give(member, share)
     left -= share
     original_left -= member.original
   }
+}
+
+// How far the members drift apart when they share this total.
+pub fn Lever.unevenness(self, total: F64) -> F64 {
+  if @members.size == 1 { return 0.0 }
+
+  var gains = List<F64>()
+  @share_out(total, (member, share) => gains.push((share / member.original).ln()))
+  estimate.scatter(gains)
 }
 
 // A node's total weight, and the chance that a draw from it gives the prize.

@@ -66,6 +66,8 @@ pub fn Network.log_odds(self, goal: Size, totals: [F64], is_free: [Bool]) -> Qua
 
 pub fn Network.original_totals(self) -> List<F64> { @levers.map(lever => lever.original_total) }
 
+pub fn Network.can_scale(self, node: Size) -> Bool { @locked_totals[node] == 0.0 }
+
 pub fn Network.node_total(self, node: Size, totals: [F64]) -> F64 {
   @locked_totals[node] + @levers_of[node].sum(lever => totals[lever])
 }

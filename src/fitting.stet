@@ -1,0 +1,275 @@
+// Fits a group's free levers to all of its goals, as if their totals needn't be whole.
+
+import ./flows { Quantity }
+import ./fraction { Fraction, ratio, whole }
+import ./least_squares { Effort, Range, Wish, exactly }
+import ./linear { Slope }
+import ./network { Network }
+import ./percent
+import ./rules { Goal }
+
+// A lever that's no longer free has been pinned to a whole total.
+pub data Draft { totals: List<F64>, is_free: List<Bool> }
+
+pub type Fitter {
+  network: read Network,
+  bands: List<Band>,
+  original: Baseline,
+  ideal: Baseline,
+  pub work: Int = 0,
+}
+
+// A goal in log odds. Only a tolerance that's wider than the default leaves `ideal` any room.
+data Band { middle: F64, ideal: Range, safe: Range, accepted: Range }
+
+// Proportions to measure drift from.
+data Baseline { totals: List<F64>, zones: List<List<Quantity>>, log_odds: List<F64> }
+
+pub fn Fitter.new(network: Network, goals: [Goal]) -> Fitter {
+  original = Baseline(network, network.original_totals())
+  Fitter { network, bands: goals.map(goal => Band(goal)), original, ideal: original }
+}
+
+fn Baseline.new(network: Network, totals: [F64]) -> Baseline {
+  is_free = totals.map(_ => false)
+  Baseline {
+    totals,
+    zones: network.zones.map(zone => zone.flow.log_chances(totals, is_free)),
+    log_odds: List.filled_by(network.goals.size, at => network.log_odds(at, totals, is_free).value),
+  }
+}
+
+fn Band.new(goal: Goal) -> Band {
+  usual = percent.default_tolerance(goal.odds)
+  spare = if usual.is_below(goal.tolerance) { goal.tolerance.distance_to(usual) } else { whole(0) }
+  Band {
+    middle: log_odds(goal.odds),
+    ideal: around(goal.odds, spare),
+    safe: around(goal.odds, goal.tolerance.times(ratio(4, 5))),
+    accepted: around(goal.odds, goal.tolerance),
+  }
+}
+
+fn around(odds: Fraction, margin: Fraction) -> Range {
+  Range {
+    low: if margin.is_below(odds) { log_odds(odds.distance_to(margin)) } else { -F64.infinity() },
+    high: if margin.is_below(odds.complement()) {
+      log_odds(odds.plus(margin))
+    } else {
+      F64.infinity()
+    },
+  }
+}
+
+fn log_odds(odds: Fraction) -> F64 { odds.over(odds.complement()).to_float().ln() }
+
+// The totals with the least drift that meet every goal, or none if it finds no way there from
+// `start`. Later fits stay as near to these as they can.
+pub fn Fitter.find_ideal(edit self, start: [F64]) -> Draft? {
+  var draft = Draft { totals: start, is_free: start.map(_ => true) }
+
+  // Goals that were strict from the start would only allow tiny steps.
+  for strictness in [1e1, 1e3, 1e5] {
+    // Drift that's forced can often be cut a little by enormous weights, and that isn't worth it.
+    inertia = 1e-8 + 1e-3 * if strictness == 1e1 { 1.0 } else { @drift(draft) }
+    draft = @minimize(draft, Effort { max_steps: 60, least_gain: 1e-7 }, (fitter, trial) => {
+      var wishes = fitter.proportions(trial, fitter.original)
+      wishes.append(fitter.limits(trial, strictness))
+      for at, band in fitter.bands {
+        odds = fitter.network.log_odds(at, trial.totals, trial.is_free)
+        wishes.extend([
+          goal_wish(odds, band.ideal, strictness),
+          goal_wish(odds, exactly(band.middle), 1e-4),
+        ])
+      }
+
+      for at, total in fitter.original.totals {
+        wishes.push(lever_wish(trial, at, exactly(total.ln()), inertia))
+      }
+
+      wishes
+    })
+  }
+
+  found = try @land(draft)
+  @ideal = Baseline(@network, found.totals)
+  found
+}
+
+// Has the free levers make up for those that are pinned, or returns none if they can't.
+pub fn Fitter.refit(edit self, draft: Draft) -> Draft? {
+  landed = try @land(draft)
+  settled = @minimize(landed, Effort { max_steps: 6, least_gain: 0.02 }, (fitter, trial) => {
+    var wishes = fitter.proportions(trial, fitter.ideal)
+    wishes.append(fitter.limits(trial, 1e3))
+    for at, band in fitter.bands {
+      odds = fitter.network.log_odds(at, trial.totals, trial.is_free)
+      wishes.extend([
+        goal_wish(odds, band.safe, 1e3),
+        goal_wish(odds, exactly(fitter.ideal.log_odds[at]), 0.02),
+      ])
+    }
+
+    wishes
+  })
+
+  @land(settled) else landed
+}
+
+// Moves the free levers just far enough to meet every goal and limit. This errs toward yes, so that
+// rounding can't hide an exact hit from the exact check.
+fn Fitter.land(edit self, draft: Draft) -> Draft? {
+  landed = @minimize(
+    draft,
+    Effort { max_steps: 50, least_gain: 1e-3 },
+    (fitter, trial) => fitter.needs(trial),
+  )
+  if least_squares.cost(@needs(landed)) <= 1e-26 { landed } else { none }
+}
+
+// The solver gets one more variable for each zone, for what all of its entries gain alike.
+fn Fitter.minimize(
+  edit self,
+  draft: Draft,
+  effort: Effort,
+  wishes_of: fn(Fitter, Draft) -> List<Wish>,
+) -> Draft {
+  start = draft.totals + List.filled(@network.zones.size, 1.0)
+  var work = 0
+  best = least_squares.minimize(start, effort, edit work, totals => wishes_of(self, Draft {
+    totals,
+    is_free: draft.is_free,
+  }))
+
+  @work += work
+  Draft { totals: best[..draft.totals.size], is_free: draft.is_free }
+}
+
+fn Fitter.needs(self, draft: Draft) -> List<Wish> {
+  var wishes = @limits(draft, 1.0)
+  for at, band in @bands {
+    wishes.push(goal_wish(@network.log_odds(at, draft.totals, draft.is_free), band.accepted, 1.0))
+  }
+
+  wishes
+}
+
+fn goal_wish(odds: Quantity, range: Range, importance: F64) -> Wish {
+  Wish { value: odds.value, slopes: odds.slopes, range, importance, is_dominant: importance >= 1.0 }
+}
+
+fn lever_wish(draft: Draft, lever: Size, range: Range, importance: F64) -> Wish {
+  slopes: List<Slope> = if draft.is_free[lever] {
+    [Slope { variable: lever, value: 1.0 }]
+  } else {
+    []
+  }
+
+  Wish { value: draft.totals[lever].ln(), slopes, range, importance }
+}
+
+// Every weight is at least 1, and no table is over the cap.
+fn Fitter.limits(self, draft: Draft, importance: F64) -> List<Wish> {
+  network = @network
+  var wishes = List<Wish>()
+  for at, levers in network.levers_of {
+    free = levers.filter(lever => draft.is_free[lever])
+    if free.is_empty() { continue }
+    is_begun = free.size < levers.size
+
+    // One that's over the cap already may yet be left as it is.
+    is_exempt = not is_begun and network.node_total(at, @original.totals) > network.max_total
+    total = network.node_total(at, draft.totals)
+    log_total = Quantity {
+      value: total.ln(),
+      slopes: free.map(variable => Slope { variable, value: draft.totals[variable] / total }),
+    }
+
+    for lever in free {
+      least = F64(network.levers[lever].members.size)
+      if not network.can_scale(at) {
+        wishes.push(
+          lever_wish(draft, lever, Range { low: least.ln(), high: F64.infinity() }, importance)
+        )
+      } else if not is_exempt {
+        // It has to be at least 1 once the table is scaled up to the cap.
+        own = Quantity {
+          value: draft.totals[lever].ln(),
+          slopes: [Slope { variable: lever, value: 1.0 }],
+        }
+
+        wishes.push(at_most(log_total.minus(own), network.max_total / least, importance))
+      }
+    }
+
+    if is_begun or not (is_exempt or network.can_scale(at)) {
+      wishes.push(at_most(log_total, network.max_total, importance))
+    }
+  }
+
+  wishes
+}
+
+fn at_most(take logarithm: Quantity, limit: F64, importance: F64) -> Wish {
+  Wish {
+    value: logarithm.value,
+    slopes: logarithm.slopes,
+    range: Range { low: -F64.infinity(), high: limit.ln() },
+    importance,
+  }
+}
+
+// In each zone, every entry gains on the baseline by the same factor.
+fn Fitter.proportions(self, draft: Draft, baseline: Baseline) -> List<Wish> {
+  network = @network
+  var wishes = List<Wish>()
+  for at, zone in network.zones {
+    var gains = zone.flow.log_chances(draft.totals, draft.is_free), sum = 0.0
+    for outlet, was in baseline.zones[at] {
+      gains[outlet].value -= was.value
+      gains[outlet].slopes.push(Slope { variable: network.levers.size + at, value: -1.0 })
+      sum += gains[outlet].value * zone.entry_counts[outlet]
+    }
+
+    range = exactly(sum / zone.entry_counts.sum())
+    for outlet, gain in take gains {
+      wishes.push(Wish {
+        value: gain.value,
+        slopes: gain.slopes,
+        range,
+        importance: zone.entry_counts[outlet],
+      })
+    }
+  }
+
+  // Entries that share an outlet drift apart if only some of them are locked.
+  for at, lever in network.levers {
+    if lever.lead is not :elsewhere { continue }
+    locked =
+      F64(network.nodes[lever.node].slots.count(slot => slot.is_fixed and slot.lead is :elsewhere))
+    free = F64(lever.members.size)
+    if locked > 0.0 {
+      wishes.push(
+        lever_wish(draft, at, exactly(baseline.totals[at].ln()), free * locked / (free + locked))
+      )
+    }
+  }
+
+  wishes
+}
+
+// How far the other entries are from being in proportion, on the scale of `estimate.drift`.
+pub fn Fitter.drift(self, draft: Draft) -> F64 { @drift_from(draft, @original) }
+
+// The part of the drift that's down to whole weights.
+pub fn Fitter.rounding_drift(self, draft: Draft) -> F64 { @drift_from(draft, @ideal) }
+
+fn Fitter.drift_from(self, draft: Draft, baseline: Baseline) -> F64 {
+  pinned = Draft { totals: draft.totals, is_free: draft.is_free.map(_ => false) }
+  var sum = least_squares.cost(@proportions(pinned, baseline))
+  for at, lever in @network.levers {
+    if not draft.is_free[at] { sum += lever.unevenness(draft.totals[at]).powi(2) }
+  }
+
+  sum.sqrt()
+}

@@ -1,0 +1,160 @@
+// The whole totals that are worth trying for a lever, given the fractional one that it has.
+
+import ./fitting { Draft }
+import ./network { Network }
+
+// A table is scaled up until a lever is at least this near, as a part of its total.
+const near_enough = 0.002
+
+// A lever that's this near is taken to be exact.
+const exact_enough = 1e-6
+
+// Every factor up to this is tried, and only the most promising beyond it.
+const small_factors = 64
+
+pub type Pin =
+  | keep(node: Size)  // The table has its old weights.
+  | set(Setting)
+
+// The lever's whole table is multiplied by `factor`, and then the lever gets `total`.
+pub data Setting { lever: Size, total: F64, factor: F64 = 1.0 }
+
+// How far it moves the lever against the rest of its table, as a logarithm.
+pub fn Setting.shift(self, draft: Draft) -> F64 { (@total / (draft.totals[@lever] * @factor)).ln() }
+
+pub fn Pin.applied_to(self, take draft: Draft, network: Network) -> Draft {
+  match self {
+    :keep(node) => for lever in network.levers_of[node] {
+      draft.totals[lever] = network.levers[lever].original_total
+      draft.is_free[lever] = false
+    }
+    :set(setting) => {
+      for lever in network.levers_of[network.levers[setting.lever].node] {
+        draft.totals[lever] *= setting.factor
+      }
+
+      draft.totals[setting.lever] = setting.total
+      draft.is_free[setting.lever] = false
+    }
+  }
+
+  draft
+}
+
+// The ways to go on with a table that has a free lever, best first. A greater `width` adds worse
+// ones.
+pub fn choices(network: Network, draft: Draft, node: Size, width: Int) -> List<Pin> {
+  free = network.levers_of[node].filter(lever => draft.is_free[lever])
+  is_begun = free.size < network.levers_of[node].size
+
+  // The lightest lever has the coarsest steps, so the others can best make up for it.
+  lightest = free.min_by(lever => draft.totals[lever]) else panic("the table has a free lever")
+  settings = if not network.can_scale(node) {
+    beside_a_lock(network, draft, lightest, width)
+  } else if is_begun {
+    by_scaling(network, draft, lightest, width)
+  } else {
+    units(network, draft, free)
+  }
+
+  var found = List<Pin>()
+  if not is_begun { found.push(:keep(node)) }
+  for setting in settings {
+    if setting.is_within_limits(network, draft) { found.push(:set(setting)) }
+  }
+
+  found
+}
+
+fn Setting.is_within_limits(self, network: Network, draft: Draft) -> Bool {
+  node = network.levers[@lever].node
+  least_total = network.locked_totals[node] + network.levers_of[node].sum(at => {
+    if at == @lever {
+      @total
+    } else if draft.is_free[at] {
+      F64(network.levers[at].members.size)
+    } else {
+      draft.totals[at] * @factor
+    }
+  })
+
+  @total >= F64(network.levers[@lever].members.size) and least_total <= network.max_total
+}
+
+// The totals on either side, nearest first.
+fn beside_a_lock(network: Network, draft: Draft, lever: Size, width: Int) -> List<Setting> {
+  room = network.max_total - network.locked_totals[network.levers[lever].node]
+  wanted = min(draft.totals[lever], room)
+  var totals = List<F64>()
+  for distance in -width..=width { totals.push(wanted.round() + F64(distance)) }
+  totals.sort_by(total => (total - wanted).abs())
+  totals.map(total => Setting { lever, total })
+}
+
+// A table with no lock starts as small as it can. Its entries that are on no route stay exactly in
+// proportion if they're the unit, but another lever may be all that fits under the cap.
+fn units(network: Network, draft: Draft, free: [Size]) -> List<Setting> {
+  var found = List<Setting>()
+  for is_on_route in [false, true] {
+    alike = free.filter(at => (network.levers[at].lead is :prize) == is_on_route)
+    lever = alike.min_by(at => draft.totals[at]) else continue
+    total = network.levers[lever].step
+    found.push(Setting { lever, total, factor: total / draft.totals[lever] })
+  }
+
+  found
+}
+
+// First come the shortest weights that are near enough, and then ever nearer ones. Exact ones go
+// ahead of any that are no shorter. The rest follow, nearest first.
+fn by_scaling(network: Network, draft: Draft, lever: Size, width: Int) -> List<Setting> {
+  heaviest = network.levers_of[network.levers[lever].node]
+      .map(at => draft.totals[at])
+      .max_by(total => total)
+    else panic("it has a lever")
+  var ranked = List<(Setting, Int, F64)>(), record = near_enough
+  for factor in factors(network, draft, lever, width) {
+    setting = Setting { lever, total: (draft.totals[lever] * factor).round(), factor }
+    error = setting.shift(draft).abs() + network.levers[lever].unevenness(setting.total)
+    if ranked.any(((_, _, known)) => (known - error).abs() < 1e-15) { continue }
+
+    var rank = Int.max_value()
+    if error < record * 0.7 {
+      record = error
+      digits = (heaviest * factor + 0.5).log10().to_int_clamped(0, 1000)
+      rank = 2 * digits + if error <= exact_enough { 0 } else { 1 }
+    }
+
+    ranked.push((setting, rank, error))
+  }
+
+  ranked.sort_by(
+    ((setting, rank, error)) => (rank, if rank == Int.max_value() { error } else { setting.factor })
+  )
+  ranked.map(each => each.0)
+}
+
+fn factors(network: Network, draft: Draft, lever: Size, width: Int) -> List<F64> {
+  wanted = draft.totals[lever]
+  largest =
+    (network.max_total / network.node_total(network.levers[lever].node, draft.totals)).ceil()
+  var found = List.filled_by(max(small_factors, width), at => F64(at + 1))
+  found.extend(denominators(wanted) + denominators(wanted / network.levers[lever].step))
+  found.extend([100.0, 1000.0, 10_000.0, largest - 1.0])
+  found.retain(factor => 1.0 <= factor <= largest)
+  found.sorted_by(factor => factor)
+}
+
+// The denominators of a number's continued fraction. Each makes it nearer to whole than any smaller
+// factor does.
+fn denominators(number: F64) -> List<F64> {
+  var found = List<F64>(), before = 0.0, latest = 1.0, rest = number - number.floor()
+  while latest < 1e16 {
+    found.push(latest)
+    quotient = 1.0 / rest
+    (before, latest) = (latest, quotient.floor() * latest + before)
+    rest = quotient - quotient.floor()
+  }
+
+  found
+}

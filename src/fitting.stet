@@ -16,7 +16,8 @@ pub type Fitter {
   bands: List<Band>,
   original: Baseline,
   ideal: Baseline,
-  pub work: Int = 0,
+  pub readonly work: Int = 0,
+  pub readonly unmet: List<Size> = [],  // The goals that stood in the way, if the last fit failed.
 }
 
 // A goal in log odds. Only a tolerance that's wider than the default leaves `ideal` any room.
@@ -124,7 +125,13 @@ fn Fitter.land(edit self, draft: Draft) -> Draft? {
     Effort { max_steps: 50, least_gain: 1e-3 },
     (fitter, trial) => fitter.needs(trial),
   )
-  if least_squares.cost(@needs(landed)) <= 1e-26 { landed } else { none }
+  needs = @needs(landed)
+  if least_squares.cost(needs) <= 1e-26 { return landed }
+
+  @unmet = List
+    .filled_by(@bands.size, at => Size(at))
+    .filter(at => needs[at].range.excess(needs[at].value).abs() > 1e-13)
+  none
 }
 
 // The solver gets one more variable for each zone, for what all of its entries gain alike.
@@ -145,13 +152,14 @@ fn Fitter.minimize(
   Draft { totals: best[..draft.totals.size], is_free: draft.is_free }
 }
 
+// The goals come first.
 fn Fitter.needs(self, draft: Draft) -> List<Wish> {
-  var wishes = @limits(draft, 1.0)
+  var wishes = List<Wish>()
   for at, band in @bands {
     wishes.push(goal_wish(@network.log_odds(at, draft.totals, draft.is_free), band.accepted, 1.0))
   }
 
-  wishes
+  wishes + @limits(draft, 1.0)
 }
 
 fn goal_wish(odds: Quantity, range: Range, importance: F64) -> Wish {

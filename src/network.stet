@@ -4,7 +4,7 @@
 import ./flows { Branch, End, Flow, Quantity }
 import ./groups { Group }
 import ./levers { Lever }
-import ./loot { Loot }
+import ./loot { Changes, Loot }
 import ./routes { Node, Routes }
 import ./source { Place }
 import ./syntax { Entry, Subject }
@@ -18,7 +18,8 @@ pub data Network {
   levers_of: List<List<Size>>,  // By node.
   locked_totals: List<F64>,     // By node.
   max_total: F64,
-  goals: List<Flow>,  // Each has two outlets: a hit and a miss.
+  goals: List<Flow>,           // Each has two outlets: a hit and a miss.
+  nodes_of: List<List<Size>>,  // By goal: those on its routes.
   zones: List<Zone>,
 }
 
@@ -53,6 +54,9 @@ pub fn Network.of(loot: Loot, group: Group) -> Network {
     })),
     max_total: F64(min(group.max_total.to_u64() else largest_total, largest_total)),
     goals: all_routes.map(routes => wiring.goal_flow(routes)),
+    nodes_of: all_routes.map(
+      routes => routes.nodes.filter_map(node => group.tables.find(node.table))
+    ),
     zones,
   }
 }
@@ -70,6 +74,27 @@ pub fn Network.can_scale(self, node: Size) -> Bool { @locked_totals[node] == 0.0
 
 pub fn Network.node_total(self, node: Size, totals: [F64]) -> F64 {
   @locked_totals[node] + @levers_of[node].sum(lever => totals[lever])
+}
+
+// The totals have to be whole, and within the cap in each table that changes.
+pub fn Network.changes_for(self, totals: [F64]) -> Changes {
+  var changes = Changes()
+  for at, node in @nodes {
+    if @levers_of[at].all(lever => totals[lever] == @levers[lever].original_total) { continue }
+
+    var weights = node.slots.map(slot => slot.weight)
+    for lever in @levers_of[at] {
+      @levers[lever].share_out(totals[lever], (member, share) => {
+        weights[member.row] = share.to_int() else panic("it's within the cap")
+      })
+    }
+
+    for row, weight in node.tidied(weights, @max_total) {
+      if weight != node.slots[row].weight { changes[node.slots[row].place] = weight }
+    }
+  }
+
+  changes
 }
 
 fn merged_nodes(all_routes: [Routes], tables: [Size]) -> List<Node> {

@@ -88,6 +88,27 @@ pub fn Node.shortest_weights_after(self, changes: Changes) -> List<Weight> {
   if @can_scale() { in_lowest_terms(weights) } else { weights }
 }
 
+// Weights with the same odds. They're the most familiar ones if that makes them no longer than they
+// were and keeps them within the cap, and otherwise the shortest.
+pub fn Node.tidied(self, weights: [Weight], max_total: F64) -> List<Weight> {
+  if not @can_scale() { return weights }
+
+  smallest = in_lowest_terms(weights)
+  multiple = @most_familiar_multiple(smallest)
+  if F64(multiple) * smallest.sum(weight => F64(weight)) > max_total { return smallest }
+
+  familiar: List<Weight> = smallest.map(weight => weight * multiple)
+  if most_digits([familiar]) <= most_digits([@weights_after(Changes())]) {
+    familiar
+  } else {
+    smallest
+  }
+}
+
+pub fn most_digits(tables: [List<Weight>]) -> Int {
+  tables.flat_map(weights => weights.map(weight => "{weight}".size)).max() else 0
+}
+
 // The changes that give each node's slots these relative weights, or none if the fixed ones can't
 // have them.
 pub fn Routes.changes_for(self, ratios: [List<Weight>]) -> Changes? {

@@ -6,7 +6,7 @@ import ./fraction { Fraction, ratio }
 import ./ideal
 import ./loot { Changes, Loot }
 import ./rounding
-import ./routes { Routes }
+import ./routes { Routes, most_digits }
 import ./rules { Goal, Request, Retune }
 import ./search
 import ./syntax { Weight }
@@ -79,10 +79,6 @@ fn with_exact_finish(loot: Loot, goal: Goal, routes: Routes, rounded: Candidate)
   node = estimate.strongest_free_node(routes.with_changes(near)) else return rounded
   finished = exact.finish(routes, near, node, goal.odds) else return rounded
   best_of([rounded, assess(loot, goal, routes, finished)], goal)
-}
-
-fn most_digits(tables: [List<Weight>]) -> Int {
-  tables.flat_map(weights => weights.map(weight => "{weight}".size)).max() else 0
 }
 
 // Among the candidates that keep proportions about as well as any does, picks the one with the

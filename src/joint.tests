@@ -1,0 +1,40 @@
+import ./samples { group_of, loot_of }
+
+fn tuned(text: Str) -> List<Int>? {
+  loot = loot_of(text)
+  samples.weights(loot.with_changes(try search(loot, group_of(loot))))
+}
+
+test "simple odds get simple weights" {
+  expect tuned("[chest Box]\nCoins = 90\nGems = 8\nEgg = 2\ntarget Egg: 5%\ntarget Gems: 10%")
+    == [85, 10, 5]
+}
+
+test "finds the only weights that the locks allow" {
+  expect tuned("""
+    [chest Gold]
+    target Egg: 2% within 0
+    target -> Rare: 10% within 0
+    Coins = 90 locked
+    -> Rare = 6
+    [chest Silver]
+    target Egg: 0.1% within 0
+    Coins = 99
+    -> Rare = 1 locked
+    [table Rare]
+    Sword = 36 locked
+    Egg = 4
+    """)
+    == [90, 10, 199, 1, 36, 9]
+}
+
+test "goes far from the ideal if no nearer weights are fine enough" {
+  expect tuned("[chest Box]\nEgg = 1\nCoins = 50 locked\nGems = 49\ntarget Egg: 2.37% within 0")
+    == [237, 50, 9713]
+}
+
+test "finds nothing if only fractional weights would do" {
+  expect tuned(
+    "[chest Box]\nEgg = 1\nGems = 1\nCoins = 8 locked\ntarget Egg: 15%\ntarget Gems: 15%"
+  ) is none
+}

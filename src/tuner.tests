@@ -1,7 +1,7 @@
 import random
-import ./fraction { whole }
+import ./fraction { Fraction, ratio, whole }
 import ./percent
-import ./rules { Refusal }
+import ./rules { Goal, Refusal }
 import ./samples { Sketch, SmallWeight, loot_of }
 
 fn egg_goal(odds: Fraction, tolerance: Fraction? = none) -> Goal {

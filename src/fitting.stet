@@ -137,7 +137,7 @@ fn Fitter.land(edit self, draft: Draft) -> Draft? {
 // The solver gets one more variable for each zone, for what all of its entries gain alike.
 fn Fitter.minimize(
   edit self,
-  draft: Draft,
+  take draft: Draft,
   effort: Effort,
   wishes_of: fn(Fitter, Draft) -> List<Wish>,
 ) -> Draft {

@@ -23,7 +23,7 @@ claim never uses files except [
 ]
 
 claim never uses journal.commit except [Plan.save]
-claim never uses Plan.save except [set, publish]
+claim never uses Plan.save except [change_weights, publish]
 
 // What's saved was planned from the files that were read.
 claim before Plan.save(plan, _) { last folder.read returned files and plan.files == files }
@@ -41,18 +41,24 @@ data Options {
 type Command =
   | show(chest: Text?)  // print the exact odds of one chest, or of all
   // give a prize these odds, as in 2% or 1/50
-  | set(chest: Text, prize: Text, odds: Target, Tuning)
-  | targets           // print each written target, and fail if any is missed
-  | publish(Publish)  // refresh the odds paragraphs from the tables
+  | set(chest: Text, prize: Text, odds: Target, SetOptions)
+  | tune(TuneOptions)  // change weights to meet every written target
+  | targets            // print each written target, and fail if any is missed
+  | publish(Publish)   // refresh the odds paragraphs from the tables
 
 type Target = percent.Typed where percent.is_uncertain(it.odds), "must be above 0% and below 100%"
 
 type MaxTotal = Nat where not it.is_zero(), "must be a positive whole number"
 
-data Tuning {
+data SetOptions {
   tolerance: percent.Typed?,  // how far off the odds may be, as in 0.05% (default: a 200th of them)
   max_total: MaxTotal?,       // the most that a changed table may total (default: 2147483647)
   dry_run: Bool,              // show the changes, and write nothing
+}
+
+data TuneOptions {
+  max_total: MaxTotal?,  // the most that a changed table may total (default: 2147483647)
+  dry_run: Bool,         // show the changes, and write nothing
 }
 
 data Publish {
@@ -61,7 +67,9 @@ data Publish {
 
 Options is cli.Cli { folder as "FOLDER", command as "COMMAND" }
 
-Tuning is cli.Cli {
+TuneOptions is cli.Cli { max_total as "--max-total N", dry_run as "-n --dry-run" }
+
+SetOptions is cli.Cli {
   tolerance as "-t --tolerance MARGIN", max_total as "--max-total N", dry_run as "-n --dry-run"
 }
 
@@ -79,7 +87,8 @@ fn main() -> u8 {
     io.print_error("retune: {e}")
     return match e {
       rules.Refusal(_) | StalePages(_) => 1
-      source.Mistake(_) | loot.UnknownChest(_) | tuner.UnknownPrize(_) | folder.NoTables(_) => 2
+      source.Mistake(_) | loot.UnknownChest(_) | folder.NoTables(_) => 2
+      tuner.UnknownPrize(_) | tuner.NoTargets(_) => 2
       io.Error(_) | folder.UnreadLink(_) | journal.Stuck(_) | journal.Unsettled(_) => 3
     }
   }
@@ -91,19 +100,25 @@ fn main() -> u8 {
 fn run(path: Path, command: Command) -> Reply {
   // A retune aims at what the command line asked for.
   claim before tuner.retune(loot, request) {
-    command is :set(chest, prize, target, options)
-      and request.max_total == (options.max_total else rules.default_max_total)
-      and request.goal is some(goal)
-      and goal.chest < loot.tables.size
-      and loot.tables[goal.chest].name == chest
-      and goal.subject == Subject { name: prize }
-      and goal.odds == target.odds
-      and if options.tolerance is some(asked) { goal.tolerance == asked.odds }
+    match command {
+      :set(chest, prize, target, options) => request.max_total
+          == (options.max_total else rules.default_max_total)
+        and request.goal is some(goal)
+        and goal.chest < loot.tables.size
+        and loot.tables[goal.chest].name == chest
+        and goal.subject == Subject { name: prize }
+        and goal.odds == target.odds
+        and if options.tolerance is some(asked) { goal.tolerance == asked.odds }
+      :tune(options) => request.max_total == (options.max_total else rules.default_max_total)
+        and request.goal is none
+      else => false
+    }
   }
 
   claim if command is :show(_)
       | :targets
-      | :set(_, _, _, Tuning { dry_run: true, .. })
+      | :set(_, _, _, SetOptions { dry_run: true, .. })
+      | :tune(TuneOptions { dry_run: true, .. })
       | :publish(Publish { check: true }) {
     journal.commit never called
   }
@@ -126,13 +141,12 @@ fn run(path: Path, command: Command) -> Reply {
         tolerance,
       }
 
-      set(
-        root,
-        files,
-        loot,
-        Request { goal, max_total: options.max_total else rules.default_max_total },
-        options.dry_run,
-      )
+      max_total = options.max_total else rules.default_max_total
+      change_weights(root, files, loot, Request { goal, max_total }, options.dry_run)
+    }
+    :tune(options) => {
+      max_total = options.max_total else rules.default_max_total
+      change_weights(root, files, loot, Request { max_total }, options.dry_run)
     }
     :targets => return list_targets(loot)
     :publish(options) => publish(root, files, loot, options.check)
@@ -155,7 +169,13 @@ fn list_targets(loot: Loot) -> Reply {
   reply
 }
 
-fn set(root: io.Folder, files: Files, loot: Loot, request: Request, is_dry_run: Bool) -> Text {
+fn change_weights(
+  root: io.Folder,
+  files: Files,
+  loot: Loot,
+  request: Request,
+  is_dry_run: Bool,
+) -> Text {
   proved require loot.files == files.tables
   claim if is_dry_run { journal.commit never called }
 

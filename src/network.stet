@@ -28,10 +28,7 @@ pub data Network {
 pub data Zone { flow: Flow, entry_counts: List<F64> }
 
 pub fn Network.of(loot: Loot, group: Group) -> Network {
-  all_routes = group.goals.map(
-    goal => Routes.find(loot, goal.chest, goal.subject)
-      else panic("a chest draws its goal's subject")
-  )
+  all_routes = group.goals.map(goal => Routes.of(loot, goal))
   nodes = merged_nodes(all_routes, group.tables)
   all_levers = levers.all(Routes { nodes })
   var levers_of = List.filled(nodes.size, List<Size>())

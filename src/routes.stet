@@ -2,6 +2,7 @@
 // A targeted tier counts as a prize here, so its routes end at the arrows to it.
 
 import ./loot { Changes, Loot }
+import ./rules { Goal }
 import ./source { Place }
 import ./syntax { Entry, Subject, Weight }
 
@@ -35,6 +36,10 @@ pub fn Routes.find(loot: Loot, chest: Size, prize: Subject) -> Routes? {
       }),
     }),
   }
+}
+
+pub fn Routes.of(loot: Loot, goal: Goal) -> Routes {
+  Routes.find(loot, goal.chest, goal.subject) else panic("a chest draws its goal's subject")
 }
 
 pub fn tables_that_give(loot: Loot, chest: Size, prize: Subject) -> List<Size> {

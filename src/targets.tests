@@ -1,6 +1,6 @@
 // Runs the real main on games with written targets.
 
-import server/scenarios { CommandResult, read_file, run_command, write_file }
+import server/scenarios { CommandResult, check_all_or_nothing, read_file, run_command, write_file }
 import ./main
 
 fn with_game(text: Str, scene: fn()) {
@@ -117,5 +117,151 @@ test "set refuses to go over the cap, which --max-total changes" with scenarios 
     expect run_command("{command} --max-total 2147483648").exit_code == 0
     expect read_file("game/a.loot") == game.replace("99", "2147483647")
     expect run_command("game show").exit_code == 0 and run_command("game publish").exit_code == 0
+  })
+}
+
+const season = """
+  [chest Bronze]
+  Coins = 999 locked
+  -> Rare = 1 locked
+  [chest Gold]
+  target Egg: 2% within 0
+  target -> Rare: 10% within 0
+  Coins = 90 locked
+  -> Rare = 6
+  [chest Silver]
+  target Egg: 0.1% within 0
+  Coins = 99
+  -> Rare = 1 locked
+  [table Rare]
+  Sword = 36 locked
+  Egg = 4
+  """
+
+const season_page = """
+  <!-- odds: Bronze -->
+  Each Bronze holds one of these: Coins (99.9%), Sword (0.09%), Egg (0.01%).
+  <!-- /odds -->
+  <!-- odds: Gold -->
+  Each Gold holds one of these: Coins (93.75%), Sword (about 5.63%), Egg (0.625%).
+  <!-- /odds -->
+  <!-- odds: Silver -->
+  Each Silver holds one of these: Coins (99%), Sword (0.9%), Egg (0.1%).
+  <!-- /odds -->
+  """
+
+test "tune meets every target, and then only refreshes pages" with scenarios {
+  with_game(season, () => {
+    write_file("game/odds.md", season_page)
+    dry_run = run_command("game tune --dry-run")
+    expect read_file("game/a.loot") == season and read_file("game/odds.md") == season_page
+
+    report = """
+      Egg in Gold: 0.625% -> 2% (exactly 1/50)
+      -> Rare in Gold: 6.25% -> 10% (exactly 1/10)
+      Egg in Silver is already within the tolerance, at 0.1% (exactly 1/1000).
+
+      Weights
+        a.loot:8   Gold    Rare   6   -> 10
+        a.loot:11  Silver  Coins  99  -> 199
+        a.loot:15  Rare    Egg    4   -> 9
+
+      Gold
+        Coins  93.75%       -> 90%
+        Sword  about 5.63%  -> 8%
+        Egg    0.625%       -> 2%
+
+      Silver
+        Coins  99%   -> 99.5%
+        Sword  0.9%  -> 0.4%
+        Egg    0.1%  unchanged
+
+      Bronze changes too
+        Coins  99.9%  unchanged
+        Sword  0.09%  -> 0.08%
+        Egg    0.01%  -> 0.02%
+
+      Saved a.loot, odds.md.
+
+      """
+    expect run_command("game tune") == CommandResult { stdout: report }
+    expect dry_run.stdout == report.replace("Saved", "A real run would save")
+    expect read_file("game/a.loot")
+      == season.replace("= 6", "= 10").replace("= 99\n", "= 199\n").replace("= 4", "= 9")
+
+    again = """
+      Egg in Gold is already within the tolerance, at 2% (exactly 1/50).
+      -> Rare in Gold is already within the tolerance, at 10% (exactly 1/10).
+      Egg in Silver is already within the tolerance, at 0.1% (exactly 1/1000).
+
+      Saved nothing.
+
+      """
+    expect run_command("game tune") == CommandResult { stdout: again }
+    write_file("game/odds.md", season_page)
+    expect run_command("game tune").stdout == again.replace("nothing", "odds.md")
+  })
+}
+
+test "whatever fails, a tune is saved completely or not at all" with scenarios {
+  set_time_limit(120s)
+  with_game(season, () => {
+    write_file("game/odds.md", season_page)
+    check_all_or_nothing("game tune", reads: ["game targets", "game publish --check"])
+  })
+}
+
+test "tune needs a target" with scenarios {
+  with_game("[chest Box]\nEgg = 1", () => { expect run_command("game tune").exit_code == 2 })
+}
+
+test "set adjusts another chest, to keep its target met" with scenarios {
+  game = """
+    [chest Silver]
+    target Egg: 0.1% within 0
+    Coins = 99
+    -> Rare = 1 locked
+    [chest Gold]
+    Coins = 90 locked
+    -> Rare = 10 locked
+    [table Rare]
+    Sword = 36 locked
+    Egg = 4
+    """
+  with_game(game, () => {
+    expect run_command("game set Gold Egg 2% --tolerance 0 --dry-run").stdout == """
+      Egg in Gold: 1% -> 2% (exactly 1/50)
+      Egg in Silver is already within the tolerance, at 0.1% (exactly 1/1000).
+
+      Weights
+        a.loot:3   Silver  Coins  99  -> 199
+        a.loot:10  Rare    Egg    4   -> 9
+
+      Gold
+        Coins  90%  unchanged
+        Sword  9%   -> 8%
+        Egg    1%   -> 2%
+
+      Silver
+        Coins  99%   -> 99.5%
+        Sword  0.9%  -> 0.4%
+        Egg    0.1%  unchanged
+
+      No other chest changes.
+
+      No page has an odds paragraph for Silver, Gold.
+
+      A real run would save a.loot.
+
+      """
+  })
+}
+
+test "both commands look for weights within the cap" with scenarios {
+  (command, target) = each(("set Box Egg 2%", ""), ("tune", "target Egg: 2%"))
+  with_game("[chest Box]\nEgg = 1\nCoins = 71\nGems = 32\n{target}", () => {
+    expect run_command("game {command} --max-total 49").exit_code == 1
+    expect run_command("game {command} --max-total 50").exit_code == 0
+    expect read_file("game/a.loot") == "[chest Box]\nEgg = 1\nCoins = 34\nGems = 15\n{target}"
   })
 }

@@ -1,14 +1,22 @@
 // Chooses the new weights.
 
-import ./loot { Loot }
+import ./groups { Freedom, Group }
+import ./joint
+import ./loot { Changes, Loot }
 import ./routes { Routes }
-import ./rules { Request, Retune }
+import ./rules { Goal, Request, Retune }
 import ./single
 
 pub data UnknownPrize { chest: Text, prize: Text }
 
 pub UnknownPrize is Shown {
   fn text(self) -> Text { "{@chest} has no prize named \"{@prize}\"" }
+}
+
+pub data NoTargets {}
+
+pub NoTargets is Shown {
+  fn text(self) -> Text { "no chest has a target, such as \"target Dragon Egg: 2%\"" }
 }
 
 pub fn retune(loot: Loot, request: Request) -> Retune {
@@ -23,21 +31,77 @@ pub fn retune(loot: Loot, request: Request) -> Retune {
     identical(result.after, loot)
   }
 
-  goal = request.goal else panic("only set retunes")
-  routes = Routes.find(loot, goal.chest, goal.subject)
-    else fail UnknownPrize { chest: loot.tables[goal.chest].name, prize: goal.subject.name }
+  goals = request.goals(loot)
+  if goals.is_empty() { fail NoTargets {} }
+  if request.goal is some(own) { check_request(loot, own) }
+
   proof loot.unchanged_is_allowed()
-  if request.goals(loot).all(each => each.is_met_in(loot)) {
-    return rules.approve(request, loot, loot)
+  if goals.all(goal => goal.is_met_in(loot)) { return rules.approve(request, loot, loot) }
+
+  freedom = Freedom {
+    max_total: request.max_total,
+    held: Set.of(loot.reached_from(protected_chests(loot))),
   }
 
-  protected = loot.chests().filter(chest => loot.tables[chest].kind is :protected_chest)
-  safe_routes = routes.holding(Set.of(loot.reached_from(protected)))
-  after = loot.with_changes(single.best_changes(loot, goal, safe_routes))
-  if safe_routes == routes or goal.accepts(goal.odds_in(after)) {
-    return rules.approve(request, loot, after)
+  changes = if goals is [only] and only.place is none {
+    without_targets(loot, only, freedom)
+  } else {
+    with_targets(loot, goals, freedom)
   }
+
+  rules.approve(request, loot, loot.with_changes(changes))
+}
+
+fn check_request(loot: Loot, own: Goal) {
+  if own.odds_in(loot).is_zero() {
+    fail UnknownPrize { chest: loot.tables[own.chest].name, prize: own.subject.name }
+  }
+}
+
+fn protected_chests(loot: Loot) -> List<Size> {
+  loot.chests().filter(chest => loot.tables[chest].kind is :protected_chest)
+}
+
+// If it finds nothing, it returns the changes that best explain the refusal.
+fn without_targets(loot: Loot, goal: Goal, freedom: Freedom) -> Changes {
+  (changes, is_solved) = solve_alone(loot, goal, freedom)
+  routes = Routes.of(loot, goal)
+  if is_solved or routes.holding(freedom.held) == routes { return changes }
 
   // This is nearly always refused, but the refusal then names the chests that are in the way.
-  rules.approve(request, loot, loot.with_changes(single.best_changes(loot, goal, routes)))
+  solve_alone(loot, goal, Freedom { max_total: freedom.max_total }).0
+}
+
+fn solve_alone(loot: Loot, goal: Goal, freedom: Freedom) -> (Changes, Bool) {
+  changes = single.best_changes(loot, goal, Routes.of(loot, goal).holding(freedom.held))
+  after = loot.with_changes(changes)
+  if not goal.is_met_in(after) { return (changes, false) }
+  if rules.tables_over_cap(loot.tables, after.tables, freedom.max_total).is_empty() {
+    return (changes, true)
+  }
+
+  // Only the joint search knows about the cap.
+  within_cap =
+    joint.search(loot, groups.to_search(loot, [goal], freedom)[0]) else return (changes, false)
+  (within_cap, true)
+}
+
+fn with_targets(loot: Loot, goals: [Goal], freedom: Freedom) -> Changes {
+  var changes = Changes()
+  for group in groups.to_search(loot, goals, freedom) {
+    found = solve(loot, group, freedom) else continue
+    for place, weight in found { changes[place] = weight }
+  }
+
+  changes
+}
+
+// A goal that's on its own gets the weights that it would in a game without targets.
+fn solve(loot: Loot, group: Group, freedom: Freedom) -> Changes? {
+  if group.context is [goal] {
+    changes = single.best_changes(loot, goal, Routes.of(loot, goal).holding(freedom.held))
+    if group.is_solved_by(loot, changes) { return changes }
+  }
+
+  joint.search(loot, group)
 }

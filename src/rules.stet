@@ -79,6 +79,13 @@ spec fn Goal.is_truly_met_in(self, loot: Loot) -> Bool {
     and @is_met_by(loot.hits(table_drop(loot.tables[@chest]), @subject), loot.rolls(@subject))
 }
 
+// Whether they ask for the same thing, and no odds would meet both.
+pub fn Goal.contradicts(self, other: Goal) -> Bool {
+  @chest == other.chest
+    and @subject == other.subject
+    and @tolerance.plus(other.tolerance).is_below(@odds.distance_to(other.odds))
+}
+
 // How a refusal names it.
 pub fn Goal.citation(self, loot: Loot) -> Text {
   origin = if @place is some(place) { "{place}" } else { "requested" }
@@ -103,6 +110,7 @@ pub fn Request.goals(self, loot: Loot) -> List<Goal> {
 pub type Refusal =
   | misses(goal: Goal, closest: Fraction)  // The game has no targets.
   | misses_targets(citations: List<Text>)
+  | contradicts(citation: Text)
   | exceeds_cap(max_total: Nat, tables: List<Text>)
   | alters_protected(chests: List<Text>)
 
@@ -114,6 +122,7 @@ pub Refusal is Shown {
         + "The closest gave {percent.show(closest)}"
       :misses_targets(citations) =>
         "found no weights that meet every target. The best try missed " + citations.join(", ")
+      :contradicts(citation) => "that contradicts a target: {citation}"
       :exceeds_cap(max_total, tables) =>
         "the only weights found would total more than {max_total} in " + tables.join(", ")
       :alters_protected(chests) =>

@@ -265,3 +265,105 @@ test "both commands look for weights within the cap" with scenarios {
     expect read_file("game/a.loot") == "[chest Box]\nEgg = 1\nCoins = 34\nGems = 15\n{target}"
   })
 }
+
+// Why the command is refused. It has to leave the game as it was.
+fn refusal(command: Str) -> Text {
+  before = read_file("game/a.loot")
+  run = run_command("game {command}")
+  expect run.exit_code == 1 and run.stdout == "" and read_file("game/a.loot") == before
+  expect run.stderr.ends_with(". Nothing was written.\n")
+  run.stderr.trim_prefix("retune: ").trim_suffix(". Nothing was written.\n")
+}
+
+const missed = "found no weights that meet every target. The best try missed"
+const altered = "the only weights found would alter a protected chest:"
+
+test "set names the target that it contradicts" with scenarios {
+  with_game(season, () => {
+    expect run_command("game tune").exit_code == 0
+    expect refusal("set Gold Egg 3%")
+      == "that contradicts a target: Egg in Gold within 0% of 2% (a.loot:5)"
+    expect refusal("set Gold Coins 75%")
+      == "{missed} Egg in Gold within 0% of 2% (a.loot:5), "
+        + "-> Rare in Gold within 0% of 10% (a.loot:6)"
+    expect run_command("game set Gold Egg 3% --tolerance 1%").stdout.ends_with("Saved nothing.\n")
+  })
+}
+
+test "set lands where its tolerance and a target's overlap" with scenarios {
+  with_game("[chest Box]\nEgg = 2\nCoins = 98\ntarget Egg: 2% within 1%", () => {
+    expect run_command("game set Box Egg 4% --tolerance 1%").stdout
+      .starts_with("Egg in Box: 2% -> 3% (exactly 3/100)\n".repeat(2))
+  })
+}
+
+test "a refusal names each target that's out of reach, and no other" with scenarios {
+  game = """
+    [chest Box]
+    target Egg: 60%
+    target Gems: 50%
+    Egg = 1 locked
+    Coins = 1 locked
+    Gems = 1
+    [chest Bag]
+    target Egg: 1%
+    Egg = 1
+    [chest Starter] protected
+    Hat = 1
+    """
+  with_game(game, () => {
+    expect refusal("tune")
+      == "{missed} Egg in Box within 0.2% of 60% (a.loot:2), "
+        + "Egg in Bag within 0.005% of 1% (a.loot:8)"
+  })
+}
+
+const shared_with_starter = """
+  [chest Gold]
+  target Egg: 2%
+  Coins = 90 locked
+  -> Rare = 10 locked
+  [chest Starter] protected
+  Coins = 99
+  -> Rare = 1
+  [table Rare]
+  Sword = 36
+  Egg = 4
+  [chest Retail] protected
+  Coins = 1
+  """
+
+test "a refusal names the protected chest in the way" with scenarios {
+  with_game(shared_with_starter, () => { expect refusal("tune") == "{altered} Starter" })
+}
+
+test "a protected chest isn't reweighted, even to keep its own target" with scenarios {
+  game =
+    shared_with_starter.replace("Sword", "Coins").replace("= 99", "= 99\ntarget Egg: 0.1% within 0")
+  with_game(game, () => { expect refusal("tune") == "{altered} Starter" })
+}
+
+test "a protected chest's target is only in the way if it's missed" with scenarios {
+  game = shared_with_starter.replace(" locked", "").replace("= 99", "= 99\ntarget -> Rare: 1%")
+  with_game(game, () => {
+    expect run_command("game tune").stdout.contains("No other chest changes.")
+    write_file("game/a.loot", game.replace("1%", "2%"))
+    expect refusal("tune") == "{altered} Starter"
+  })
+}
+
+test "new weights are reported even if they change no prize's odds" with scenarios {
+  with_game("[chest Box]\nEgg = 1\n-> Nest = 1\ntarget -> Nest: 75%\n[table Nest]\nEgg = 1", () => {
+    expect run_command("game tune").stdout == """
+      -> Nest in Box: 50% -> 75% (exactly 3/4)
+
+      Weights
+        a.loot:3  Box  Nest  1  -> 3
+
+      No other chest changes.
+
+      Saved a.loot.
+
+      """
+  })
+}

@@ -4,7 +4,7 @@ import ./groups { Freedom, Group }
 import ./joint
 import ./loot { Changes, Loot }
 import ./routes { Routes }
-import ./rules { Goal, Request, Retune }
+import ./rules { Goal, Refusal, Request, Retune }
 import ./single
 
 pub data UnknownPrize { chest: Text, prize: Text }
@@ -56,6 +56,10 @@ fn check_request(loot: Loot, own: Goal) {
   if own.odds_in(loot).is_zero() {
     fail UnknownPrize { chest: loot.tables[own.chest].name, prize: own.subject.name }
   }
+
+  for goal in rules.written_goals(loot) {
+    if goal.contradicts(own) { fail Refusal.contradicts(goal.citation(loot)) }
+  }
 }
 
 fn protected_chests(loot: Loot) -> List<Size> {
@@ -86,14 +90,79 @@ fn solve_alone(loot: Loot, goal: Goal, freedom: Freedom) -> (Changes, Bool) {
   (within_cap, true)
 }
 
+// If it can't meet them all, it returns its best try.
 fn with_targets(loot: Loot, goals: [Goal], freedom: Freedom) -> Changes {
-  var changes = Changes()
-  for group in groups.to_search(loot, goals, freedom) {
-    found = solve(loot, group, freedom) else continue
-    for place, weight in found { changes[place] = weight }
+  var changes = Changes(), unsolved = List<Group>()
+  for group in take groups.to_search(loot, goals, freedom) {
+    if solve(loot, group, freedom) is some(found) {
+      add(edit changes, found)
+    } else {
+      unsolved.push(group)
+    }
   }
 
+  if unsolved.is_empty() { return changes }
+
+  chests = in_the_way(loot, unsolved.flat_map(group => group.goals), freedom)
+  if not chests.is_empty() {
+    fail Refusal.alters_protected(chests.map(chest => loot.tables[chest].name))
+  }
+
+  for group in unsolved { add(edit changes, best_try(loot, group.goals, freedom)) }
   changes
+}
+
+fn add(edit changes: Changes, more: Changes) {
+  for place, weight in more { changes[place] = weight }
+}
+
+// The protected chests that have a missed goal, or whose tables would let the other goals be met.
+// What's found here is never saved, since it may reweight such a chest to cancel a change.
+fn in_the_way(loot: Loot, unsolved: [Goal], freedom: Freedom) -> List<Size> {
+  var changes = Changes()
+  for group in groups.to_search(loot, unsolved, Freedom { max_total: freedom.max_total }) {
+    if not group.tables.any(table => freedom.held.has(table)) { continue }
+    if joint.search(loot, group) is some(found) { add(edit changes, found) }
+  }
+
+  protected_chests(loot).filter(chest => {
+    unsolved.any(goal => goal.chest == chest)
+      or loot.reached_from([chest])
+        .any(at => loot.tables[at].entries.any(entry => changes.has(entry.place)))
+  })
+}
+
+data Try { goals: List<Goal> = [], changes: Changes = Changes() }
+
+// Meets the request if it can, then the targets that were already met, and then the others.
+fn best_try(loot: Loot, goals: [Goal], freedom: Freedom) -> Changes {
+  var best = Try {}
+  best.add_some_of(
+    goals.sorted_by(goal => (goal.place is not none, not goal.is_met_in(loot))),
+    loot,
+    freedom,
+  )
+  best.changes
+}
+
+// These can't all be added. Halving finds a few bad ones among many in a few searches.
+fn Try.add_some_of(edit self, goals: [Goal], loot: Loot, freedom: Freedom) {
+  if goals.size == 1 { return }
+
+  for half in [goals[..goals.size / 2], goals[goals.size / 2..]] {
+    if not @add_all(half, loot, freedom) { @add_some_of(half, loot, freedom) }
+  }
+}
+
+fn Try.add_all(edit self, more: [Goal], loot: Loot, freedom: Freedom) -> Bool {
+  goals = @goals + more
+  var changes = Changes()
+  for group in groups.to_search(loot, goals, freedom) {
+    add(edit changes, joint.search(loot, group) else return false)
+  }
+
+  self = Try { goals, changes }
+  true
 }
 
 // A goal that's on its own gets the weights that it would in a game without targets.

@@ -8,8 +8,11 @@ import ./network { Network }
 import ./percent
 import ./rules { Goal }
 
-// A lever that's no longer free has been pinned to a whole total.
-pub data Draft { totals: List<F64>, is_free: List<Bool> }
+pub data Draft {
+  totals: List<F64>,
+  is_free: List<Bool>,         // Any other lever has been pinned to a whole total.
+  oversized: List<Size> = [],  // Nodes that began over the cap, and may yet be left as they are.
+}
 
 pub type Fitter {
   network: read Network,
@@ -67,7 +70,11 @@ fn log_odds(odds: Fraction) -> F64 { odds.over(odds.complement()).to_float().ln(
 // The totals with the least drift that meet every goal, or none if it finds no way there from
 // `start`. Later fits stay as near to these as they can.
 pub fn Fitter.find_ideal(edit self, start: [F64]) -> Draft? {
-  var draft = Draft { totals: start, is_free: start.map(_ => true) }
+  var draft = Draft {
+    totals: start,
+    is_free: start.map(_ => true),
+    oversized: @network.oversized_nodes(),
+  }
 
   // Goals that were strict from the start would only allow tiny steps.
   for strictness in [1e1, 1e3, 1e5] {
@@ -144,12 +151,12 @@ fn Fitter.minimize(
   start = draft.totals + List.filled(@network.zones.size, 1.0)
   var work = 0
   best = least_squares.minimize(start, effort, edit work, totals => wishes_of(self, Draft {
+    ..draft,
     totals,
-    is_free: draft.is_free,
   }))
 
   @work += work
-  Draft { totals: best[..draft.totals.size], is_free: draft.is_free }
+  Draft { ..draft, totals: best[..draft.totals.size] }
 }
 
 // The goals come first.
@@ -183,10 +190,9 @@ fn Fitter.limits(self, draft: Draft, importance: F64) -> List<Wish> {
   for at, levers in network.levers_of {
     free = levers.filter(lever => draft.is_free[lever])
     if free.is_empty() { continue }
-    is_begun = free.size < levers.size
 
-    // One that's over the cap already may yet be left as it is.
-    is_exempt = not is_begun and network.node_total(at, @original.totals) > network.max_total
+    is_begun = free.size < levers.size
+    is_exempt = draft.oversized.has(at)
     total = network.node_total(at, draft.totals)
     log_total = Quantity {
       value: total.ln(),

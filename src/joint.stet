@@ -38,6 +38,7 @@ type Search {
   ideal_drift: F64 = 0.0,
   best: Changes? = none,
   best_drift: F64 = F64.infinity(),
+  best_cost: F64 = F64.infinity(),
 }
 
 pub fn search(loot: Loot, group: Group) -> Changes? {
@@ -91,7 +92,7 @@ fn Search.explore(edit self, draft: Draft) -> Suspects {
     return @all_nodes()
   }
 
-  allowed_drift = @fitter.rounding_drift(draft).hypot(slight_drift)
+  allowed_drift = (@fitter.rounding_drift(draft) * 1.001).hypot(slight_drift)
   var suspects = Set.of([node]), costly = List<(F64, Draft)>(), tried = 0
   var too_low = -F64.infinity(), too_high = F64.infinity()
   for pin in pins.choices(@network, draft, node, @width) {
@@ -113,7 +114,12 @@ fn Search.explore(edit self, draft: Draft) -> Suspects {
     tried += 1
     drift = @fitter.rounding_drift(fitted)
     if drift > allowed_drift {
-      costly.push((drift, fitted))
+      costly.push(
+        (
+          drift + digit_price(allowed_drift) * @network.node_total(node, pinned.totals).log10(),
+          fitted,
+        )
+      )
       continue
     }
 
@@ -132,6 +138,8 @@ fn Search.explore(edit self, draft: Draft) -> Suspects {
 }
 
 fn Search.next_node(self, draft: Draft) -> Size? {
+  if draft.oversized.last() is some(node) { return node }
+
   network = @network
   free = List.filled_by(draft.totals.size, at => at).filter(at => draft.is_free[at])
   lever = try free.min_by(at => {
@@ -146,11 +154,23 @@ fn Search.next_node(self, draft: Draft) -> Size? {
   network.levers[lever].node
 }
 
+// The drift that one more digit in a table has to save. It's more where much is forced anyway.
+fn digit_price(drift: F64) -> F64 { slight_drift + drift / 200.0 }
+
 fn Search.consider(edit self, draft: Draft) {
+  drift = @fitter.drift(draft)
+  var cost = drift
+  for node in 0..@network.nodes.size {
+    cost += digit_price(@ideal_drift) * @network.node_total(node, draft.totals).log10()
+  }
+
+  if cost >= @best_cost { return }
+
   changes = @network.changes_for(draft.totals)
   if not @group.is_solved_by(@loot, changes) { return }
 
   @best = changes
-  @best_drift = @fitter.drift(draft)
+  @best_drift = drift
+  @best_cost = cost
   @work_limit = min(@work_limit, @fitter.work + work_to_improve)
 }

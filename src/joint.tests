@@ -1,3 +1,4 @@
+import big { Nat }
 import ./samples { group_of, loot_of }
 
 fn tuned(text: Str) -> List<Int>? {
@@ -37,4 +38,20 @@ test "finds nothing if only fractional weights would do" {
   expect tuned(
     "[chest Box]\nEgg = 1\nGems = 1\nCoins = 8 locked\ntarget Egg: 15%\ntarget Gems: 15%"
   ) is none
+}
+
+test "of two tables over the cap, one is brought within it and the other is left alone" {
+  loot = loot_of("""
+    [chest Box]
+    target Egg: 0.01%
+    Coins = 9 locked
+    Gems = 990
+    -> Rare = 1
+    [table Rare]
+    Sword = 999
+    Egg = 1
+    """)
+  changes = search(loot, Group { ..group_of(loot), max_total: Nat.from_u64(20) })
+    else panic("weights exist")
+  expect samples.weights(loot.with_changes(changes)) == [9, 990, 1, 9, 1]
 }

@@ -69,6 +69,11 @@ pub fn Network.original_totals(self) -> List<F64> { @levers.map(lever => lever.o
 
 pub fn Network.can_scale(self, node: Size) -> Bool { @locked_totals[node] == 0.0 }
 
+pub fn Network.oversized_nodes(self) -> List<Size> {
+  totals = @original_totals()
+  List.filled_by(@nodes.size, at => Size(at)).filter(at => @node_total(at, totals) > @max_total)
+}
+
 pub fn Network.node_total(self, node: Size, totals: [F64]) -> F64 {
   @locked_totals[node] + @levers_of[node].sum(lever => totals[lever])
 }

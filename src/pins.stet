@@ -4,7 +4,7 @@ import ./fitting { Draft }
 import ./network { Network }
 
 // A table is scaled up until a lever is at least this near, as a part of its total.
-const near_enough = 0.002
+const near_enough = 0.0015
 
 // A lever that's this near is taken to be exact.
 const exact_enough = 1e-6
@@ -13,7 +13,8 @@ const exact_enough = 1e-6
 const small_factors = 64
 
 pub type Pin =
-  | keep(node: Size)  // The table has its old weights.
+  | keep(node: Size)    // The table has its old weights.
+  | shrink(node: Size)  // The table is to be brought within the cap.
   | set(Setting)
 
 // The lever's whole table is multiplied by `factor`, and then the lever gets `total`.
@@ -24,10 +25,14 @@ pub fn Setting.shift(self, draft: Draft) -> F64 { (@total / (draft.totals[@lever
 
 pub fn Pin.applied_to(self, take draft: Draft, network: Network) -> Draft {
   match self {
-    :keep(node) => for lever in network.levers_of[node] {
-      draft.totals[lever] = network.levers[lever].original_total
-      draft.is_free[lever] = false
+    :keep(node) => {
+      draft.oversized.retain(each => each != node)
+      for lever in network.levers_of[node] {
+        draft.totals[lever] = network.levers[lever].original_total
+        draft.is_free[lever] = false
+      }
     }
+    :shrink(node) => draft.oversized.retain(each => each != node)
     :set(setting) => {
       for lever in network.levers_of[network.levers[setting.lever].node] {
         draft.totals[lever] *= setting.factor
@@ -44,13 +49,15 @@ pub fn Pin.applied_to(self, take draft: Draft, network: Network) -> Draft {
 // The ways to go on with a table that has a free lever, best first. A greater `width` adds worse
 // ones.
 pub fn choices(network: Network, draft: Draft, node: Size, width: Int) -> List<Pin> {
+  if draft.oversized.has(node) { return [:keep(node), :shrink(node)] }
+
   free = network.levers_of[node].filter(lever => draft.is_free[lever])
   is_begun = free.size < network.levers_of[node].size
 
   // The lightest lever has the coarsest steps, so the others can best make up for it.
   lightest = free.min_by(lever => draft.totals[lever]) else panic("the table has a free lever")
   settings = if not network.can_scale(node) {
-    beside_a_lock(network, draft, lightest, width)
+    beside_a_lock(draft, lightest, width)
   } else if is_begun {
     by_scaling(network, draft, lightest, width)
   } else {
@@ -82,9 +89,8 @@ fn Setting.is_within_limits(self, network: Network, draft: Draft) -> Bool {
 }
 
 // The totals on either side, nearest first.
-fn beside_a_lock(network: Network, draft: Draft, lever: Size, width: Int) -> List<Setting> {
-  room = network.max_total - network.locked_totals[network.levers[lever].node]
-  wanted = min(draft.totals[lever], room)
+fn beside_a_lock(draft: Draft, lever: Size, width: Int) -> List<Setting> {
+  wanted = draft.totals[lever]
   var totals = List<F64>()
   for distance in -width..=width { totals.push(wanted.round() + F64(distance)) }
   totals.sort_by(total => (total - wanted).abs())
@@ -105,33 +111,55 @@ fn units(network: Network, draft: Draft, free: [Size]) -> List<Setting> {
   found
 }
 
+data Rounding { setting: Setting, error: F64, digits: Int }
+
 // First come the shortest weights that are near enough, and then ever nearer ones. Exact ones go
 // ahead of any that are no shorter. The rest follow, nearest first.
 fn by_scaling(network: Network, draft: Draft, lever: Size, width: Int) -> List<Setting> {
-  heaviest = network.levers_of[network.levers[lever].node]
-      .map(at => draft.totals[at])
-      .max_by(total => total)
-    else panic("it has a lever")
-  var ranked = List<(Setting, Int, F64)>(), record = near_enough
-  for factor in factors(network, draft, lever, width) {
-    setting = Setting { lever, total: (draft.totals[lever] * factor).round(), factor }
-    error = setting.shift(draft).abs() + network.levers[lever].unevenness(setting.total)
-    if ranked.any(((_, _, known)) => (known - error).abs() < 1e-15) { continue }
+  all_factors = factors(network, draft, lever, width)
+  var near = List<Rounding>(), rest = List<Rounding>()
 
-    var rank = Int.max_value()
-    if error < record * 0.7 {
-      record = error
-      digits = (heaviest * factor + 0.5).log10().to_int_clamped(0, 1000)
-      rank = 2 * digits + if error <= exact_enough { 0 } else { 1 }
+  // A goal that's at the edge of its tolerance may only allow one side.
+  for side in [-0.499, 0.499] {
+    var record = near_enough
+    for factor in all_factors {
+      rounding = Rounding(network, draft, Setting {
+        lever,
+        total: (draft.totals[lever] * factor + side).round(),
+        factor,
+      })
+
+      if rounding.error < record {
+        record = rounding.error * 0.7
+        near.push(rounding)
+      } else {
+        rest.push(rounding)
+      }
     }
-
-    ranked.push((setting, rank, error))
   }
 
-  ranked.sort_by(
-    ((setting, rank, error)) => (rank, if rank == Int.max_value() { error } else { setting.factor })
-  )
-  ranked.map(each => each.0)
+  near.sort_by(each => (each.digits, each.error > exact_enough, each.setting.factor, each.error))
+  rest.sort_by(each => each.error)
+
+  // A multiple of an earlier setting has the same error, and nothing more to offer.
+  var seen = Set<Int>()
+  (near + rest)
+    .filter(each => seen.add((each.error * 1e15).round().to_int_clamped(0, Int.max_value())))
+    .map(each => each.setting)
+}
+
+fn Rounding.new(network: Network, draft: Draft, setting: Setting) -> Rounding {
+  lever = network.levers[setting.lever]
+  var heaviest = 1.0
+  for at in network.levers_of[lever.node] {
+    heaviest = max(heaviest, (draft.totals[at] * setting.factor).round())
+  }
+
+  Rounding {
+    setting,
+    error: setting.shift(draft).abs() + lever.unevenness(setting.total),
+    digits: heaviest.log10().to_int_clamped(0, Int.max_value() - 1) + 1,
+  }
 }
 
 fn factors(network: Network, draft: Draft, lever: Size, width: Int) -> List<F64> {

@@ -31,7 +31,8 @@ data Baseline { totals: List<F64>, zones: List<List<Quantity>>, log_odds: List<F
 
 pub fn Fitter.new(network: Network, goals: [Goal]) -> Fitter {
   original = Baseline(network, network.original_totals())
-  Fitter { network, bands: goals.map(goal => Band(goal)), original, ideal: original }
+  bands = List.filled_by(goals.size, at => Band(goals[at], original.log_odds[at]))
+  Fitter { network, bands, original, ideal: original }
 }
 
 fn Baseline.new(network: Network, totals: [F64]) -> Baseline {
@@ -43,14 +44,23 @@ fn Baseline.new(network: Network, totals: [F64]) -> Baseline {
   }
 }
 
-fn Band.new(goal: Goal) -> Band {
+fn Band.new(goal: Goal, now: F64) -> Band {
   usual = percent.default_tolerance(goal.odds)
   spare = if usual.is_below(goal.tolerance) { goal.tolerance.distance_to(usual) } else { whole(0) }
+  accepted = around(goal.odds, goal.tolerance)
+
+  // A goal that's met has no reason to move.
+  middle = if accepted.excess(now).abs() < 1e-13 {
+    now.clamp(accepted.low, accepted.high)
+  } else {
+    log_odds(goal.odds)
+  }
+
   Band {
-    middle: log_odds(goal.odds),
-    ideal: around(goal.odds, spare),
-    safe: around(goal.odds, goal.tolerance.times(ratio(4, 5))),
-    accepted: around(goal.odds, goal.tolerance),
+    middle,
+    ideal: around(goal.odds, spare).including(middle),
+    safe: around(goal.odds, goal.tolerance.times(ratio(4, 5))).including(middle),
+    accepted,
   }
 }
 
@@ -70,16 +80,29 @@ fn log_odds(odds: Fraction) -> F64 { odds.over(odds.complement()).to_float().ln(
 // The totals with the least drift that meet every goal, or none if it finds no way there from
 // `start`. Later fits stay as near to these as they can.
 pub fn Fitter.find_ideal(edit self, start: [F64]) -> Draft? {
-  var draft = Draft {
+  draft = Draft {
     totals: start,
     is_free: start.map(_ => true),
     oversized: @network.oversized_nodes(),
   }
 
-  // Goals that were strict from the start would only allow tiny steps.
-  for strictness in [1e1, 1e3, 1e5] {
+  // Goals that are strict from the start only allow short steps. But lax ones can let a weight sink
+  // so low that no slope leads back.
+  gradual = @lessen_drift(copy draft, [1e1, 1e3, 1e5])
+  found = @land(gradual) else {
+    landed = try @land(draft)
+    strict = @lessen_drift(copy landed, [1e5, 1e5])
+    @land(strict) else landed
+  }
+
+  @ideal = Baseline(@network, found.totals)
+  found
+}
+
+fn Fitter.lessen_drift(edit self, take draft: Draft, strictnesses: [F64]) -> Draft {
+  for stage, strictness in strictnesses {
     // Drift that's forced can often be cut a little by enormous weights, and that isn't worth it.
-    inertia = 1e-8 + 1e-3 * if strictness == 1e1 { 1.0 } else { @drift(draft) }
+    inertia = 1e-8 + 1e-3 * if stage == 0 { 1.0 } else { @drift(draft) }
     draft = @minimize(draft, Effort { max_steps: 60, least_gain: 1e-7 }, (fitter, trial) => {
       var wishes = fitter.proportions(trial, fitter.original)
       wishes.append(fitter.limits(trial, strictness))
@@ -91,17 +114,11 @@ pub fn Fitter.find_ideal(edit self, start: [F64]) -> Draft? {
         ])
       }
 
-      for at, total in fitter.original.totals {
-        wishes.push(lever_wish(trial, at, exactly(total.ln()), inertia))
-      }
-
-      wishes
+      wishes + staying_near(fitter.original.totals, trial, inertia)
     })
   }
 
-  found = try @land(draft)
-  @ideal = Baseline(@network, found.totals)
-  found
+  draft
 }
 
 // Has the free levers make up for those that are pinned, or returns none if they can't.
@@ -118,7 +135,7 @@ pub fn Fitter.refit(edit self, draft: Draft) -> Draft? {
       ])
     }
 
-    wishes
+    wishes + staying_near(draft.totals, trial, 1e-3)
   })
 
   @land(settled) else landed
@@ -181,6 +198,10 @@ fn lever_wish(draft: Draft, lever: Size, range: Range, importance: F64) -> Wish 
   }
 
   Wish { value: draft.totals[lever].ln(), slopes, range, importance }
+}
+
+fn staying_near(totals: [F64], draft: Draft, importance: F64) -> List<Wish> {
+  List.filled_by(totals.size, at => lever_wish(draft, at, exactly(totals[at].ln()), importance))
 }
 
 // Every weight is at least 1, and no table is over the cap.

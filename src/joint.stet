@@ -1,22 +1,32 @@
 // Looks for whole weights that meet all of a group's goals.
 //
 // It starts from the ideal, pins one lever at a time to a whole total, and has the free ones make
-// up for that. If they can't, it backtracks.
+// up for that. If they can't, it backtracks. If that keeps happening, it starts again, beginning
+// with the lever where it was stuck.
 
 import random
 import ./estimate { negligible_drift }
 import ./fitting { Draft, Fitter }
 import ./groups { Group }
+import ./least_squares { Range }
 import ./loot { Changes, Loot }
 import ./network { Network }
-import ./pins
+import ./pins { Pin }
 
-// How many totals are tried for each lever. It goes wider only while it has found nothing.
-const widths = [4, 16, 256]
+// Limits count the solver's work and not time, so that every machine finds the same weights. A
+// large group gets more, in proportion to what one pass over its levers takes.
+pub table Patience | work: Int  | passes: Int | work_to_improve: Int {
+  thorough         | 12_000_000 | 12          | 150_000
+  hasty            | 1_000_000  | 2           | 0
+}
 
-// Limits count the solver's work and not time, so that every machine finds the same weights.
-const work_per_attempt = 1_500_000
-const work_to_improve = 150_000
+// How many totals are compared for a lever, before the best of them is pursued.
+const batch_size = 4
+
+// How many totals a lever may go through. It starts low, and grows while nothing has been found.
+const first_width = 12
+const max_width = 512
+const max_rounds = 12
 
 // Fitting can get stuck, so it's tried from a few other starts before giving up.
 const start_count = 4
@@ -24,26 +34,33 @@ const start_count = 4
 // A pin that adds no more drift than this is taken without a look at the others.
 const slight_drift = negligible_drift / 3.0
 
-// Which table is pinned next. No one order suits every game.
+// Which lever is pinned next. No one order suits every game.
 type Order = inner_first | locks_first | coarsest_first
+
+data Attempt {
+  order: Order = :inner_first,
+  width: Int = first_width,
+  work_limit: Int = 0,
+  dead_ends: List<Size> = [],  // Each lever that had no workable total.
+}
 
 type Search {
   loot: read Loot,
   group: read Group,
   network: read Network,
   fitter: Fitter,
-  order: Order = :inner_first,
-  width: Int = 0,
-  work_limit: Int = 0,
+  patience: Patience,
+  attempt: Attempt = Attempt {},
+  troublemakers: List<Size> = [],  // Levers where earlier attempts got stuck, latest first.
   ideal_drift: F64 = 0.0,
   best: Changes? = none,
   best_drift: F64 = F64.infinity(),
   best_cost: F64 = F64.infinity(),
 }
 
-pub fn search(loot: Loot, group: Group) -> Changes? {
+pub fn search(loot: Loot, group: Group, patience: Patience = :thorough) -> Changes? {
   network = Network.of(loot, group)
-  var state = Search { loot, group, network, fitter: Fitter(network, group.goals) }
+  var state = Search { loot, group, network, fitter: Fitter(network, group.goals), patience }
   var rng = random.new(0), start = network.original_totals()
   for _ in 0..start_count {
     if state.fitter.find_ideal(start) is some(ideal) {
@@ -59,22 +76,40 @@ pub fn search(loot: Loot, group: Group) -> Changes? {
 
 fn Search.round(edit self, ideal: Draft) {
   @ideal_drift = @fitter.drift(ideal)
-  one_pass = @fitter.work * ideal.totals.size / 4
-  for width in widths {
+  one_pass = @fitter.work * ideal.totals.size / 2
+  work_limit = @fitter.work + @patience.work + @patience.passes * one_pass
+  var width = first_width
+  for _ in 0..max_rounds {
     for order in Order.all {
-      (@width, @order) = (width, order)
-      @work_limit = @fitter.work
-        + one_pass
-        + if @best is none { work_per_attempt } else { work_to_improve }
+      allowance = if @best is none {
+        @patience.work / 10 + 2 * one_pass
+      } else if @patience is :hasty {
+        0
+      } else {
+        @patience.work_to_improve + one_pass
+      }
+
+      @attempt = Attempt { order, width, work_limit: min(@fitter.work + allowance, work_limit) }
       _ = @explore(ideal)
+      @note_trouble()
     }
 
-    if @best is not none { return }
+    if @best is not none or @fitter.work > work_limit { return }
+    width = min(width * 3 / 2, max_width)
   }
 }
 
+fn Search.note_trouble(edit self) {
+  ends = @attempt.dead_ends
+  worst = ends.max_by(lever => ends.count(each => each == lever)) else return
+  @troublemakers.retain(lever => lever != worst)
+  @troublemakers.insert(0, worst)
+}
+
 fn Search.should_stop(self) -> Bool {
-  @fitter.work > @work_limit or @best_drift <= @ideal_drift + negligible_drift
+  @fitter.work >= @attempt.work_limit
+    or @attempt.dead_ends.size > 2 * @attempt.width
+    or @best_drift <= @ideal_drift + negligible_drift
 }
 
 // The nodes whose pins may be why nothing better was found. Other pins needn't be tried again.
@@ -87,71 +122,96 @@ fn Search.explore(edit self, draft: Draft) -> Suspects {
     return @all_nodes()
   }
 
-  node = @next_node(draft) else {
+  lever = @next_lever(draft) else {
     @consider(draft)
     return @all_nodes()
   }
 
-  allowed_drift = (@fitter.rounding_drift(draft) * 1.001).hypot(slight_drift)
-  var suspects = Set.of([node]), costly = List<(F64, Draft)>(), tried = 0
-  var too_low = -F64.infinity(), too_high = F64.infinity()
-  for pin in pins.choices(@network, draft, node, @width) {
-    if tried == @width or @should_stop() { break }
-    shift = if pin is :set(setting) { setting.shift(draft) } else { 0.0 }
-    if not too_low < shift < too_high { continue }
-
-    pinned = pin.applied_to(copy draft, @network)
-    fitted = @fitter.refit(pinned) else {
-      for goal in @fitter.unmet { suspects.extend(@network.nodes_of[goal]) }
-      if not @network.can_scale(node)
-          or @network.node_total(node, pinned.totals) <= @network.max_total {
-        if shift < -1e-14 { too_low = shift } else if shift > 1e-14 { too_high = shift }
-      }
-
-      continue
-    }
-
-    tried += 1
-    drift = @fitter.rounding_drift(fitted)
-    if drift > allowed_drift {
-      costly.push(
-        (
-          drift + digit_price(allowed_drift) * @network.node_total(node, pinned.totals).log10(),
-          fitted,
-        )
-      )
-      continue
-    }
-
-    below = @explore(fitted)
-    if not below.has(node) { return below }
-    suspects.add_all(below)
+  node = @network.levers[lever].node
+  var fork = Fork {
+    node,
+    pins: pins.choices(@network, draft, lever, @attempt.width).reversed(),
+    suspects: Set.of([node]),
   }
 
-  for (_, fitted) in costly.sorted_by(each => each.0) {
-    below = @explore(fitted)
+  // Most ways to scale a table come to the same thing.
+  var tries_left = if @network.can_scale(node) { @attempt.width / 4 } else { @attempt.width }
+  while tries_left > 0 and @next_draft(draft, edit fork) is some(next) {
+    below = @explore(next)
     if not below.has(node) { return below }
-    suspects.add_all(below)
+    fork.suspects.add_all(below)
+    tries_left -= 1
   }
 
-  suspects
+  if fork.is_dead_end and not @should_stop() { @attempt.dead_ends.push(lever) }
+  fork.suspects
 }
 
-fn Search.next_node(self, draft: Draft) -> Size? {
-  if draft.oversized.last() is some(node) { return node }
+// The ways to go on from one draft.
+data Fork {
+  node: Size,
+  pins: List<Pin>,  // Those that are yet to be fitted, best last.
+  costly: List<(F64, Draft)> = [],  // Those that have been fitted and put off, with their costs.
+  shifts: Range = Range { low: -F64.infinity(), high: F64.infinity() },  // Any other would fail.
+  suspects: Suspects,
+  is_dead_end: Bool = true,
+}
 
+fn Search.next_draft(edit self, draft: Draft, edit fork: Fork) -> Draft? {
+  if @should_stop() { return none }
+
+  allowed_drift = (@fitter.rounding_drift(draft) * 1.001).hypot(slight_drift)
+  while fork.costly.size < batch_size and fork.pins.pop() is some(pin) {
+    fitted = @fit(pin, draft, edit fork) else continue
+    drift = @fitter.rounding_drift(fitted)
+    if drift <= allowed_drift { return fitted }
+
+    digits = @network.node_total(fork.node, fitted.totals).log10()
+    fork.costly.push((drift + digits * digit_price(allowed_drift), fitted))
+  }
+
+  fork.costly.remove(try fork.costly.find_min_by(each => each.0)).1
+}
+
+fn Search.fit(edit self, pin: Pin, draft: Draft, edit fork: Fork) -> Draft? {
+  shift = if pin is :set(setting) { setting.shift(draft) } else { 0.0 }
+  if not fork.shifts.low < shift < fork.shifts.high { return none }
+
+  pinned = pin.applied_to(copy draft, @network)
+  if @fitter.refit(pinned) is some(fitted) {
+    fork.is_dead_end = false
+    return fitted
+  }
+
+  for goal in @fitter.unmet { fork.suspects.extend(@network.nodes_of[goal]) }
+
+  // A longer shift would fail too, unless the fault was to scale the table past the cap.
+  is_overscaled = @network.can_scale(fork.node)
+    and @network.node_total(fork.node, pinned.totals) > @network.max_total
+  if shift.abs() > 1e-14 and not is_overscaled {
+    if shift < 0.0 { fork.shifts.low = shift } else { fork.shifts.high = shift }
+  }
+
+  none
+}
+
+fn Search.next_lever(self, draft: Draft) -> Size? {
   network = @network
-  free = List.filled_by(draft.totals.size, at => at).filter(at => draft.is_free[at])
-  lever = try free.min_by(at => {
+  if draft.oversized.last() is some(node) { return network.levers_of[node][0] }
+  if @troublemakers.first_where(lever => draft.is_free[lever]) is some(lever) { return lever }
+
+  // A table's lightest lever has the coarsest steps, so it goes while the others can make up for
+  // it.
+  free = List.filled_by(draft.totals.size, at => Size(at)).filter(at => draft.is_free[at])
+  free.min_by(at => {
     node = network.levers[at].node
-    match @order {
-      :inner_first => (false, -F64(node))
-      :coarsest_first if not network.can_scale(node) => (false, draft.totals[at])
-      :locks_first | :coarsest_first => (network.can_scale(node), -F64(node))
+    is_fine = network.can_scale(node)
+    match @attempt.order {
+      :inner_first => (false, -node, draft.totals[at])
+      :locks_first => (is_fine, -node, draft.totals[at])
+      :coarsest_first => (is_fine, if is_fine { -node } else { 0 }, draft.totals[at])
     }
   })
-
-  network.levers[lever].node
 }
 
 // The drift that one more digit in a table has to save. It's more where much is forced anyway.
@@ -172,5 +232,5 @@ fn Search.consider(edit self, draft: Draft) {
   @best = changes
   @best_drift = drift
   @best_cost = cost
-  @work_limit = min(@work_limit, @fitter.work + work_to_improve)
+  @attempt.work_limit = min(@attempt.work_limit, @fitter.work + @patience.work_to_improve)
 }

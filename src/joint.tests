@@ -55,3 +55,31 @@ test "of two tables over the cap, one is brought within it and the other is left
     else panic("weights exist")
   expect samples.weights(loot.with_changes(changes)) == [9, 990, 1, 9, 1]
 }
+
+test "gets off the plateau where a prize has all but vanished" {
+  expect tuned("""
+    [chest Box]
+    target -> Common: 2/413
+    target Shield: 76/291165
+    target Egg: 716/160657
+    Coins = 7
+    Gems = 3
+    Hat = 1
+    -> Rare = 620
+    -> Common = 70
+    [chest Bag]
+    target -> Rare: 1/94
+    target Sword: 667/66270
+    Coins = 919
+    Hat = 757
+    -> Rare = 37
+    [table Common]
+    Red = 9
+    Blue = 22
+    Egg = 358
+    [table Rare]
+    Sword = 1
+    Shield = 8
+    """)
+    is not none
+}

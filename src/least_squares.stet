@@ -21,6 +21,10 @@ pub data Range { low: F64, high: F64 }
 
 pub fn exactly(value: F64) -> Range { Range { low: value, high: value } }
 
+pub fn Range.including(self, value: F64) -> Range {
+  Range { low: min(@low, value), high: max(@high, value) }
+}
+
 // How far the value is above the range. It's negative below it, and 0 inside.
 pub fn Range.excess(self, value: F64) -> F64 {
   if value < @low { value - @low } else if value > @high { value - @high } else { 0.0 }
@@ -48,7 +52,7 @@ pub fn minimize(
   edit work: Int,
   wishes_at: fn([F64]) -> List<Wish>,
 ) -> List<F64> {
-  var point = copy start, wishes = wishes_at(start), damping = first_damping
+  var point = copy start, wishes = wishes_at(start), damping = first_damping, last_gain = 0.0
   for _ in 0..effort.max_steps {
     work += point.size + wishes.sum(wish => 1 + wish.slopes.size)
     was = cost(wishes)
@@ -65,7 +69,9 @@ pub fn minimize(
       wishes = trial_wishes
     }
 
-    if gain.abs() <= was * effort.least_gain { break }
+    // On a plateau, gains are small but growing.
+    if gain.abs() <= was * effort.least_gain and gain <= last_gain { break }
+    last_gain = gain
     damping = if gain > 0.0 {
       max(damping / 10.0, least_damping)
     } else {

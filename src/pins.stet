@@ -46,20 +46,18 @@ pub fn Pin.applied_to(self, take draft: Draft, network: Network) -> Draft {
   draft
 }
 
-// The ways to go on with a table that has a free lever, best first. A greater `width` adds worse
+// The ways to pin a free lever, or to begin on its table, best first. A greater `width` adds worse
 // ones.
-pub fn choices(network: Network, draft: Draft, node: Size, width: Int) -> List<Pin> {
+pub fn choices(network: Network, draft: Draft, lever: Size, width: Int) -> List<Pin> {
+  node = network.levers[lever].node
   if draft.oversized.has(node) { return [:keep(node), :shrink(node)] }
 
-  free = network.levers_of[node].filter(lever => draft.is_free[lever])
+  free = network.levers_of[node].filter(at => draft.is_free[at])
   is_begun = free.size < network.levers_of[node].size
-
-  // The lightest lever has the coarsest steps, so the others can best make up for it.
-  lightest = free.min_by(lever => draft.totals[lever]) else panic("the table has a free lever")
   settings = if not network.can_scale(node) {
-    beside_a_lock(draft, lightest, width)
+    beside_a_lock(draft, lever, width)
   } else if is_begun {
-    by_scaling(network, draft, lightest, width)
+    by_scaling(network, draft, lever, width)
   } else {
     units(network, draft, free)
   }

@@ -4,8 +4,8 @@ import ./samples { network_of }
 fn rounded(entries: Str, totals: [F64], max_total: F64 = 1e9) -> List<F64> {
   network = Network { ..network_of("[chest Box]\ntarget Egg: 1/1009\n{entries}"), max_total }
   var draft = Draft { totals, is_free: totals.map(_ => true) }
-  while draft.is_free.has(true) {
-    best = choices(network, draft, 0, 2).filter(pin => pin is :set(_))[0]
+  while draft.is_free.find(true) is some(lever) {
+    best = choices(network, draft, lever, 2).filter(pin => pin is :set(_))[0]
     draft = best.applied_to(draft, network)
   }
 

@@ -89,6 +89,18 @@ pub fn Sketch.text(self) -> Text {
   text
 }
 
+// The same game, with new weights wherever they aren't locked.
+pub fn Sketch.reweighted(self, edit rng: random.Rng) -> Sketch {
+  var other = copy self
+  for edit rows in other.tables {
+    for edit row in rows {
+      if not row.is_locked { row.weight = 1 + rng.below(60) }
+    }
+  }
+
+  other
+}
+
 pub fn Sketch.without_locks(self) -> Sketch {
   var unlocked = copy self
   for edit rows in unlocked.tables {

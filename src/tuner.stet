@@ -158,7 +158,7 @@ fn Try.add_all(edit self, more: [Goal], loot: Loot, freedom: Freedom) -> Bool {
   goals = @goals + more
   var changes = Changes()
   for group in groups.to_search(loot, goals, freedom) {
-    add(edit changes, joint.search(loot, group) else return false)
+    add(edit changes, joint.search(loot, group, :hasty) else return false)
   }
 
   self = Try { goals, changes }

@@ -179,14 +179,7 @@ test "in nested tables with locks, it reaches odds that other weights are known 
   var rng = random.new(1)
   for _ in 0..300 {
     sketch = samples.random_sketch(edit rng)
-    var planted = copy sketch
-    for edit rows in planted.tables {
-      for edit row in rows {
-        if not row.is_locked { row.weight = 1 + rng.below(60) }
-      }
-    }
-
-    odds = planted.odds(0, "Egg")
+    odds = sketch.reweighted(edit rng).odds(0, "Egg")
     if odds == whole(0) or odds == whole(1) { continue }
     goal = egg_goal(odds)
     expect goal.accepts(goal.odds_in(retune(loot_of(sketch.text()), Request { goal }).after))

@@ -14,6 +14,8 @@ pub data Draft {
   oversized: List<Size> = [],  // Nodes that began over the cap, and may yet be left as they are.
 }
 
+pub fn Draft.free_count(self) -> Int { @is_free.count(is_free => is_free) }
+
 pub type Fitter {
   network: read Network,
   bands: List<Band>,
@@ -201,7 +203,14 @@ fn lever_wish(draft: Draft, lever: Size, range: Range, importance: F64) -> Wish 
 }
 
 fn staying_near(totals: [F64], draft: Draft, importance: F64) -> List<Wish> {
-  List.filled_by(totals.size, at => lever_wish(draft, at, exactly(totals[at].ln()), importance))
+  var wishes = List<Wish>()
+  for at, total in totals {
+    if draft.is_free[at] {
+      wishes.push(lever_wish(draft, at, exactly(total.ln()), importance))
+    }
+  }
+
+  wishes
 }
 
 // Every weight is at least 1, and no table is over the cap.

@@ -28,6 +28,9 @@ const first_width = 12
 const max_width = 512
 const max_rounds = 12
 
+// Any more levers than this are pinned in bulk.
+const max_careful_levers = 160
+
 // Fitting can get stuck, so it's tried from a few other starts before giving up.
 const start_count = 4
 
@@ -64,7 +67,7 @@ pub fn search(loot: Loot, group: Group, patience: Patience = :thorough) -> Chang
   var rng = random.new(0), start = network.original_totals()
   for _ in 0..start_count {
     if state.fitter.find_ideal(start) is some(ideal) {
-      state.round(ideal)
+      state.round(state.rough_in(ideal))
       break
     }
 
@@ -74,9 +77,27 @@ pub fn search(loot: Loot, group: Group, patience: Patience = :thorough) -> Chang
   state.best
 }
 
+// Pins a huge group's inner levers in bulk, since a fit after each one would take too long.
+fn Search.rough_in(edit self, take draft: Draft) -> Draft {
+  var bulk = draft.totals.size / 2
+  while bulk > 0 and draft.free_count() > max_careful_levers {
+    bulk = min(bulk, draft.free_count() / 2)
+    var pinned = copy draft
+    while pinned.free_count() > draft.free_count() - bulk and @next_lever(pinned) is some(lever) {
+      pin = pins.choices(@network, pinned, lever, 1).first_where(each => each is not :keep(_))
+        else return draft
+      pinned = pin.applied_to(pinned, @network)
+    }
+
+    if @fitter.refit(pinned) is some(fitted) { draft = fitted } else { bulk /= 2 }
+  }
+
+  draft
+}
+
 fn Search.round(edit self, ideal: Draft) {
   @ideal_drift = @fitter.drift(ideal)
-  one_pass = @fitter.work * ideal.totals.size / 2
+  one_pass = @work_of_a_pass(ideal)
   work_limit = @fitter.work + @patience.work + @patience.passes * one_pass
   var width = first_width
   for _ in 0..max_rounds {
@@ -97,6 +118,13 @@ fn Search.round(edit self, ideal: Draft) {
     if @best is not none or @fitter.work > work_limit { return }
     width = min(width * 3 / 2, max_width)
   }
+}
+
+// A rough guess, from the work of one fit that has nothing to make up for.
+fn Search.work_of_a_pass(edit self, ideal: Draft) -> Int {
+  before = @fitter.work
+  _ = @fitter.refit(ideal)
+  (@fitter.work - before) * 3 * batch_size * ideal.free_count()
 }
 
 fn Search.note_trouble(edit self) {

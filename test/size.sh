@@ -28,3 +28,15 @@ start=$(date +%s)
 echo "the retune took $(( $(date +%s) - start )) s"
 grep '^Each C0 ' game/odds.md | grep -qF 'Egg (about 2%)'
 "$PROGRAM" game publish --check
+
+# Twenty of its chests each get a target for the Egg, and one for their first tier.
+awk '
+  is_first && chests <= 20 { print "target Egg: 0.05%\ntarget -> " $2 ": 30%" }
+  { print; is_first = /^\[chest/; chests += is_first }' game/all.loot > season.loot
+mv season.loot game/all.loot
+
+start=$(date +%s)
+"$PROGRAM" game tune > out
+echo "forty targets took $(( $(date +%s) - start )) s"
+[ "$("$PROGRAM" game targets | grep -c ', met$')" -eq 40 ]
+"$PROGRAM" game publish --check

@@ -55,8 +55,8 @@ type Search {
   patience: Patience,
   attempt: Attempt = Attempt {},
   troublemakers: List<Size> = [],  // Levers where earlier attempts got stuck, latest first.
-  ideal_drift: F64 = 0.0,
   best: Changes? = none,
+  // It's measured from the ideal, or the search would settle at the edges of the tolerances.
   best_drift: F64 = F64.infinity(),
   best_cost: F64 = F64.infinity(),
 }
@@ -96,7 +96,6 @@ fn Search.rough_in(edit self, take draft: Draft) -> Draft {
 }
 
 fn Search.round(edit self, ideal: Draft) {
-  @ideal_drift = @fitter.drift(ideal)
   one_pass = @work_of_a_pass(ideal)
   work_limit = @fitter.work + @patience.work + @patience.passes * one_pass
   var width = first_width
@@ -137,7 +136,7 @@ fn Search.note_trouble(edit self) {
 fn Search.should_stop(self) -> Bool {
   @fitter.work >= @attempt.work_limit
     or @attempt.dead_ends.size > 2 * @attempt.width
-    or @best_drift <= @ideal_drift + negligible_drift
+    or @best_drift <= negligible_drift
 }
 
 // The nodes whose pins may be why nothing better was found. Other pins needn't be tried again.
@@ -146,7 +145,8 @@ type Suspects = Set<Size>
 fn Search.all_nodes(self) -> Suspects { Set.of(List.filled_by(@network.nodes.size, at => at)) }
 
 fn Search.explore(edit self, draft: Draft) -> Suspects {
-  if @should_stop() or (@best is not none and @fitter.drift(draft) > @best_drift - slight_drift) {
+  if @should_stop()
+      or (@best is not none and @fitter.rounding_drift(draft) > @best_drift - slight_drift) {
     return @all_nodes()
   }
 
@@ -188,7 +188,8 @@ data Fork {
 fn Search.next_draft(edit self, draft: Draft, edit fork: Fork) -> Draft? {
   if @should_stop() { return none }
 
-  allowed_drift = (@fitter.rounding_drift(draft) * 1.001).hypot(slight_drift)
+  // Fits stop a little short of the best, so a large drift is only known to about 0.1%.
+  allowed_drift = max(@fitter.rounding_drift(draft) * 1.001, 2.0 * slight_drift).hypot(slight_drift)
   while fork.costly.size < batch_size and fork.pins.pop() is some(pin) {
     fitted = @fit(pin, draft, edit fork) else continue
     drift = @fitter.rounding_drift(fitted)
@@ -246,10 +247,10 @@ fn Search.next_lever(self, draft: Draft) -> Size? {
 fn digit_price(drift: F64) -> F64 { slight_drift + drift / 200.0 }
 
 fn Search.consider(edit self, draft: Draft) {
-  drift = @fitter.drift(draft)
+  drift = @fitter.rounding_drift(draft)
   var cost = drift
   for node in 0..@network.nodes.size {
-    cost += digit_price(@ideal_drift) * @network.node_total(node, draft.totals).log10()
+    cost += digit_price(drift) * @network.node_total(node, draft.totals).log10()
   }
 
   if cost >= @best_cost { return }

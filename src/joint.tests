@@ -83,3 +83,9 @@ test "gets off the plateau where a prize has all but vanished" {
     """)
     is not none
 }
+
+test "forced drift doesn't push the odds to the edge of the tolerance" {
+  game = "[chest Box]\ntarget Egg: 16.065%\nCoins = 3\nGems = 260\n-> Rare = 257\n"
+    + "[table Rare]\nEgg = 8 locked\nSword = 25 locked"
+  expect tuned(game) == [3, 260, 517, 8, 25]
+}

@@ -50,3 +50,62 @@ test "it meets up to six targets that other weights are known to meet, around lo
     expect retune.goals.size == lines.size
   }
 }
+
+// NOTES.md says "about one part in a thousand".
+const allowed_drift = 0.003
+
+type PerMille = Int where 1 <= it <= 400
+
+test "with no locks, prizes keep their proportions inside and outside a tier, in short weights" (
+  weights: [samples.SmallWeight; 10],
+  tier: PerMille,
+  egg_in_tier: PerMille,
+  mana: PerMille,
+) {
+  before = loot_of("""
+    [chest Box]
+    target -> Rare: {tier}/1000
+    target Egg: {tier * egg_in_tier}/1000000
+    target Mana: {mana}/1000
+    Coins = {weights[0]}
+    Gems = {weights[1]}
+    -> Potions = {weights[2]}
+    -> Rare = {weights[3]}
+    [table Potions]
+    Health = {weights[4]}
+    Mana = {weights[5]}
+    [table Rare]
+    Sword = {weights[6]}
+    -> Epic = {weights[7]}
+    [table Epic]
+    Crown = {weights[8]}
+    Egg = {weights[9]}
+    """)
+  after = tuner.retune(before, Request {}).after
+  (was, now) = (before.odds(0), after.odds(0))
+  for (a, b) in [("Coins", "Gems"), ("Coins", "Health"), ("Sword", "Crown")] {
+    gain = now[a].over(was[a]).over(now[b].over(was[b]))
+    expect (gain.to_float() - 1.0).abs() < allowed_drift
+  }
+
+  // One part in a thousand takes four digits in a table's lightest entry.
+  expect after.tables.all(table => table.entries.any(entry => entry.weight < 10_000))
+}
+
+test "a shared tier is left alone if the chest can do without it" {
+  loot = loot_of("""
+    [chest Gold]
+    target Egg: 2%
+    Egg = 5
+    Coins = 935
+    -> Rare = 50
+    [chest Silver]
+    target {each("Egg: 0.1%", "Coins: 99%")}
+    Coins = 990
+    -> Rare = 10
+    [table Rare]
+    Sword = 90
+    Egg = 10
+    """)
+  expect samples.weights(tuner.retune(loot, Request {}).after) == [15, 935, 50, 990, 10, 90, 10]
+}

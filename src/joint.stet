@@ -15,10 +15,12 @@ import ./pins { Pin }
 
 // Limits count the solver's work and not time, so that every machine finds the same weights. A
 // large group gets more, in proportion to what one pass over its levers takes.
-pub table Patience | work: Int  | passes: Int | work_to_improve: Int {
-  thorough         | 12_000_000 | 12          | 150_000
-  hasty            | 1_000_000  | 2           | 0
+pub table Patience | starts: Int | work: Int  | passes: Int | work_to_improve: Int {
+  thorough         | 4           | 12_000_000 | 12          | 150_000
+  hasty            | 1           | 1_000_000  | 1           | 0
 }
+
+const max_work_of_a_pass = 20_000_000
 
 // How many totals are compared for a lever, before the best of them is pursued.
 const batch_size = 4
@@ -31,9 +33,6 @@ const max_rounds = 12
 // Any more levers than this are pinned in bulk.
 const max_careful_levers = 160
 
-// Fitting can get stuck, so it's tried from a few other starts before giving up.
-const start_count = 4
-
 // A pin that adds no more drift than this is taken without a look at the others.
 const slight_drift = negligible_drift / 3.0
 
@@ -45,6 +44,7 @@ data Attempt {
   width: Int = first_width,
   work_limit: Int = 0,
   dead_ends: List<Size> = [],  // Each lever that had no workable total.
+  is_exhaustive: Bool = true,  // Nothing was left untried, so no other attempt can do better.
 }
 
 type Search {
@@ -65,7 +65,9 @@ pub fn search(loot: Loot, group: Group, patience: Patience = :thorough) -> Chang
   network = Network.of(loot, group)
   var state = Search { loot, group, network, fitter: Fitter(network, group.goals), patience }
   var rng = random.new(0), start = network.original_totals()
-  for _ in 0..start_count {
+
+  // Fitting can get stuck, so it may be tried from other starts before giving up.
+  for _ in 0..patience.starts {
     if state.fitter.find_ideal(start) is some(ideal) {
       state.round(state.rough_in(ideal))
       break
@@ -111,6 +113,7 @@ fn Search.round(edit self, ideal: Draft) {
 
       @attempt = Attempt { order, width, work_limit: min(@fitter.work + allowance, work_limit) }
       _ = @explore(ideal)
+      if @attempt.is_exhaustive and not @should_stop() { return }
       @note_trouble()
     }
 
@@ -123,7 +126,7 @@ fn Search.round(edit self, ideal: Draft) {
 fn Search.work_of_a_pass(edit self, ideal: Draft) -> Int {
   before = @fitter.work
   _ = @fitter.refit(ideal)
-  (@fitter.work - before) * 3 * batch_size * ideal.free_count()
+  min((@fitter.work - before) * 3 * batch_size * ideal.free_count(), max_work_of_a_pass)
 }
 
 fn Search.note_trouble(edit self) {
@@ -171,6 +174,7 @@ fn Search.explore(edit self, draft: Draft) -> Suspects {
     tries_left -= 1
   }
 
+  if tries_left == 0 or @network.can_scale(node) { @attempt.is_exhaustive = false }
   if fork.is_dead_end and not @should_stop() { @attempt.dead_ends.push(lever) }
   fork.suspects
 }
@@ -229,8 +233,7 @@ fn Search.next_lever(self, draft: Draft) -> Size? {
   if draft.oversized.last() is some(node) { return network.levers_of[node][0] }
   if @troublemakers.first_where(lever => draft.is_free[lever]) is some(lever) { return lever }
 
-  // A table's lightest lever has the coarsest steps, so it goes while the others can make up for
-  // it.
+  // A table's lightest lever goes first, since the others have to make up for its coarse steps.
   free = List.filled_by(draft.totals.size, at => Size(at)).filter(at => draft.is_free[at])
   free.min_by(at => {
     node = network.levers[at].node

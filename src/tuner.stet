@@ -155,6 +155,12 @@ fn Try.add_some_of(edit self, goals: [Goal], loot: Loot, freedom: Freedom) {
 }
 
 fn Try.add_all(edit self, more: [Goal], loot: Loot, freedom: Freedom) -> Bool {
+  so_far = loot.with_changes(@changes)
+  if more.all(goal => goal.is_met_in(so_far)) {
+    @goals.extend(more)
+    return true
+  }
+
   goals = @goals + more
   var changes = Changes()
   for group in groups.to_search(loot, goals, freedom) {

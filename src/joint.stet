@@ -61,7 +61,12 @@ type Search {
   best_cost: F64 = F64.infinity(),
 }
 
-pub fn search(loot: Loot, group: Group, patience: Patience = :thorough) -> Changes? {
+pub fn search(loot: Loot, group: Group) -> Changes? {
+  var work = 0
+  search_with(loot, group, :thorough, edit work)
+}
+
+pub fn search_with(loot: Loot, group: Group, patience: Patience, edit work: Int) -> Changes? {
   network = Network.of(loot, group)
   var state = Search { loot, group, network, fitter: Fitter(network, group.goals), patience }
   var rng = random.new(0), start = network.original_totals()
@@ -76,17 +81,22 @@ pub fn search(loot: Loot, group: Group, patience: Patience = :thorough) -> Chang
     start = network.original_totals().map(total => total * (2.0 * rng.normal()).exp())
   }
 
+  work += state.fitter.work
   state.best
 }
 
 // Pins a huge group's inner levers in bulk, since a fit after each one would take too long.
 fn Search.rough_in(edit self, take draft: Draft) -> Draft {
+  if draft.free_count() <= max_careful_levers { return draft }
+  if not draft.oversized.is_empty() { draft = @settle_oversized(draft) }
+
   var bulk = draft.totals.size / 2
   while bulk > 0 and draft.free_count() > max_careful_levers {
     bulk = min(bulk, draft.free_count() / 2)
     var pinned = copy draft
     while pinned.free_count() > draft.free_count() - bulk and @next_lever(pinned) is some(lever) {
-      pin = pins.choices(@network, pinned, lever, 1).first_where(each => each is not :keep(_))
+      pin = pins.choices(@network, pinned, lever, first_width)
+          .first_where(each => each is not :keep(_))
         else return draft
       pinned = pin.applied_to(pinned, @network)
     }
@@ -97,6 +107,15 @@ fn Search.rough_in(edit self, take draft: Draft) -> Draft {
   draft
 }
 
+// Shrinks them all if it can, or else keeps them all.
+fn Search.settle_oversized(edit self, take draft: Draft) -> Draft {
+  if @fitter.refit(Draft { ..draft, oversized: [] }) is some(shrunk) { return shrunk }
+
+  var kept = copy draft
+  for node in draft.oversized { kept = Pin.keep(node).applied_to(kept, @network) }
+  @fitter.refit(kept) else draft
+}
+
 fn Search.round(edit self, ideal: Draft) {
   one_pass = @work_of_a_pass(ideal)
   work_limit = @fitter.work + @patience.work + @patience.passes * one_pass
@@ -105,7 +124,7 @@ fn Search.round(edit self, ideal: Draft) {
     for order in Order.all {
       allowance = if @best is none {
         @patience.work / 10 + 2 * one_pass
-      } else if @patience is :hasty {
+      } else if @patience is :hasty or @fitter.work > @patience.work / 3 {
         0
       } else {
         @patience.work_to_improve + one_pass

@@ -2,7 +2,7 @@
 
 // It stops once the error's square has fallen to this part of what it was.
 const accuracy = 1e-12
-const max_rounds = 100
+const max_rounds = 30
 
 pub data Slope { variable: Size, value: F64 }
 

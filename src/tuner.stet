@@ -132,7 +132,10 @@ fn in_the_way(loot: Loot, unsolved: [Goal], freedom: Freedom) -> List<Size> {
   })
 }
 
-data Try { goals: List<Goal> = [], changes: Changes = Changes() }
+// Beyond this much work, a best try leaves the remaining targets missed.
+const max_work_to_explain = 80_000_000
+
+data Try { goals: List<Goal> = [], changes: Changes = Changes(), work: Int = 0 }
 
 // Meets the request if it can, then the targets that were already met, and then the others.
 fn best_try(loot: Loot, goals: [Goal], freedom: Freedom) -> Changes {
@@ -161,13 +164,16 @@ fn Try.add_all(edit self, more: [Goal], loot: Loot, freedom: Freedom) -> Bool {
     return true
   }
 
+  if @work > max_work_to_explain { return false }
+
   goals = @goals + more
   var changes = Changes()
   for group in groups.to_search(loot, goals, freedom) {
-    add(edit changes, joint.search(loot, group, :hasty) else return false)
+    add(edit changes, joint.search_with(loot, group, :hasty, edit @work) else return false)
   }
 
-  self = Try { goals, changes }
+  @goals = goals
+  @changes = changes
   true
 }
 

@@ -199,3 +199,16 @@ test "two commands at once act as if one ran after the other" (other: Concurrent
   set_time_limit(120s)
   with_example(() => check_concurrent(set_silver_egg, other.arguments, reads: reads))
 }
+
+test "Gold's egg and Silver's can both be kept, though they share a tier" with scenarios {
+  with_example(() => {
+    write_file(
+      "game/tables/chests.loot",
+      chests.replace("Gold Chest]", "Gold Chest]\ntarget Dragon Egg: 2%"),
+    )
+    expect run_command("game tune").stdout.contains("Silver Chest changes too")
+    expect run_command("game set 'Silver Chest' 'Dragon Egg' 0.1%").exit_code == 0
+    expect run_command("game targets").exit_code == 0
+    expect run_command("game publish --check").exit_code == 0
+  })
+}

@@ -47,7 +47,7 @@ test "it meets up to six targets that other weights are known to meet, around lo
     if lines.is_empty() { continue }
     retune =
       tuner.retune(loot_of(with_targets(sketch, lines)), Request { max_total: copy max_total })
-    expect retune.goals.size == lines.size
+    expect retune.goals.count(goal => goal.is_met_in(retune.after)) == lines.size
   }
 }
 
@@ -108,4 +108,32 @@ test "a shared tier is left alone if the chest can do without it" {
     Egg = 10
     """)
   expect samples.weights(tuner.retune(loot, Request {}).after) == [15, 935, 50, 990, 10, 90, 10]
+}
+
+test "no weights, odds or cap make it panic" {
+  set_time_limit(120s)
+  weights = ["1", "7", "2147483647", "9007199254740993", "9223372036854775807"]
+  odds = ["1/2", "2%", "99.9999999999999999999%", "1/1{"0".repeat(each(12, 400))}"]
+  margins = ["", " within 0", " within 1%", " within 300%"]
+  var rng = random.new(5)
+  for _ in 0..40 {
+    var text = ""
+    for line in [
+      "[chest A]", "target Egg", "target -> B", "Egg", "Hat", "Coins", "-> B", "[chest B]",
+      "target Egg", "Egg", "Gems",
+    ] {
+      text += line
+        + if line.starts_with("[") {
+          "\n"
+        } else if line.starts_with("target") {
+          ": {odds[rng.below(4)]}{margins[rng.below(4)]}\n"
+        } else {
+          " = {weights[rng.below(5)]}{if rng.chance(0.2) { " locked" } else { "" }}\n"
+        }
+    }
+
+    max_total = Nat.from_u64(2).pow([0, 3, 31, 63, 70][rng.below(5)])
+    retune = tuner.retune(loot_of(text), Request { max_total }) catch rules.Refusal(_) { continue }
+    expect retune.goals.all(goal => goal.is_met_in(retune.after))
+  }
 }

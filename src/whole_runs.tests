@@ -1,6 +1,7 @@
 // Runs `set` on drawn games in untidy files, and works out from the saved text alone what the files
 // and the report should say.
 
+import random
 import server/scenarios { read_file, run_command, write_file }
 import ./fraction { Fraction, ratio, whole }
 import ./main
@@ -21,7 +22,7 @@ fn Game.as_file(self, text: Str) -> Text {
 
 fn table_path(at: Int) -> Text { "game/tables/{at}.loot" }
 
-fn Game.table_file(self, at: Int, weights: Weights) -> Text {
+fn Game.table_file(self, at: Int, weights: Weights, target: Str = "") -> Text {
   var text =
     "# Été 2 = 2\n [chest T{at}] {if at == 2 and @protects_t2 { "protected" } else { "" }}\n"
   for row, each in @sketch.tables[at] {
@@ -30,7 +31,7 @@ fn Game.table_file(self, at: Int, weights: Weights) -> Text {
     text += "\n\t{name}{" ".repeat(row)}=\t{weights[at][row]}{lock} # was = {each.weight} locked"
   }
 
-  @as_file(text)
+  @as_file(text + target)
 }
 
 fn saved_weights(at: Int) -> List<Int> {
@@ -114,6 +115,73 @@ test "set keeps every rule in the files that it saves, or writes nothing" (
       has_changed = game.prizes(at, after) != game.prizes(at, before)
       expect run.stdout.contains("\nT{at} changes too\n") == (has_changed and at != 0)
       expect not (has_changed and at == 2 and game.protects_t2)
+    }
+  })
+}
+
+type SmallCap = Int where 10 <= it <= 2000
+
+test "set and tune save only what meets every target within the cap, and keep the target lines" (
+  game: Game,
+  seed: u32,
+  cap: SmallCap,
+  uses_set: Bool,
+) with scenarios {
+  set_time_limit(120s)
+  tables = [0, 1, 2, 3]
+  before: Weights = tables.map(at => game.sketch.tables[at].map(row => Int(row.weight)))
+
+  // These odds are in reach, unless the cap or the protected chest is in the way.
+  var rng = random.new(seed)
+  planted = game.sketch.reweighted(edit rng)
+  targeted = [0, 1, 3].filter(at => percent.is_uncertain(planted.odds(at, "Egg")))
+  if not targeted.has(0) { return }
+
+  command = if uses_set { "set T0 Egg {planted.odds(0, "Egg")}" } else { "tune" }
+  lines = tables.map(at => {
+    is_written = targeted.has(at) and not (uses_set and at == 0)
+    if is_written { "\n target  Egg :{planted.odds(at, "Egg")} # was = 1" } else { "" }
+  })
+
+  scenarios.run(main.main, autostart: false, () => {
+    stale_page = game.page(_ => "Stale.")
+    write_file("game/odds.md", stale_page)
+    for at in tables {
+      write_file(table_path(at), game.table_file(at, before, lines[at]))
+    }
+
+    run = run_command("game {command} --max-total {cap}")
+    after = tables.map(at => saved_weights(at))
+    for at in tables {
+      expect read_file(table_path(at)) == game.table_file(at, after, lines[at])
+    }
+
+    if run.exit_code == 1 {
+      expect after == before and read_file("game/odds.md") == stale_page
+      return
+    }
+
+    expect run.exit_code == 0 and run_command("game targets").exit_code == 0
+    expect read_file("game/odds.md") == game.true_page(after)
+    for at in targeted {
+      odds = planted.odds(at, "Egg")
+      miss = game.odds(at, "Egg", after).distance_to(odds).times(whole(200))
+      expect not odds.is_below(miss) and not odds.complement().is_below(miss)
+    }
+
+    for at in tables {
+      has_changed = game.prizes(at, after) != game.prizes(at, before)
+      heading = if targeted.has(at) { "T{at}" } else { "T{at} changes too" }
+      expect run.stdout.contains("\n{heading}\n") == has_changed
+      if after[at] == before[at] { continue }
+
+      expect after[at].sum() <= cap
+      expect not (game.protects_t2 and game.sketch.leads_to(2, at))
+      expect targeted.any(chest => game.sketch.leads_to(chest, at))
+      expect not game.odds(at, "Egg", before).is_zero()
+      for row, each in game.sketch.tables[at] {
+        expect after[at][row] == each.weight or not each.is_locked
+      }
     }
   })
 }

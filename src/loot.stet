@@ -274,6 +274,12 @@ spec fn Loot.dice_for(self, subject: Subject) -> [Table] {
 }
 
 fn Loot.step_of(self, table: Str) -> Size? {
+  claim if result is some(step) {
+    step < @parents_first.size and @in_order()[step].name == table
+  } else {
+    every each in @tables { each.name != table }
+  }
+
   @parents_first.find_where(at => @tables[at].name == table)
 }
 

@@ -8,6 +8,9 @@ import ./network { Network }
 import ./percent
 import ./rules { Goal }
 
+// How far a lever may go just to center the odds, as a logarithm.
+const max_shift_to_center = 0.2
+
 pub data Draft {
   totals: List<F64>,
   is_free: List<Bool>,         // Any other lever has been pinned to a whole total.
@@ -90,10 +93,10 @@ pub fn Fitter.find_ideal(edit self, start: [F64]) -> Draft? {
 
   // Goals that are strict from the start only allow short steps. But lax ones can let a weight sink
   // so low that no slope leads back.
-  gradual = @lessen_drift(copy draft, [1e1, 1e3, 1e5])
+  gradual = @approach(draft)
   found = @land(gradual) else {
     landed = try @land(draft)
-    strict = @lessen_drift(copy landed, [1e5, 1e5])
+    strict = @lessen_drift(copy landed, [1e5, 1e5], band => band.safe)
     @land(strict) else landed
   }
 
@@ -101,7 +104,24 @@ pub fn Fitter.find_ideal(edit self, start: [F64]) -> Draft? {
   found
 }
 
-fn Fitter.lessen_drift(edit self, take draft: Draft, strictnesses: [F64]) -> Draft {
+// The middles of the tolerances can all but contradict each other, as 33.33% and 66.67% do beside a
+// third prize. So it aims at them only if that takes about the same weights as the tolerances do.
+fn Fitter.approach(edit self, start: Draft) -> Draft {
+  centered = @lessen_drift(copy start, [1e1, 1e3, 1e5], band => band.ideal)
+  lenient = @lessen_drift(copy start, [1e1, 1e3, 1e5], band => band.safe)
+  is_alike = every at, total in centered.totals {
+    (total / lenient.totals[at]).ln().abs() <= max_shift_to_center
+  }
+
+  if is_alike { centered } else { lenient }
+}
+
+fn Fitter.lessen_drift(
+  edit self,
+  take draft: Draft,
+  strictnesses: [F64],
+  aim: fn(Band) -> Range,
+) -> Draft {
   for stage, strictness in strictnesses {
     // Drift that's forced can often be cut a little by enormous weights, and that isn't worth it.
     inertia = 1e-8 + 1e-3 * if stage == 0 { 1.0 } else { @drift(draft) }
@@ -111,7 +131,7 @@ fn Fitter.lessen_drift(edit self, take draft: Draft, strictnesses: [F64]) -> Dra
       for at, band in fitter.bands {
         odds = fitter.network.log_odds(at, trial.totals, trial.is_free)
         wishes.extend([
-          goal_wish(odds, band.ideal, strictness),
+          goal_wish(odds, aim(band), strictness),
           goal_wish(odds, exactly(band.middle), 1e-4),
         ])
       }

@@ -89,3 +89,8 @@ test "forced drift doesn't push the odds to the edge of the tolerance" {
     + "[table Rare]\nEgg = 8 locked\nSword = 25 locked"
   expect tuned(game) == [3, 260, 517, 8, 25]
 }
+
+test "a prize isn't wiped out just to center the others' odds" {
+  game = "[chest Box]\nCoins = 250\nGems = 750\nEgg = 1 locked\ntarget Coins: 33.33%\ntarget Gems: 66.67%"
+  expect tuned(game) is some(weights) and weights.sum() < 2000
+}

@@ -47,6 +47,8 @@
   brought within it.
 - A prize and a table of the same name are different subjects. A chest never draws from itself, so
   it can't be its own target.
+- A target that's met is kept near its present odds, and a missed one is aimed at the written odds.
+  Either may end anywhere in its tolerance, if that saves drift or extreme weights.
 - Where targeted tiers are nested, an entry is kept in proportion within the innermost one.
 - `set` also meets written targets that were missed before it ran, even in unrelated chests.
 - Above 50%, the default tolerance is a 200th of the chance of not getting the prize.

@@ -14,14 +14,20 @@ The first argument is your game's folder. Every `.loot` and `.md` file below it 
 |-|-|
 | `show [CHEST]` | Prints each prize's odds, as a percentage and an exact fraction. |
 | `set CHEST PRIZE ODDS` | Changes weights to give the prize those odds, such as `2%` or `1/50`, and saves the tables and pages. It lists the new weights, and the effect on every chest that changes. `--dry-run` only lists them. |
+| `targets` | Prints each written target, and fails if any is missed. |
+| `tune` | Changes weights to meet every written target, and saves and reports as `set` does. It has `--dry-run` too. |
 | `publish` | Refreshes the pages after you've edited tables by hand. `--check` only fails if they're stale. |
 
 `set --tolerance 0.05%` accepts odds within 0.05 percentage points, and `--tolerance 0` only exact
 ones. The default is a 200th of the odds, so 2% means 1.99% to 2.01%.
 
-It exits with 1 if it refuses a retune or finds a stale page, 2 for a mistake in the command or in a
-file, and 3 if a file can't be read or saved, or a symbolic link may hide one. It prints after it
-has saved, so 101 or 141, for output that was lost, doesn't mean that the files are as they were.
+A table that `set` or `tune` changes may total at most 2147483647, or `--max-total N`. Larger tables
+are still read and published.
+
+It exits with 1 if it refuses a retune, or finds a missed target or a stale page. It exits with 2
+for a mistake in the command or in a file, or for `tune` with no targets, and with 3 if a file can't
+be read or saved, or a symbolic link may hide one. It prints after it has saved, so 101 or 141, for
+output that was lost, doesn't mean that the files are as they were.
 
 ## Tables
 
@@ -37,6 +43,21 @@ has saved, so 101 or 141, for output that was lost, doesn't mean that the files 
     [chest Starter Chest] protected  # No retune may alter its odds.
     Coins        = 99
     -> Rare Gear = 1
+
+## Targets
+
+Write a season's odds anywhere under a chest's heading.
+
+    [chest Gold Chest]
+    target Dragon Egg: 2%
+    target -> Rare Gear: 1/10 within 0.05%  # The chance of drawing from it, over every route.
+
+The name ends at the last colon, and a line with `=` before any comment is an entry. The odds and
+`within` are written as for `set` and `--tolerance`, with the same default. A chest can have one
+target for each prize or table that it draws.
+
+`set` counts its request as one more target, so neither it nor `tune` can undo a written one. A
+refusal names the protected chests in the way, or else the targets that its best try missed.
 
 ## Pages
 
@@ -60,36 +81,59 @@ The search isn't exhaustive. Around locks it can settle for worse proportions th
 with a very tight tolerance or enormous weights it can miss weights that exist. So read what
 `--dry-run` lists.
 
+Targets that share a table are met together, and tables that aren't connected to a missed one stay
+as they are. In each chest with targets, the other entries are kept in proportion inside each
+targeted tier, and outside them. Two chests that pull a shared tier apart share the drift. A chest
+with no target has no say, so give it one, or protect it, if its odds matter.
+
+That search finds the best fractional weights, and then makes them whole one at a time. It has these
+limits:
+- It does a bounded amount of work, the same on every machine, so a refusal doesn't prove that no
+  weights exist. Of 5,000 drawn games that had weights, with a few chests, locks and up to six
+  targets, it refused 2, both under a very tight cap.
+- `within 0` is much harder than the default tolerance. With two or three awkward exact fractions,
+  about one game in eight was refused. Many chests that all have tiny locked weights are often
+  refused too.
+- Forty targets over twenty chests usually take a few seconds, even among 47,000 entries. Of 60
+  such seasons that had weights, it refused 1. A refusal can take ten seconds, or about a minute in
+  the largest games, and may then name targets that it didn't get to.
+- Beside small locked weights it can settle for worse proportions than the best.
+- It makes no table that totals 2^53 or more, whatever the cap.
+
 ## What you can rely on
 
 **Proved**
 - The odds worked out for a chest are its true odds over every route, and they add up to 1.
-  src/outcomes.stet defines them apart from the code, by rolling one die for each table.
-- Whatever `set` or `publish` saves gives every odds paragraph the true odds of the tables as
-  they're saved. A paragraph lists each prize that its chest can give, and no other. `publish`
-  changes no table, and `publish --check` passes only if every paragraph is already true.
+  src/outcomes.stet defines them apart from the code, by rolling one die for each table. A tier's odds
+  are the share of rolls in which the tables above it lead there.
+- Whatever a command saves gives every odds paragraph the true odds of the tables as they're saved.
+  A paragraph lists each prize that its chest can give, and no other. `publish` changes no table,
+  and `publish --check` passes only if every paragraph is already true.
 - A percentage says "about" just when it's rounded. It's off by at most 0.005 percentage points, and
   by at most a 200th of the chance to win or to lose, so it's never rounded to 0% or 100%.
 - In a table file, only the digits of weights are replaced, and only by digits. In a page, only what
   lies between an opening marker and its closing one is replaced.
-- `set` saves nothing unless the checks below have passed, for the chest, prize, odds and
-  `--tolerance` that it was given. Odds that are already within the tolerance change no weight.
-- `show`, `--dry-run` and `--check` save no change of their own. Like every command, they first undo
-  an interrupted run.
+- `set` and `tune` save nothing unless the checks below have passed, for the chest, prize, odds,
+  `--tolerance` and `--max-total` that they were given. If the request and every target are already
+  met, no weight changes.
+- `show`, `targets`, `--dry-run` and `--check` save no change of their own. Like every command, they
+  first undo an interrupted run.
 
 **Checked on every retune,** on a fresh parse of the text that's about to be saved. The checks are
 proved to mean what they say here, in true odds.
-- The prize's odds are within the tolerance.
+- The request and every written target are within their tolerances.
+- No table with a changed weight totals more than the cap.
 - Every weight is a positive whole number, and no locked weight has changed.
-- Every table and entry has the same name, arrow, lock and protection as before.
-- No protected chest's odds have changed, and any other chest whose odds have is passed to the
-  report.
+- Every table and entry has the same name, arrow, lock, protection and targets as before.
+- No prize's odds have changed in a protected chest, and any other chest where they have is passed
+  to the report.
 
 **Only tested.** The proofs begin with the tables as they were parsed and the lines that were taken
 for markers, and they end with the list of files to replace. They assume the claims of Stet's
 libraries.
 - Finding the files, and stopping at a link that may hide one.
-- Reading the odds and tolerance that you type, the default tolerance and the exit codes.
+- Reading the odds and tolerance that you type, the default tolerance and cap, and the exit codes.
+- Reading every target, and refusing a mistaken one.
 - Reading every entry, with its name, arrow and lock, and every protection. Refusing names that only
   look alike, telling a weight from a comment, and telling a marker from prose.
 - The order of the prizes, escaping their names in a page, and keeping a paragraph's indentation and
@@ -98,6 +142,8 @@ libraries.
   compared with a plain model.
 - That the search finds weights at all, keeps the other prizes in proportion, with or without locks
   and protected chests, and uses no more digits than it should. Around locks, proportion is compared
-  with edits by hand on a fixed sample, and not with the best possible.
+  with edits by hand on a fixed sample, and not with the best possible. With several targets,
+  proportion is only tested where no drift is forced.
+- That in a game with targets, unconnected tables and those of a protected chest keep their weights.
 - Files are saved all or nothing, under simulated kills, power cuts, disk failures and simultaneous
   commands. After a crash, some may be old and some new until the next command undoes that run.

@@ -310,7 +310,6 @@ pub fn Loot.odds(self, chest: Size) -> Odds {
 
   found = @chances_after(chest, @parents_first.size)
   prove @in_order()[..@parents_first.size] == @in_order()
-  prove every prize: Text { found.prizes.get(prize) == found.of(prize_drop(prize)) }
   odds = likeliest_first(found.prizes)
   proof all_outcomes_are_listed(self, chest, odds)
   odds

@@ -238,7 +238,6 @@ pub fn approve(request: Request, before: Loot, after: Loot) -> Retune {
   altered = changed_chests.filter(chest => before.tables[chest].kind is :protected_chest)
   if not altered.is_empty() {
     prove changed_chests.has(altered[0]) and before.tables[altered[0]].kind is :protected_chest
-    prove before.odds(altered[0]) != after.odds(altered[0])
     fail Refusal.alters_protected(altered.map(chest => before.tables[chest].name))
   }
 

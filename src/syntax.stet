@@ -164,7 +164,6 @@ fn parse_entry(code: Str, line: Line) -> Entry {
 
   start = line.start + code.size - value.trim_start().size
   prove digits == value.word_list()[0]
-  prove appears_at(value, digits, value.size - value.trim_start().size)
   Entry {
     name: parse_name(label.trim().trim_prefix("->"), place),
     is_table: label.trim().starts_with("->"),

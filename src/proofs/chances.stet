@@ -89,11 +89,6 @@ proof fn entry_is_added(
   }
 
   prove outcomes.is_share(after.of(here), so_far + added, count)
-  prove every drop: Drop {
-    outcomes.weight_on(table.entries[..row + 1], drop)
-      == outcomes.weight_on(table.entries[..row], drop)
-        + if drop == here { table.entries[row].weight } else { 0 }
-  }
 }
 
 proof fn draw_is_done(chances: Chances, progress: Progress, table: Table) {

@@ -89,12 +89,6 @@ proof fn padded_digits(number: Int, width: Int) {
 
   spec digits = decimal(number).pad_start(width, '0')
   claim value_of_digits(digits, 10) == number, every digit in digits { '0' <= digit <= '9' }
-
-  zeros_add_nothing(width - decimal(number).char_count(), decimal(number))
-}
-
-proof fn zeros_add_nothing(count: Int, digits: [u8]) {
-  claim value_of_digits(repeated_byte('0', count) + digits, 10) == value_of_digits(digits, 10)
 }
 
 proof fn point_reads_back(number: [u8], digits: [u8], point: Int) {

@@ -20,8 +20,8 @@
 - **When is a table connected to a missed target?** When it's on a route from that target's chest to
   its subject. A met target with such a table on its own routes brings those in too, and so on.
   A table that can't change connects nothing.
-- **Which try is the best, when targets clash?** It meets `set`'s request if it can, then the targets
-  that were already met, and then the others in order. A refusal names those that are left.
+- **Which try is the best, when targets clash?** It meets `set`'s request if it can, then the
+  targets that were already met, and then the others in order. A refusal names those that are left.
 
 ## Rules that must always hold
 
@@ -61,8 +61,8 @@
   tables whose names differ only in spacing, invisible characters or how an accent is encoded are an
   error. So is an arrow behind an invisible character or an unusual space.
 - A table that draws from itself, even through others, is an error.
-- Prizes are listed likeliest first, then by name. Percentages have up to two decimals, or as many as
-  give three digits near 0% or 100%. Each is rounded by itself, so they may not add up to 100.
+- Prizes are listed likeliest first, then by name. Percentages have up to two decimals, or as many
+  as give three digits near 0% or 100%. Each is rounded by itself, so they may not add up to 100.
 - A broken marker, or one that names no chest, stops `set`, `tune` and `publish`. Markers count
   inside code blocks too, but not straight after a backtick.
 - Hidden files and folders are ignored. A table or a page that isn't UTF-8 is an error.

@@ -95,7 +95,7 @@ limits:
   about one game in eight was refused. Many chests that all have tiny locked weights are often
   refused too.
 - Forty targets over twenty chests usually take a few seconds, even among 47,000 entries. Of 60
-  such seasons that had weights, it refused 1. A refusal can take ten seconds, or about a minute in
+  such seasons that had weights, it refused 1. A refusal can take ten seconds, or a minute or two in
   the largest games, and may then name targets that it didn't get to.
 - Beside small locked weights it can settle for worse proportions than the best.
 - It makes no table that totals 2^53 or more, whatever the cap.
@@ -104,8 +104,8 @@ limits:
 
 **Proved**
 - The odds worked out for a chest are its true odds over every route, and they add up to 1.
-  src/outcomes.stet defines them apart from the code, by rolling one die for each table. A tier's odds
-  are the share of rolls in which the tables above it lead there.
+  src/outcomes.stet defines them apart from the code, by rolling one die for each table. A tier's
+  odds are the share of rolls in which the tables above it lead there.
 - Whatever a command saves gives every odds paragraph the true odds of the tables as they're saved.
   A paragraph lists each prize that its chest can give, and no other. `publish` changes no table,
   and `publish --check` passes only if every paragraph is already true.

@@ -91,6 +91,7 @@ test "forced drift doesn't push the odds to the edge of the tolerance" {
 }
 
 test "a prize isn't wiped out just to center the others' odds" {
-  game = "[chest Box]\nCoins = 250\nGems = 750\nEgg = 1 locked\ntarget Coins: 33.33%\ntarget Gems: 66.67%"
+  game = "[chest Box]\nCoins = 250\nGems = 750\nEgg = 1 locked\n"
+    + "target Coins: 33.33%\ntarget Gems: 66.67%"
   expect tuned(game) is some(weights) and weights.sum() < 2000
 }

@@ -29,7 +29,8 @@ test "the tolerance includes its ends, and nothing beyond them" {
 }
 
 test "every written target has to be met, as well as the request" {
-  text = "[chest Box]\nEgg = 1\n-> Rare = 9\ntarget -> Rare: 90%\ntarget Gems: 80% within 10%\n[table Rare]\nGems = 1"
+  text = "[chest Box]\nEgg = 1\n-> Rare = 9\ntarget -> Rare: 90%\n"
+    + "target Gems: 80% within 10%\n[table Rare]\nGems = 1"
   (before, after) = (loot_of(text), loot_of(text.replace("= 9", "= 4")))
   request = egg_request(ratio(1, 5), whole(0))
   expect approve(Request {}, before, before).goals.size == 2

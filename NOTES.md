@@ -2,6 +2,10 @@
 
 ## Open questions about the spec
 
+- **What if `rescale`'s shares would change a locked weight, leave a weight at 0, or move a
+  protected chest's odds?** Rules 2 and 4 win, so it refuses, and names the entries or the chests.
+  It doesn't share out the total some other way. So a table with a lock can only be rescaled to a
+  total at which that weight comes out the same.
 - **What do the files look like?** The spec names no format. Tables are in `.loot` files and odds
   paragraphs are in Markdown pages, all below one folder. README.md describes both.
 - **What does "in proportion" cover?** It's taken to mean the chest as a player sees it: the other
@@ -15,13 +19,6 @@
 - **How close is "as closely as it can"?** Ever larger weights get ever closer, so it stops at about
   one part in a thousand. It takes the exact weights if they need no more digits than that, going by
   the longest weight in the tables that lead to the prize.
-- **Which chest gives way, when two with targets pull a shared tier apart?** They share the drift.
-  A chest with no target has no say in it.
-- **When is a table connected to a missed target?** When it's on a route from that target's chest to
-  its subject. A met target with such a table on its own routes brings those in too, and so on.
-  A table that can't change connects nothing.
-- **Which try is the best, when targets clash?** It meets `set`'s request if it can, then the
-  targets that were already met, and then the others in order. A refusal names those that are left.
 
 ## Rules that must always hold
 
@@ -37,6 +34,8 @@
    written.
 9. No table that they change totals more than the cap.
 10. My target lines are never rewritten.
+11. A table that `rescale` saves adds up to exactly the total that I asked for.
+12. A target that was met before a `rescale` is still met after it.
 
 ## Other rules
 
@@ -50,7 +49,19 @@
 - A target that's met is kept near its present odds, and a missed one is aimed at the written odds.
   Either may end anywhere in its tolerance, if that saves drift or extreme weights.
 - Where targeted tiers are nested, an entry is kept in proportion within the innermost one.
+- Two chests with targets that pull a shared tier apart share the drift. A chest with no target has
+  no say in it.
+- A table is connected to a missed target when it's on a route from that target's chest to its
+  subject. A met target with such a table on its own routes brings those in too, and so on. A table
+  that can't change connects nothing.
+- When targets clash, the best try meets `set`'s request if it can, then the targets that were
+  already met, and then the others in order. A refusal names those that are left.
 - `set` also meets written targets that were missed before it ran, even in unrelated chests.
+- `rescale` may take a target that was already missed further from its odds.
+- `rescale` may change the weights of a protected chest, or of a table that one draws from, so long
+  as that chest's odds stay exactly the same.
+- If several things stop a `rescale`, it names the first kind of these: locks, weights of 0, targets
+  and protected chests.
 - Above 50%, the default tolerance is a 200th of the chance of not getting the prize.
 - Odds of 0% or 100% are refused, and so is a bare number such as `2`, which could be misread.
 - Lines in a table file end with LF or CR LF. Any other line break inside a line is an error.
@@ -63,8 +74,8 @@
 - A table that draws from itself, even through others, is an error.
 - Prizes are listed likeliest first, then by name. Percentages have up to two decimals, or as many
   as give three digits near 0% or 100%. Each is rounded by itself, so they may not add up to 100.
-- A broken marker, or one that names no chest, stops `set`, `tune` and `publish`. Markers count
-  inside code blocks too, but not straight after a backtick.
+- A broken marker, or one that names no chest, stops `set`, `tune`, `rescale` and `publish`. Markers
+  count inside code blocks too, but not straight after a backtick.
 - Hidden files and folders are ignored. A table or a page that isn't UTF-8 is an error.
 - No symbolic link is followed. One is an error if it's named `.loot`, leads out of the folder, or
   shows a page or a folder that isn't read by its own name. Any other is skipped with a warning.

@@ -1,0 +1,19 @@
+// Shares out a whole total in proportion to some weights.
+
+import ./syntax { Weight }
+
+// What a table can be rescaled to.
+pub type Total = Int where 1 <= it <= 2_147_483_647, "must be a whole number from 1 to 2147483647"
+
+// Each weight's share is rounded down, and may be 0. The units that are left over go one each to
+// the largest remainders, and to the earlier weight in a tie.
+pub fn of(total: Total, weights: [Weight]) -> List<Int> {
+  require not weights.is_empty()
+
+  sum = weights.sum(weight => i128(weight))
+  var shares = weights.map(weight => Int(i128(weight) * total / sum))
+  var rows = List.filled_by(weights.size, row => row)
+  rows.sort_by(row => (-(i128(weights[row]) * total % sum), row))
+  for row in rows[..total - shares.sum()] { shares[row] += 1 }
+  shares
+}

@@ -8,6 +8,7 @@ import ./fraction { Fraction }
 import ./loot { Loot }
 import ./outcomes { Drop, table_drop }
 import ./percent
+import ./shares { Total }
 import ./source { Place }
 import ./syntax { Entry, Subject, Table, Target }
 
@@ -95,12 +96,24 @@ pub fn Goal.citation(self, loot: Loot) -> Text {
 // Many engines add up a table's weights in 32 bits.
 pub const default_max_total = Nat.from_u64(2_147_483_647)
 
-// What the command line asks for. `tune` has no goal of its own.
-pub data Request { goal: Goal? = none, max_total: Nat = default_max_total }
+// `table` is a position in the Loot's tables.
+pub data Rescale { table: Size, total: Total }
 
+// What the command line asks for. `set` has a goal, `rescale` has a total, and `tune` has neither.
+pub data Request {
+  goal: Goal? = none,
+  rescale: Rescale? = none,
+  max_total: Nat = default_max_total,
+} where goal is none or rescale is none
+
+// What has to be met afterward. A rescale only answers for the targets that are met already.
 pub fn Request.goals(self, loot: Loot) -> List<Goal> {
   claim if @goal is some(own) { result.has(own) }
-  claim covers_targets(result, loot.tables)
+  claim if @rescale is none { covers_targets(result, loot.tables) }
+
+  if @rescale is not none {
+    return written_goals(loot).filter(goal => goal.is_met_in(loot))
+  }
 
   var goals = List<Goal>()
   if @goal is some(own) { goals.push(own) }
@@ -110,6 +123,7 @@ pub fn Request.goals(self, loot: Loot) -> List<Goal> {
 pub type Refusal =
   | misses(goal: Goal, closest: Fraction)  // The game has no targets.
   | misses_targets(citations: List<Text>)
+  | undoes_targets(citations: List<Text>)
   | contradicts(citation: Text)
   | exceeds_cap(max_total: Nat, tables: List<Text>)
   | alters_protected(chests: List<Text>)
@@ -122,6 +136,8 @@ pub Refusal is Shown {
         + "The closest gave {percent.show(closest)}"
       :misses_targets(citations) =>
         "found no weights that meet every target. The best try missed " + citations.join(", ")
+      :undoes_targets(citations) =>
+        "that total would miss a target that's met now: " + citations.join(", ")
       :contradicts(citation) => "that contradicts a target: {citation}"
       :exceeds_cap(max_total, tables) =>
         "the only weights found would total more than {max_total} in " + tables.join(", ")
@@ -145,9 +161,9 @@ pub type Retune {
   claim has_same_structure(@before.tables, @after.tables)
   claim keeps_locked_weights(@before.tables, @after.tables)
 
-  // The request and every written target are met, in true odds.
+  // The request is met in true odds. So is every written target, unless this is a rescale.
   claim if @request.goal is some(own) { @goals.has(own) }
-  claim covers_targets(@goals, @before.tables)
+  claim if @request.rescale is none { covers_targets(@goals, @before.tables) }
   claim every goal in @goals { goal.is_truly_met_in(@after) }
 
   // A table is within the cap, unless it has all its old weights.
@@ -227,11 +243,17 @@ pub fn approve(request: Request, before: Loot, after: Loot) -> Retune {
     panic("the tuner only moves unlocked weights")
   }
 
+  if request.rescale is some(rescale) and not rescale.is_done(before.tables, after.tables) {
+    panic("a rescale gives its table the total, and changes no other")
+  }
+
   goals = request.goals(before)
   missed = missed_goals(goals, after)
   if not missed.is_empty() {
     if goals is [only] and only.place is none { fail Refusal.misses(only, only.odds_in(after)) }
-    fail Refusal.misses_targets(missed.map(goal => goal.citation(before)))
+    citations = missed.map(goal => goal.citation(before))
+    if request.rescale is not none { fail Refusal.undoes_targets(citations) }
+    fail Refusal.misses_targets(citations)
   }
 
   changed_chests = chests_that_differ(before, after)
@@ -319,6 +341,11 @@ fn chests_that_differ(before: Loot, after: Loot) -> List<Size> {
   }
 
   differing
+}
+
+fn Rescale.is_done(self, before: [Table], after: [Table]) -> Bool {
+  after[@table].total() == Nat.from_u64(u64(@total))
+    and every at, table in after { at == @table or table.weights() == before[at].weights() }
 }
 
 fn changes_only_free_weights(before: [Table], after: [Table]) -> Bool {

@@ -51,6 +51,27 @@ test "a table that changes may total the cap and no more, and any other may" {
   expect approve(request, game(1, 1), huge) fails Refusal.exceeds_cap(_, ["Box"])
 }
 
+fn rescale_box(total: Total) -> Request { Request { rescale: Rescale { table: 0, total } } }
+
+test "a rescale has to keep the targets that were met, and no others" {
+  text = "[chest Box]\ntarget Egg: 2.5%\ntarget Coins: 50%\nEgg = 1\nCoins = 39"
+  before = loot_of(text)
+  doubled = loot_of(text.replace("= 1", "= 2").replace("= 39", "= 78"))
+  expect approve(rescale_box(80), before, doubled).goals.map(goal => goal.subject) == [samples.egg]
+
+  rounded = loot_of(text.replace("= 39", "= 97").replace("= 1", "= 3"))
+  expect approve(rescale_box(100), before, rounded) fails Refusal.undoes_targets([
+    "Egg in Box within 0.0125% of 2.5% (a.loot:2)",
+  ])
+}
+
+test "notices a rescale that's off its total, or that changes another table" {
+  (before, after) = (game(1, 9).tables, game(10, 90).tables)
+  expect Rescale { table: 0, total: 100 }.is_done(before, after)
+  expect not Rescale { table: 0, total: each(99, 101) }.is_done(before, after)
+  expect not Rescale { table: 1, total: 1 }.is_done(before, after)
+}
+
 test "lists every chest whose odds change" {
   expect approve(egg_request(ratio(1, 50), whole(0)), game(1, 99), game(2, 98)).changed_chests
     == [0, 1]

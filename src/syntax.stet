@@ -52,6 +52,8 @@ pub fn Entry.is_for(self, subject: Subject) -> Bool {
 
 pub fn Table.is_chest(self) -> Bool { @kind is not :plain }
 
+pub fn Table.weights(self) -> List<Weight> { @entries.map(entry => entry.weight) }
+
 pub fn Table.total(self) -> Nat {
   claim result.value() == @entries.sum(entry => entry.weight)
 

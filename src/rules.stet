@@ -127,6 +127,8 @@ pub type Refusal =
   | contradicts(citation: Text)
   | exceeds_cap(max_total: Nat, tables: List<Text>)
   | alters_protected(chests: List<Text>)
+  | changes_locked(entries: List<Text>)
+  | rounds_to_zero(entries: List<Text>)
 
 pub Refusal is Shown {
   fn text(self) -> Text {
@@ -143,6 +145,8 @@ pub Refusal is Shown {
         "the only weights found would total more than {max_total} in " + tables.join(", ")
       :alters_protected(chests) =>
         "the only weights found would alter a protected chest: " + chests.join(", ")
+      :changes_locked(entries) => "that total would change a locked weight: " + entries.join(", ")
+      :rounds_to_zero(entries) => "that total would leave a weight at 0: " + entries.join(", ")
     }
 
     "{reason}. Nothing was written."

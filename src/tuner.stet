@@ -4,8 +4,10 @@ import ./groups { Freedom, Group }
 import ./joint
 import ./loot { Changes, Loot }
 import ./routes { Routes }
-import ./rules { Goal, Refusal, Request, Retune }
+import ./rules { Goal, Refusal, Request, Rescale, Retune }
+import ./shares
 import ./single
+import ./syntax { Weight }
 
 pub data UnknownPrize { chest: Text, prize: Text }
 
@@ -26,9 +28,15 @@ pub fn retune(loot: Loot, request: Request) -> Retune {
 
   claim if succeeds { result.request == request and identical(result.before, loot) }
 
-  // Odds that are all within their tolerances already change no weight.
-  claim if succeeds and request.goals(loot).all(goal => goal.is_met_in(loot)) {
+  // For `set` and `tune`, odds that are all within their tolerances already change no weight.
+  claim if succeeds
+      and request.rescale is none
+      and request.goals(loot).all(goal => goal.is_met_in(loot)) {
     identical(result.after, loot)
+  }
+
+  if request.rescale is some(rescale) {
+    return rules.approve(request, loot, loot.with_changes(rescaled(loot, rescale)))
   }
 
   goals = request.goals(loot)
@@ -50,6 +58,28 @@ pub fn retune(loot: Loot, request: Request) -> Retune {
   }
 
   rules.approve(request, loot, loot.with_changes(changes))
+}
+
+// The weights that differ from their shares of the total.
+fn rescaled(loot: Loot, rescale: Rescale) -> Changes {
+  table = loot.tables[rescale.table]
+  var changes = Changes(), locked = List<Text>(), emptied = List<Text>()
+  for row, share in shares.of(rescale.total, table.weights()) {
+    entry = table.entries[row]
+    if share == entry.weight { continue }
+
+    if entry.is_locked {
+      locked.push("{entry.subject()} from {entry.weight} to {share} ({entry.place})")
+    } else if Weight.of(share) is some(weight) {
+      changes[entry.place] = weight
+    } else {
+      emptied.push("{entry.subject()} ({entry.place})")
+    }
+  }
+
+  if not locked.is_empty() { fail Refusal.changes_locked(locked) }
+  if not emptied.is_empty() { fail Refusal.rounds_to_zero(emptied) }
+  changes
 }
 
 fn check_request(loot: Loot, own: Goal) {

@@ -220,6 +220,19 @@ pub fn Loot.chest_named(self, name: Str) -> Size {
   fail UnknownChest { name }
 }
 
+pub data UnknownTable { name: Text }
+
+pub UnknownTable is Shown {
+  fn text(self) -> Text { "no table or chest is named \"{@name}\"" }
+}
+
+pub fn Loot.table_named(self, name: Str) -> Size {
+  claim if succeeds { result < @tables.size and @tables[result].name == name }
+  claim succeeds == any table in @tables { table.name == name }
+
+  @positions.get(name) else fail UnknownTable { name }
+}
+
 // The table that an entry draws from, or none if it's a prize.
 pub fn Loot.child(self, entry: Entry) -> Size? {
   if not entry.is_table { return none }

@@ -7,8 +7,9 @@ import ./loot { Loot }
 import ./pages
 import ./percent
 import ./report
-import ./rules { Goal, Request }
+import ./rules { Goal, Request, Rescale }
 import ./saving { Plan }
+import ./shares { Total }
 import ./source
 import ./syntax { Subject }
 import ./tuner
@@ -43,8 +44,10 @@ type Command =
   // give a prize these odds, as in 2% or 1/50
   | set(chest: Text, prize: Text, odds: Target, SetOptions)
   | tune(TuneOptions)  // change weights to meet every written target
-  | targets            // print each written target, and fail if any is missed
-  | publish(Publish)   // refresh the odds paragraphs from the tables
+  // scale a table's or a chest's weights to add up to TOTAL
+  | rescale(table: Text, total: Total, RescaleOptions)
+  | targets           // print each written target, and fail if any is missed
+  | publish(Publish)  // refresh the odds paragraphs from the tables
 
 type Target = percent.Typed where percent.is_uncertain(it.odds), "must be above 0% and below 100%"
 
@@ -61,6 +64,10 @@ data TuneOptions {
   dry_run: Bool,         // show the changes, and write nothing
 }
 
+data RescaleOptions {
+  dry_run: Bool,  // show the changes, and write nothing
+}
+
 data Publish {
   check: Bool,  // write nothing, and fail if a paragraph is out of date
 }
@@ -72,6 +79,8 @@ TuneOptions is cli.Cli { max_total as "--max-total N", dry_run as "-n --dry-run"
 SetOptions is cli.Cli {
   tolerance as "-t --tolerance MARGIN", max_total as "--max-total N", dry_run as "-n --dry-run"
 }
+
+RescaleOptions is cli.Cli { dry_run as "-n --dry-run" }
 
 data StalePages { paths: List<Text> }
 
@@ -88,7 +97,7 @@ fn main() -> u8 {
     return match e {
       rules.Refusal(_) | StalePages(_) => 1
       source.Mistake(_) | loot.UnknownChest(_) | folder.NoTables(_) => 2
-      tuner.UnknownPrize(_) | tuner.NoTargets(_) => 2
+      loot.UnknownTable(_) | tuner.UnknownPrize(_) | tuner.NoTargets(_) => 2
       io.Error(_) | folder.UnreadLink(_) | journal.Stuck(_) | journal.Unsettled(_) => 3
     }
   }
@@ -111,6 +120,11 @@ fn run(path: Path, command: Command) -> Reply {
         and if options.tolerance is some(asked) { goal.tolerance == asked.odds }
       :tune(options) => request.max_total == (options.max_total else rules.default_max_total)
         and request.goal is none
+        and request.rescale is none
+      :rescale(name, total, _) => request.rescale is some(rescale)
+        and rescale.table < loot.tables.size
+        and loot.tables[rescale.table].name == name
+        and rescale.total == total
       else => false
     }
   }
@@ -119,6 +133,7 @@ fn run(path: Path, command: Command) -> Reply {
       | :targets
       | :set(_, _, _, SetOptions { dry_run: true, .. })
       | :tune(TuneOptions { dry_run: true, .. })
+      | :rescale(_, _, RescaleOptions { dry_run: true })
       | :publish(Publish { check: true }) {
     journal.commit never called
   }
@@ -147,6 +162,10 @@ fn run(path: Path, command: Command) -> Reply {
     :tune(options) => {
       max_total = options.max_total else rules.default_max_total
       change_weights(root, files, loot, Request { max_total }, options.dry_run)
+    }
+    :rescale(name, total, options) => {
+      rescale = Rescale { table: loot.table_named(name), total }
+      change_weights(root, files, loot, Request { rescale }, options.dry_run)
     }
     :targets => return list_targets(loot)
     :publish(options) => publish(root, files, loot, options.check)

@@ -5,7 +5,7 @@ import ./fraction { Fraction }
 import ./journal { Edit }
 import ./loot { Loot }
 import ./percent
-import ./rules { Goal, Retune }
+import ./rules { Goal, Rescale, Retune }
 
 pub fn odds_of_chests(loot: Loot, chests: [Size]) -> Text {
   chests.map(chest => odds_of_chest(loot, chest)).join("\n")
@@ -28,12 +28,19 @@ pub fn standing(loot: Loot, goal: Goal, odds: Fraction) -> Text {
 
 pub fn retune(change: Retune, published: Set<Size>) -> Text {
   tables = change.before.tables
-  opening = change.goals.map(goal => opening_line(change, goal)).join("")
+  (opening, targeted) = if change.request.rescale is some(rescale) {
+    (total_line(change.before, rescale), Set.of([rescale.table]))
+  } else {
+    (
+      change.goals.map(goal => opening_line(change, goal)).join(""),
+      Set.of(change.goals.map(goal => goal.chest)),
+    )
+  }
+
   weights = weight_rows(change)
   if weights.is_empty() { return opening }
 
   var sections: List<Text> = [opening, section("Weights", weights)]
-  targeted = Set.of(change.goals.map(goal => goal.chest))
   for chest in targeted {
     if change.changed_chests.has(chest) {
       sections.push(section(tables[chest].name, odds_rows(change, chest)))
@@ -65,6 +72,14 @@ fn opening_line(change: Retune, goal: Goal) -> Text {
   }
 
   "{title}: {percent.show(was)} -> {outcome}\n"
+}
+
+fn total_line(before: Loot, rescale: Rescale) -> Text {
+  table = before.tables[rescale.table]
+  was = table.total()
+  if was.to_u64() == u64(rescale.total) { return "{table.name} already totals {was}.\n" }
+
+  "{table.name}: total {was} -> {rescale.total}\n"
 }
 
 fn weight_rows(change: Retune) -> List<List<Text>> {

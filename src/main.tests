@@ -189,9 +189,16 @@ test "whatever fails, a retune is saved completely or not at all" with scenarios
   with_example(() => check_all_or_nothing(set_silver_egg, reads: reads))
 }
 
+const rescale_gear = "game rescale 'Rare Gear' 128"
+
+test "whatever fails, a rescale is saved completely or not at all" with scenarios {
+  with_example(() => check_all_or_nothing(rescale_gear, reads: reads))
+}
+
 table Concurrent | arguments: Str {
   set_egg        | set_silver_egg
   set_sword      | "game set 'Silver Chest' 'Flame Sword' 1%"
+  rescale        | rescale_gear
   check_pages    | "game publish --check"
 }
 

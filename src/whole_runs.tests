@@ -1,5 +1,5 @@
-// Runs `set` on drawn games in untidy files, and works out from the saved text alone what the files
-// and the report should say.
+// Runs commands on drawn games in untidy files, and works out from the saved text alone what the
+// files and the report should say.
 
 import random
 import server/scenarios { read_file, run_command, write_file }
@@ -182,6 +182,103 @@ test "set and tune save only what meets every target within the cap, and keep th
       for row, each in game.sketch.tables[at] {
         expect after[at][row] == each.weight or not each.is_locked
       }
+    }
+  })
+}
+
+// Hands out one unit at a time, to the first of the entries that are owed the most.
+fn plain_shares(weights: [Int], total: Int) -> List<Int> {
+  var shares = List.filled(weights.size, 0)
+  for _ in 0..total {
+    owed = List.filled_by(weights.size, row => weights[row] * total - shares[row] * weights.sum())
+    shares[
+      owed.find_where(own => owed.all(other => other <= own)) else panic("one is the most")
+    ] += 1
+  }
+
+  shares
+}
+
+type Position = Int where 0 <= it <= 3
+
+test "rescale saves the plain shares, unless they break a rule, and then writes nothing" (
+  seed: u32,
+  chosen: Position,
+  protects_t2: Bool,
+  has_crlf: Bool,
+) with scenarios {
+  set_time_limit(120s)
+  var rng = random.new(seed)
+  drawn = samples.random_sketch(edit rng)
+  sketch = if rng.below(4) == 0 { drawn } else { drawn.without_locks() }
+  game = Game { sketch, protects_t2, has_crlf, has_byte_order_mark: false }
+  tables = [0, 1, 2, 3]
+  before: Weights = tables.map(at => sketch.tables[at].map(row => Int(row.weight)))
+  was = before[chosen].sum()
+  total = [was, 3 * was, 1 + rng.below(20), 100, 1 + rng.below(1000)][rng.below(5)]
+  after: Weights =
+    tables.map(at => if at == chosen { plain_shares(before[at], total) } else { before[at] })
+
+  // The target in T1 is missed from the start, and the others are met.
+  targeted = tables.filter(at => percent.is_uncertain(game.odds(at, "Egg", before)))
+  lines = tables.map(at => {
+    odds = if at == 1 { ratio(1, 1_000_003) } else { game.odds(at, "Egg", before) }
+    if targeted.has(at) {
+      "\n target Egg: {odds} within {if at == 1 { "0" } else { "0.2%" }}"
+    } else {
+      ""
+    }
+  })
+
+  undone = targeted.filter(at => {
+    at != 1
+      and ratio(1, 500)
+        .is_below(game.odds(at, "Egg", after).distance_to(game.odds(at, "Egg", before)))
+  })
+
+  changed = tables.filter(at => game.prizes(at, after) != game.prizes(at, before))
+  moves_a_lock = any row, each in sketch.tables[chosen] {
+    each.is_locked and after[chosen][row] != each.weight
+  }
+
+  reasons: List<Text> = if moves_a_lock {
+    ["locked weight"]
+  } else if after[chosen].has(0) {
+    ["weight at 0"]
+  } else if not undone.is_empty() {
+    undone.map(at => "(tables/{at}.loot:{4 + before[at].size})")
+  } else if protects_t2 and changed.has(2) {
+    ["protected chest: T2"]
+  } else {
+    []
+  }
+
+  scenarios.run(main.main, autostart: false, () => {
+    stale_page = game.page(_ => "Stale.")
+    write_file("game/odds.md", stale_page)
+    for at in tables {
+      write_file(table_path(at), game.table_file(at, before, lines[at]))
+    }
+
+    run = run_command("game rescale T{chosen} {total}")
+    for at in tables {
+      expect read_file(table_path(at))
+        == game.table_file(at, if reasons.is_empty() { after } else { before }, lines[at])
+    }
+
+    if not reasons.is_empty() {
+      expect run.exit_code == 1 and reasons.all(reason => run.stderr.contains(reason))
+      expect run.stdout == "" and read_file("game/odds.md") == stale_page
+      return
+    }
+
+    expect run.exit_code == 0 and saved_weights(chosen).sum() == total
+    expect read_file("game/odds.md") == game.true_page(after)
+    opening = if total == was { " already totals {was}." } else { ": total {was} -> {total}" }
+    expect run.stdout.starts_with("T{chosen}{opening}\n\n")
+    for at in tables {
+      expect run.stdout.contains("\nT{at}\n") == (changed.has(at) and at == chosen)
+      expect run.stdout.contains("\nT{at} changes too\n") == (changed.has(at) and at != chosen)
     }
   })
 }

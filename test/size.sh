@@ -40,3 +40,25 @@ start=$(date +%s)
 echo "forty targets took $(( $(date +%s) - start )) s"
 [ "$("$PROGRAM" game targets | grep -c ', met$')" -eq 40 ]
 "$PROGRAM" game publish --check
+
+# A rescale of one of its chests keeps all forty. Locks would stop it.
+sed 's/ locked//' game/all.loot > unlocked.loot
+mv unlocked.loot game/all.loot
+
+start=$(date +%s)
+"$PROGRAM" game rescale C0 2147483647 > out
+echo "the rescale took $(( $(date +%s) - start )) s"
+[ "$("$PROGRAM" game targets | grep -c ', met$')" -eq 40 ]
+"$PROGRAM" game publish --check
+
+# One table of 100,000 entries.
+mkdir long
+awk 'BEGIN {
+  print "[chest Long]"
+  for (n = 0; n < 100000; n++) print "Item " n " = " (1 + n % 997)
+}' > long/all.loot
+
+start=$(date +%s)
+"$PROGRAM" long rescale Long 2147483647 > out
+echo "the long table took $(( $(date +%s) - start )) s"
+awk -F ' = ' '{ total += $2 } END { exit total != 2147483647 }' long/all.loot

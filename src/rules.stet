@@ -51,6 +51,26 @@ spec fn Goal.stands_for(self, chest: Int, target: Target) -> Bool {
     and @tolerance == target.tolerance
 }
 
+// Whether there's a goal for each target whose true odds are within its tolerance.
+spec fn covers_met_targets(goals: [Goal], loot: Loot) -> Bool {
+  every at, table in loot.tables {
+    every target in table.targets {
+      if is_truly_met(target, table, loot) {
+        any goal in goals { goal.stands_for(at, target) }
+      }
+    }
+  }
+}
+
+spec fn is_truly_met(target: Target, chest: Table, loot: Loot) -> Bool {
+  Goal {
+    chest: 0,
+    subject: target.subject,
+    odds: target.odds,
+    tolerance: target.tolerance,
+  }.is_met_by(loot.hits(table_drop(chest), target.subject), loot.rolls(target.subject))
+}
+
 pub fn Goal.title(self, loot: Loot) -> Text { "{@subject} in {loot.tables[@chest].name}" }
 
 pub fn Goal.odds_in(self, loot: Loot) -> Fraction {
@@ -72,7 +92,14 @@ pub fn Goal.accepts(self, odds: Fraction) -> Bool {
   not @tolerance.is_below(odds.distance_to(@odds))
 }
 
-pub fn Goal.is_met_in(self, loot: Loot) -> Bool { @accepts(@odds_in(loot)) }
+pub fn Goal.is_met_in(self, loot: Loot) -> Bool {
+  claim result == @is_truly_met_in(loot)
+
+  odds = @odds_in(loot)
+  spec hits = loot.hits(table_drop(loot.tables[@chest]), @subject)
+  proof met_by_true_odds(self, odds, hits, loot.rolls(@subject))
+  @accepts(odds)
+}
 
 // Whether the subject's true odds are within the tolerance.
 spec fn Goal.is_truly_met_in(self, loot: Loot) -> Bool {
@@ -110,6 +137,9 @@ pub data Request {
 pub fn Request.goals(self, loot: Loot) -> List<Goal> {
   claim if @goal is some(own) { result.has(own) }
   claim if @rescale is none { covers_targets(result, loot.tables) }
+  claim if @rescale is not none {
+    covers_met_targets(result, loot) and every goal in result { goal.is_truly_met_in(loot) }
+  }
 
   if @rescale is not none {
     return written_goals(loot).filter(goal => goal.is_met_in(loot))
@@ -170,6 +200,18 @@ pub type Retune {
   claim if @request.rescale is none { covers_targets(@goals, @before.tables) }
   claim every goal in @goals { goal.is_truly_met_in(@after) }
 
+  // A target that was met before a rescale is still met after it.
+  claim if @request.rescale is not none {
+    every table in @before.tables {
+      every target in table.targets {
+        if is_truly_met(target, table, @before) { is_truly_met(target, table, @after) }
+      }
+    }
+  }
+
+  // A rescaled table adds up to its total, and every other table has its old weights.
+  claim if @request.rescale is some(rescale) { is_rescaled(@before.tables, @after.tables, rescale) }
+
   // A table is within the cap, unless it has all its old weights.
   claim every at, table in @after.tables {
     at < @before.tables.size and respects_cap(@before.tables[at], table, @request.max_total)
@@ -211,6 +253,16 @@ spec fn keeps_locked_weights(before: [Table], after: [Table]) -> Bool {
 spec fn respects_cap(was: Table, now: Table, max_total: Nat) -> Bool {
   outcomes.sides(now) <= max_total.value()
     or every row, entry in now.entries { was.entries.get(row)?.weight == entry.weight }
+}
+
+spec fn is_rescaled(before: [Table], after: [Table], rescale: Rescale) -> Bool {
+  rescale.table < after.size
+    and outcomes.sides(after[rescale.table]) == rescale.total
+    and every at, table in after {
+      at == rescale.table or every row, entry in table.entries {
+        before.get(at)?.entries.get(row)?.weight == entry.weight
+      }
+    }
 }
 
 spec fn has_same_odds(before: Loot, after: Loot, chest: Drop) -> Bool {
@@ -348,6 +400,8 @@ fn chests_that_differ(before: Loot, after: Loot) -> List<Size> {
 }
 
 fn Rescale.is_done(self, before: [Table], after: [Table]) -> Bool {
+  claim if result { is_rescaled(before, after, self) }
+
   after[@table].total() == Nat.from_u64(u64(@total))
     and every at, table in after { at == @table or table.weights() == before[at].weights() }
 }

@@ -9,11 +9,21 @@ pub type Total = Int where 1 <= it <= 2_147_483_647, "must be a whole number fro
 // the largest remainders, and to the earlier weight in a tie.
 pub fn of(total: Total, weights: [Weight]) -> List<Int> {
   require not weights.is_empty()
+  claim result.size == weights.size and result.sum() == total
+  claim every row, share in result { 0 <= share - weights[row] * total / weights.sum() <= 1 }
 
   sum = weights.sum(weight => i128(weight))
   var shares = weights.map(weight => Int(i128(weight) * total / sum))
   var rows = List.filled_by(weights.size, row => row)
   rows.sort_by(row => (-(i128(weights[row]) * total % sum), row))
-  for row in rows[..total - shares.sum()] { shares[row] += 1 }
+  favored = rows[..total - shares.sum()]
+  for done, row in favored {
+    invariant every at, share in shares {
+      share == weights[at] * total / sum + if favored[..done].has(at) { 1 } else { 0 }
+    }
+
+    shares[row] += 1
+  }
+
   shares
 }

@@ -68,6 +68,6 @@ pub proof fn same_value(a: Fraction, top: Int, bottom: Int, new_top: Int, new_bo
 
 // If a/b is c/d, the two are within the same distance of 0.
 pub proof fn same_bound(a: Int, b: Int, c: Int, d: Int, top: Int, bottom: Int) {
-  require b > 0, d > 0, a * d == c * b, a.abs() * bottom <= top * b
-  claim c.abs() * bottom <= top * d
+  require b > 0, d > 0, a * d == c * b
+  claim (a.abs() * bottom <= top * b) == (c.abs() * bottom <= top * d)
 }

@@ -1,8 +1,8 @@
 part of rules
 
 proof fn met_by_true_odds(goal: Goal, odds: Fraction, wins: Int, count: Int) {
-  require goal.is_met_by(odds.top.value(), odds.bottom.value()), odds.equals(wins, count), count > 0
-  claim goal.is_met_by(wins, count)
+  require odds.equals(wins, count), count > 0
+  claim goal.is_met_by(wins, count) == goal.is_met_by(odds.top.value(), odds.bottom.value())
 
   gap = odds.top.value() * goal.odds.bottom.value() - goal.odds.top.value() * odds.bottom.value()
   true_gap = wins * goal.odds.bottom.value() - goal.odds.top.value() * count

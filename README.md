@@ -6,6 +6,7 @@ refreshes the percentages that players read.
     stet build -o tmp/retune
     tmp/retune example show "Gold Chest"
     tmp/retune example set "Silver Chest" "Dragon Egg" 2% --dry-run
+    tmp/retune example rescale "Rare Gear" 1000 --dry-run
     tmp/retune example publish --check
 
 The first argument is your game's folder. Every `.loot` and `.md` file below it is read.
@@ -16,6 +17,7 @@ The first argument is your game's folder. Every `.loot` and `.md` file below it 
 | `set CHEST PRIZE ODDS` | Changes weights to give the prize those odds, such as `2%` or `1/50`, and saves the tables and pages. It lists the new weights, and the effect on every chest that changes. `--dry-run` only lists them. |
 | `targets` | Prints each written target, and fails if any is missed. |
 | `tune` | Changes weights to meet every written target, and saves and reports as `set` does. It has `--dry-run` too. |
+| `rescale TABLE TOTAL` | Scales one table's or chest's weights to add up to TOTAL, from 1 to 2147483647, and saves and reports as `set` does. It has `--dry-run` too. |
 | `publish` | Refreshes the pages after you've edited tables by hand. `--check` only fails if they're stale. |
 
 `set --tolerance 0.05%` accepts odds within 0.05 percentage points, and `--tolerance 0` only exact
@@ -24,10 +26,10 @@ ones. The default is a 200th of the odds, so 2% means 1.99% to 2.01%.
 A table that `set` or `tune` changes may total at most 2147483647, or `--max-total N`. Larger tables
 are still read and published.
 
-It exits with 1 if it refuses a retune, or finds a missed target or a stale page. It exits with 2
-for a mistake in the command or in a file, or for `tune` with no targets, and with 3 if a file can't
-be read or saved, or a symbolic link may hide one. It prints after it has saved, so 101 or 141, for
-output that was lost, doesn't mean that the files are as they were.
+It exits with 1 if it refuses a retune or a rescale, or finds a missed target or a stale page. It
+exits with 2 for a mistake in the command or in a file, or for `tune` with no targets, and with 3 if
+a file can't be read or saved, or a symbolic link may hide one. It prints after it has saved, so 101
+or 141, for output that was lost, doesn't mean that the files are as they were.
 
 ## Tables
 
@@ -58,6 +60,20 @@ target for each prize or table that it draws.
 
 `set` counts its request as one more target, so neither it nor `tune` can undo a written one. A
 refusal names the protected chests in the way, or else the targets that its best try missed.
+
+## Round totals
+
+`rescale` gives each weight its share of the total, rounded down. The units left over go one each to
+the largest remainders, and to the earlier line in a tie. So 56, 28 and 21 become 533, 267 and 200
+out of 1000. If the table has that total already, it only refreshes stale pages.
+
+Rounding can move odds a little. It refuses, and writes nothing, if those shares would:
+- change a locked weight
+- leave a weight at 0
+- miss a target that's met now (one that's already missed doesn't stop it)
+- alter a protected chest's odds.
+
+A multiple of the present total moves no odds, so only a lock can stop that.
 
 ## Pages
 
@@ -116,12 +132,17 @@ limits:
 - `set` and `tune` save nothing unless the checks below have passed, for the chest, prize, odds,
   `--tolerance` and `--max-total` that they were given. If the request and every target are already
   met, no weight changes.
+- `rescale` saves nothing unless those checks have passed, for the table and total that it was
+  given. The shares that it works out add up to the total, and each is the exact share rounded down,
+  or one more.
 - `show`, `targets`, `--dry-run` and `--check` save no change of their own. Like every command, they
   first undo an interrupted run.
 
-**Checked on every retune,** on a fresh parse of the text that's about to be saved. The checks are
-proved to mean what they say here, in true odds.
-- The request and every written target are within their tolerances.
+**Checked on every retune and rescale,** on a fresh parse of the text that's about to be saved. The
+checks are proved to mean what they say here, in true odds.
+- After `set` or `tune`, the request and every written target are within their tolerances.
+- After `rescale`, the table adds up to exactly the total, no other table's weights have changed,
+  and every target that was met before is still met.
 - No table with a changed weight totals more than the cap.
 - Every weight is a positive whole number, and no locked weight has changed.
 - Every table and entry has the same name, arrow, lock, protection and targets as before.
@@ -138,12 +159,15 @@ libraries.
   look alike, telling a weight from a comment, and telling a marker from prose.
 - The order of the prizes, escaping their names in a page, and keeping a paragraph's indentation and
   line ending.
-- All that's printed, such as the list of chests that change. Whole runs of `set` on drawn games are
-  compared with a plain model.
+- All that's printed, such as the list of chests that change. Whole runs of `set` and `rescale` on
+  drawn games are compared with a plain model.
+- That `rescale` gives the spare units to the right entries, saves each share on its entry's line,
+  changes no weight if the total is there already, and refuses only for the four reasons above.
 - That the search finds weights at all, keeps the other prizes in proportion, with or without locks
   and protected chests, and uses no more digits than it should. Around locks, proportion is compared
   with edits by hand on a fixed sample, and not with the best possible. With several targets,
   proportion is only tested where no drift is forced.
-- That in a game with targets, unconnected tables and those of a protected chest keep their weights.
+- That in a game with targets, `set` and `tune` leave the weights of unconnected tables, and of a
+  protected chest's tables, as they are.
 - Files are saved all or nothing, under simulated kills, power cuts, disk failures and simultaneous
   commands. After a crash, some may be old and some new until the next command undoes that run.

@@ -158,11 +158,14 @@ test "a refused rescale says why, and writes nothing" with scenarios {
   (game, reason) = each(
     (
       "[chest Gold]\ntarget Egg: 2.5%\nCoins = 39\nEgg = 1\n",
-      "that total would miss a target that's met now: Egg in Gold within 0.0125% of 2.5% (a.loot:2)",
+      "that total would miss a target that's met now: "
+        + "Egg in Gold within 0.0125% of 2.5% (a.loot:2)",
     ),
     (
-      "[chest Gold]\n-> Rare = 1\nEgg = 2\n[table Rare]\nGem = 1\n[chest Box]\n-> Gold = 1\ntarget -> Rare: 1/3",
-      "that total would miss a target that's met now: -> Rare in Box within about 0.167% of about 33.33% (a.loot:8)",
+      "[chest Gold]\n-> Rare = 1\nEgg = 2\n[table Rare]\nGem = 1\n"
+        + "[chest Box]\n-> Gold = 1\ntarget -> Rare: 1/3",
+      "that total would miss a target that's met now: "
+        + "-> Rare in Box within about 0.167% of about 33.33% (a.loot:8)",
     ),
     (
       "[chest Gold]\nCoins = 9 locked\nEgg = 1",

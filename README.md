@@ -119,9 +119,9 @@ limits:
 ## What you can rely on
 
 **Proved**
-- The odds worked out for a chest are its true odds over every route, and they add up to 1.
-  src/outcomes.stet defines them apart from the code, by rolling one die for each table. A tier's
-  odds are the share of rolls in which the tables above it lead there.
+- The odds worked out for a chest's prizes are their true odds over every route, and add up to 100%.
+  The chance of drawing from a table, as in `target -> Rare Gear`, is true too. src/outcomes.stet
+  defines "true odds" apart from the code, by rolling one die for each table.
 - Whatever a command saves gives every odds paragraph the true odds of the tables as they're saved.
   A paragraph lists each prize that its chest can give, and no other. `publish` changes no table,
   and `publish --check` passes only if every paragraph is already true.
@@ -129,29 +129,28 @@ limits:
   by at most a 200th of the chance to win or to lose, so it's never rounded to 0% or 100%.
 - In a table file, only the digits of weights are replaced, and only by digits. In a page, only what
   lies between an opening marker and its closing one is replaced.
-- `set` and `tune` save nothing unless the checks below have passed, for the chest, prize, odds,
-  `--tolerance` and `--max-total` that they were given. If the request and every target are already
-  met, no weight changes.
-- `rescale` saves nothing unless those checks have passed, for the table and total that it was
-  given. The shares that it works out add up to the total, and each is the exact share rounded down,
-  or one more.
-- `show`, `targets`, `--dry-run` and `--check` save no change of their own. Like every command, they
-  first undo an interrupted run.
+- `set`, `tune` and `rescale` save nothing unless the checks in the next list have passed, for the
+  names and numbers that you gave them.
+- `set` and `tune` change no weight if the odds that you asked for and every target are already met.
+- The shares that `rescale` works out add up to the total. Each is the exact share rounded down, or
+  one more than that.
+- `show`, `targets`, `--dry-run` and `--check` write nothing, except to undo an interrupted run.
 
-**Checked on every retune and rescale,** on a fresh parse of the text that's about to be saved. The
+**Checked on every retune and rescale,** by reading back the text that's about to be saved. The
 checks are proved to mean what they say here, in true odds.
 - After `set` or `tune`, the request and every written target are within their tolerances.
 - After `rescale`, the table adds up to exactly the total, no other table's weights have changed,
   and every target that was met before is still met.
-- No table with a changed weight totals more than the cap.
+- No table with a changed weight totals more than the cap, which is 2147483647 or `--max-total`.
 - Every weight is a positive whole number, and no locked weight has changed.
 - Every table and entry has the same name, arrow, lock, protection and targets as before.
-- No prize's odds have changed in a protected chest, and any other chest where they have is passed
-  to the report.
+- No prize's odds have changed in a protected chest.
+- Every other chest whose odds have changed has been found. Printing them is only tested.
 
 **Only tested.** The proofs begin with the tables as they were parsed and the lines that were taken
-for markers, and they end with the list of files to replace. They assume the claims of Stet's
-libraries.
+for markers, and they end with the list of files to replace. So they don't cover a chest or a page
+outside the folder that you name, or an edit made while a command runs. They assume the claims of
+Stet's libraries.
 - Finding the files, and stopping at a link that may hide one.
 - Reading the odds and tolerance that you type, the default tolerance and cap, and the exit codes.
 - Reading every target, and refusing a mistaken one.
@@ -162,12 +161,15 @@ libraries.
 - All that's printed, such as the list of chests that change. Whole runs of `set` and `rescale` on
   drawn games are compared with a plain model.
 - That `rescale` gives the spare units to the right entries, saves each share on its entry's line,
-  changes no weight if the total is there already, and refuses only for the four reasons above.
+  changes no weight if the total is there already, and refuses only for the four reasons under
+  "Round totals".
 - That the search finds weights at all, keeps the other prizes in proportion, with or without locks
   and protected chests, and uses no more digits than it should. Around locks, proportion is compared
   with edits by hand on a fixed sample, and not with the best possible. With several targets,
-  proportion is only tested where no drift is forced.
+  proportion is only tested where no drift is forced. No check stops a save that's out of
+  proportion, and with a tolerance of 0 it can be far out even without locks (see REVIEWS.md).
 - That in a game with targets, `set` and `tune` leave the weights of unconnected tables, and of a
   protected chest's tables, as they are.
 - Files are saved all or nothing, under simulated kills, power cuts, disk failures and simultaneous
-  commands. After a crash, some may be old and some new until the next command undoes that run.
+  commands. After a crash, some may be old and some new until the next command on that same folder
+  undoes the run. A command on a folder above it doesn't.

@@ -98,3 +98,111 @@ Each of these was seen, and could hurt a user, but may be what you want.
 - **A hard link is cut by a save.** A table's or a page's other name keeps the old text.
 - **A hand edit during a run is noticed only in the files that the run replaces.** Change a weight
   in another table that the chest draws from, and the run succeeds with a page that's already stale.
+
+## 2027-01-08, second review, at 56c8304
+
+The code hasn't changed since the first review, so its four bugs are still open.
+
+### What I tried
+
+All of it was on the built program.
+
+- About 28,000 drawn games, most of them built from a known answer, and judged on proportion and on
+  needless refusals. They had tier targets, shared tables, mixed tolerances, locks, protections,
+  totals up to a billion, and targets that add up to 100%. With no lock and a tolerance above 0,
+  none was refused, and where no drift was forced the other prizes kept their proportions to 2%.
+- Fifteen retunes in a row on one game. In 1,400 games, that unconnected tables stay as they are,
+  that just the changed chests are listed, and that a second `tune` changes nothing. All held.
+- About 2,000 runs of `set` with an I/O error, a denial, Ctrl-C or SIGTERM at one system call,
+  including those that find and read the files. Each was all or nothing after the next command.
+- Owners, modes and extended attributes, file names that aren't UTF-8, folders 300 deep, a linked
+  `.retune-pending`, a crash with a 120 MB page, names like options, and odds of 400 digits.
+- Wide games, pity chains, chests that draw from chests, and many separate targets, for time.
+
+### Bugs, worst first
+
+**1. With a lock and a second target, a retune needlessly multiplies a rare prize's odds.**
+
+    [chest Gold]
+    target Potion: 10%
+    Coins = 780
+    Potion = 100
+    Gem = 20
+    -> Rare = 100
+    [table Rare]
+    Gem = 900 locked
+    Sword = 99
+    Egg = 1
+
+Run `set Gold Gem 30%`. The Potion target is met beforehand, and the tolerances are the default.
+
+- Right: Coins, Sword and Egg stay in proportion, as SPEC.md asks, so Egg falls from 0.01% to
+  0.0076%. Leave Rare alone, and give Gold 2340, 395, 915 and 300: both odds are then exact, with no
+  drift. Without the target line, the program itself changes only Gold's Gem.
+- Seen: it cuts Sword's weight to 31, saves, and exits with 0. Egg *rises* to **0.0263%**, which is
+  3.5 times its share. README.md warns of "worse proportions than the best" around locks, and with
+  targets "beside small locked weights". But this lock isn't small, and forces no drift at all.
+- How often: `tune` on 1,000 drawn games of this shape, with locks of 50 to 900 and an Egg of 1 to
+  3, moved one prize against another by over 10% in 353, and more than doubled it in 59. In more
+  varied games that also needed no drift, it was 36 and 10 of 1,284.
+
+**2. Under a 16-bit cap, a chest of 300 tables is saved far out of proportion, with no locks.**
+
+    sets() { awk -v n=$1 -v most=$2 '
+      function w() { s = s * 16807 % 2147483647; return 1 + s % most }
+      BEGIN { s = 1; print "[chest Pack]"; for (t = 0; t < n; t++) print "-> Set " t " = " w()
+        for (t = 0; t < n; t++) { print "[table Set " t "]\nEgg = " w()
+          for (c = 0; c < 8; c++) print "Card " t "." c " = " w() } }' > game/a.loot; }
+    sets 300 100
+    retune game set Pack Egg 2% --max-total 65535
+
+- Right: the cards stay near their proportions. The first review left drift that a cap forces to the
+  owner, but this cap forces little. Cut every route to Egg by one factor, scale each table to about
+  64,880 and round: that meets the request, and no card gains more than 8% on another.
+- Seen: it saves, and exits with 0. Card 55.0 goes from 0.112% to **5.1%**, and one card gains
+  260-fold on another.
+- With `sets 400 100` it takes 50 s and refuses, saying that the only weights found are over the
+  cap. The same rounding meets that request too, with the cards within 20%.
+
+**3. One plain `set` takes minutes on a chest with many tables.**
+
+    sets 2000 1000
+    retune game set Pack Egg 2%
+
+- Right: seconds. There are 20,000 entries, and no targets, locks or options. With
+  `--max-total 100000000000` it takes 8 s, and the rounding above meets the request with totals near
+  100 million. README.md warns of minutes only for a refusal.
+- Seen: a good answer after 221 s. It took 47 s for 1,000 tables and 167 s for 1,500, where a like
+  game of 700 took 2 s.
+
+**4. `tune` takes minutes on many small chests that share nothing.**
+
+    awk 'BEGIN { for (c = 1; c <= 2000; c++) { print "[chest Level " c "]\ntarget Egg: 2%\nEgg = 1"
+      for (i = 1; i <= 20; i++) print "Item " i " = " 1 + (c * i) % 97 } }' > game/a.loot
+    retune game tune
+
+- Right: about ten seconds. Each chest is a flat table with one target, and a like game of 100
+  chests takes 0.5 s.
+- Seen: it succeeds after 213 s, or after 47 s with 1,000 chests.
+
+**5. Targets that add up to 101% in one small chest take over a minute to refuse.**
+
+    awk 'BEGIN { print "[chest Pack]\nCoins = 1000"; for (n = 1; n <= 101; n++)
+      print "Card " n " = " 1 + n % 50 "\ntarget Card " n ": 1%" }' > game/a.loot
+    retune game tune
+
+- Right: a refusal in seconds. README.md allows ten, and a minute only "in the largest games". This
+  one has 102 entries. It has the shape of the first review's bug 3.
+- Seen: the refusal comes after 70 s. It names Card 101 alone, and not the sum.
+
+### For the owner to decide
+
+- **Ctrl-C during a save counts as a crash.** So does SIGTERM. Some files are new and some old until
+  the next command, and nothing says so. A commit or a deploy in between would ship half a retune.
+- **One `within 0` beside ordinary targets is often refused.** It was 36 of 554 one-chest games with
+  no locks and odds of two digits, such as 9.6%. README.md gives a rate only for two or three
+  awkward fractions. I didn't check that each had weights within the cap.
+- **A link that leads out of the folder prints advice that isn't for the user.** Before the
+  program's own message, a line tells them to list the folder in `package.stet`.
+- **`Coins locked = 5` is an unlocked prize named "Coins locked",** with no warning, and a retune
+  changes its weight. The same slip with `protected` in a heading is refused.

@@ -219,3 +219,44 @@ test "Gold's egg and Silver's can both be kept, though they share a tier" with s
     expect run_command("game publish --check").exit_code == 0
   })
 }
+
+const gold = "[chest Gold]\nCoins = 95\n-> Rare = 5\n[table Rare]\nSword = 9\nEgg = 1\n"
+
+test "a page that explains the markers in two code blocks keeps its prose" with scenarios {
+  (howto, line) = each(
+    (
+      "Open with:\n\n```\n<!-- odds: Gold -->\n```\n\nAsk before changing a headline prize. "
+        + "Close with:\n\n```\n<!-- /odds -->\n```\n",
+      5,
+    ),
+    (
+      "1. Open with:\n   ~~~\n   <!-- odds: Gold -->\n   ~~~\n"
+        + "2. Close with:\n   ~~~\n   <!-- /odds -->\n   ~~~\n",
+      4,
+    ),
+  )
+  scenarios.run(main, autostart: false, files: [("game/a.loot", gold)], () => {
+    write_file("game/howto.md", howto)
+    for command in ["publish", "publish --check", "set Gold Egg 2%", "rescale Rare 100"] {
+      run = run_command("game {command}")
+      expect read_file("game/howto.md") == howto and read_file("game/a.loot") == gold
+      expect run == failure(
+        2,
+        "howto.md:{line}: a code block can't begin or end between <!-- odds: Gold --> and "
+          + "<!-- /odds -->",
+      )
+    }
+  })
+}
+
+test "a pair of markers inside one code block is refreshed" with scenarios {
+  howto = "For example:\n\n```\n<!-- odds: Gold -->\nold\n<!-- /odds -->\n```\n"
+  scenarios.run(main, autostart: false, files: [("game/a.loot", gold)], () => {
+    write_file("game/howto.md", howto)
+    expect run_command("game publish") == CommandResult { stdout: "Saved howto.md.\n" }
+    expect read_file("game/howto.md") == howto.replace(
+      "\nold",
+      "\nEach Gold holds one of these: Coins (95%), Sword (4.5%), Egg (0.5%).",
+    )
+  })
+}

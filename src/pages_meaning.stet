@@ -29,12 +29,13 @@ spec fn fill(replacements: [Replacement], lines: [Line], loot: Loot) -> Bool {
 }
 
 // Whether the span is all that lies between this chest's opening marker and the next marker, and
-// that's a closing one.
+// that's a closing one. It takes in neither end of a code block.
 spec fn is_body(lines: [Line], span: Span, chest: Text) -> Bool {
   any last in 0..lines.size {
     any first in 0..last {
       is_open(lines, first, last, chest)
         and marker_on(lines[last]) returns some(:closing)
+        and has_no_fence(lines, first, last)
         and span.start == lines[first].end() + 1
         and span.end == lines[last].start
     }
@@ -46,6 +47,13 @@ spec fn is_open(lines: [Line], first: Int, end: Int, chest: Text) -> Bool {
     and marker_on(lines[first]) returns some(:opening(name))
     and name == chest
     and every at in first + 1..end { marker_on(lines[at]) returns none }
+}
+
+spec fn has_no_fence(lines: [Line], first: Int, last: Int) -> Bool {
+  0 <= first < last <= lines.size and every at in first + 1..last {
+    not lines[at].text.trim_start().starts_with("```")
+      and not lines[at].text.trim_start().starts_with("~~~")
+  }
 }
 
 // It's a true sentence, with only white space around it.

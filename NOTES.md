@@ -75,7 +75,8 @@
 - Prizes are listed likeliest first, then by name. Percentages have up to two decimals, or as many
   as give three digits near 0% or 100%. Each is rounded by itself, so they may not add up to 100.
 - A broken marker, or one that names no chest, stops `set`, `tune`, `rescale` and `publish`. Markers
-  count inside code blocks too, but not straight after a backtick.
+  count inside code blocks too, but not straight after a backtick. A pair is broken if a line
+  between them begins, after any spaces or tabs, with three backticks or three tildes.
 - Hidden files and folders are ignored. A table or a page that isn't UTF-8 is an error.
 - No symbolic link is followed. One is an error if it's named `.loot`, leads out of the folder, or
   shows a page or a folder that isn't read by its own name. Any other is skipped with a warning.

@@ -83,6 +83,9 @@ Whatever is between these two markers is rewritten, and the rest of the page is 
     Each Gold Chest holds one of these: Coins (95%), Flame Sword (4.5%), Dragon Egg (0.5%).
     <!-- /odds -->
 
+A pair inside one code block is refreshed too. But if a line between them begins or ends a code
+block, with three backticks or tildes, the command names that line and writes nothing.
+
 A rounded figure says so, as in "about 33.33%", and nothing is ever rounded to 0% or 100%.
 
 ## How weights are chosen
@@ -128,7 +131,8 @@ limits:
 - A percentage says "about" just when it's rounded. It's off by at most 0.005 percentage points, and
   by at most a 200th of the chance to win or to lose, so it's never rounded to 0% or 100%.
 - In a table file, only the digits of weights are replaced, and only by digits. In a page, only what
-  lies between an opening marker and its closing one is replaced.
+  lies between an opening marker and its closing one is replaced, and never if a line there begins,
+  after its indentation, with three backticks or tildes.
 - `set`, `tune` and `rescale` save nothing unless the checks in the next list have passed, for the
   names and numbers that you gave them.
 - `set` and `tune` change no weight if the odds that you asked for and every target are already met.

@@ -74,6 +74,7 @@ fn paragraphs(lines: [Line], loot: Loot) -> List<Paragraph> {
       }
       some(:closing) => {
         (first, chest) = opened.take() else fail line.place.mistake("this closes no odds paragraph")
+        check_for_fences(lines, first, at, loot.tables[chest].name)
         found.push(paragraph_between(lines[first], line, chest))
       }
     }
@@ -84,6 +85,21 @@ fn paragraphs(lines: [Line], loot: Loot) -> List<Paragraph> {
   }
 
   found
+}
+
+// Markers on either side of a code block's edge are being explained, and have prose between them.
+fn check_for_fences(lines: [Line], first: Size, last: Size, chest: Str) {
+  require first < last < lines.size
+  claim succeeds == has_no_fence(lines, first, last)
+
+  for at in first + 1..last {
+    text = lines[at].text.trim_start()
+    if text.starts_with("```") or text.starts_with("~~~") {
+      fail lines[at].place.mistake(
+        "a code block can't begin or end between <!-- odds: {chest} --> and <!-- /odds -->"
+      )
+    }
+  }
 }
 
 fn paragraph_between(opening: Line, closing: Line, chest: Size) -> Paragraph {

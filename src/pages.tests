@@ -75,3 +75,20 @@ test "however its markers are spaced or dashed, a paragraph is refreshed or refu
   expect refreshed(page) == page.replace("Stale.", box_odds)
     or refreshed(page).starts_with("a.md:1: ")
 }
+
+test "the first line that begins a fence breaks a pair, however it's indented or goes on" {
+  fence = each("", " ", "\t", "        ") + each("```", "~~~", "````") + each("", "md", "\r")
+  expect refreshed("<!-- odds: Box -->\nProse.\n{fence}\nProse.\n```\n<!-- /odds -->")
+    .starts_with("a.md:3: a code block can't")
+}
+
+test "backticks and tildes that begin no fence, or are outside the pair, break nothing" {
+  page = "```\n```\n<!-- odds: Box -->\nBODY\n<!-- /odds -->\n~~~\n"
+  expect refreshed(page.replace("BODY", each("``a``", "~~a~~", "a ```", "`~`")))
+    == page.replace("BODY", box_odds)
+}
+
+test "a marker with no partner is reported as that, even before a fence" {
+  expect refreshed("```\n<!-- odds: Box -->\n```")
+    == "a.md:2: this odds paragraph has no <!-- /odds -->"
+}

@@ -29,7 +29,8 @@
 5. My comments, layout and prose survive: only weights and odds paragraphs are rewritten.
 6. I'm told about every other chest whose odds a retune changes.
 7. I'm never stuck with half a retune: a full disk changes nothing, and after a crash the next
-   command puts the old files back.
+   command on that folder puts the old files back. No command takes odds from a run left unfinished
+   in its folder or any below it.
 8. Whatever `set` or `tune` saves meets every written target, in true odds. Otherwise nothing is
    written.
 9. No table that they change totals more than the cap.
@@ -84,4 +85,7 @@
 - An interrupted run leaves `.retune-pending` in the folder. If a file that it had replaced has been
   edited since, commands stop and say so, and don't overwrite the edit. They also stop if it names
   a file that isn't a table or a page.
-- Commands on the same folder wait their turn.
+- Commands on the same folder wait their turn. One on a folder above doesn't wait: it exits with 3
+  if a run below is saving, or has changed a table while the tables were being read.
+- While a run below is unfinished, a command doesn't undo its own folder's either. A run in a hidden
+  folder stops nothing.

@@ -28,8 +28,13 @@ are still read and published.
 
 It exits with 1 if it refuses a retune or a rescale, or finds a missed target or a stale page. It
 exits with 2 for a mistake in the command or in a file, or for `tune` with no targets, and with 3 if
-a file can't be read or saved, or a symbolic link may hide one. It prints after it has saved, so 101
-or 141, for output that was lost, doesn't mean that the files are as they were.
+a file can't be read or saved, a symbolic link may hide one, or a run below is unfinished. It prints
+after it has saved, so 101 or 141, for output that was lost, doesn't mean that the files are as they
+were.
+
+After a crash, the next command on the same folder puts the old files back. A command on a folder
+above that one writes nothing, names the folder, and tells you to run a command there first. But an
+unfinished run in a folder *above* the one that you name goes unseen.
 
 ## Tables
 
@@ -176,4 +181,5 @@ Stet's libraries.
   protected chest's tables, as they are.
 - Files are saved all or nothing, under simulated kills, power cuts, disk failures and simultaneous
   commands. After a crash, some may be old and some new until the next command on that same folder
-  undoes the run. A command on a folder above it doesn't.
+  undoes the run.
+- That a command stops at an unfinished run in a folder below, wherever that run was killed.

@@ -22,12 +22,17 @@ pub UnreadLink is Shown {
   }
 }
 
-// Reads the .loot and .md files in a folder and below it, apart from hidden ones.
-pub fn read(root: io.Folder, root_path: Path) -> Files {
+// All that's in a folder and below it, apart from what's hidden.
+pub fn list(root: io.Folder) -> List<io.Entry> {
+  root.walk(enter: below => not is_hidden(below)).filter(entry => not is_hidden(entry.name))
+}
+
+// Reads the .loot and .md files in the listing.
+pub fn read(root: io.Folder, root_path: Path, listing: [io.Entry]) -> Files {
   var files = Files {}
-  for entry in root.walk(enter: below => not is_hidden(below)) {
+  for entry in listing {
     path = entry.name
-    if is_hidden(path) or entry.stat.kind is :folder { continue }
+    if entry.stat.kind is :folder { continue }
 
     if entry.stat.kind is :link {
       if not can_skip_link(root, root_path, path) { fail UnreadLink { path } }

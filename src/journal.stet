@@ -7,6 +7,7 @@
 import bytes { Bytes }
 import io
 import ./folder
+import ./source { Source }
 
 const pending = ".retune-pending"
 const journal_path = ".retune-pending/journal"
@@ -32,6 +33,39 @@ pub data Unsettled { cause: io.Error }
 pub Unsettled is Shown {
   fn text(self) -> Text {
     "{@cause}. Some files may have changed, so run the command again before you use them"
+  }
+}
+
+// Only a command in one of these folders can undo its run, since that holds the folder's lock.
+pub data UnfinishedBelow { folders: List<Text> }
+
+pub UnfinishedBelow is Shown {
+  fn text(self) -> Text {
+    "there's an unfinished run in {@folders.join(", ")}. Run a command there first, such as show, "
+      + "to undo it. Nothing was written."
+  }
+}
+
+// Fails if any folder in the listing has an unfinished change.
+pub fn check_below(root: io.Folder, listing: [io.Entry]) {
+  var folders = List<Text>()
+  for entry in listing {
+    if entry.stat.kind is :folder and root.exists("{entry.name}/{journal_path}") {
+      folders.push(root.name_of(entry.name))
+    }
+  }
+
+  if not folders.is_empty() { fail UnfinishedBelow { folders } }
+}
+
+// A command below doesn't take our lock, so it may have been saving while these tables were read.
+// They're whole if they're still the same after a moment when no change was unfinished.
+pub fn check_whole(root: io.Folder, listing: [io.Entry], tables: [Source]) {
+  check_below(root, listing)
+  for table in tables {
+    if table.path.has('/') and not holds(root, table.path, table.text) {
+      fail root.error(table.path, :changed)
+    }
   }
 }
 

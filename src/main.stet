@@ -31,7 +31,10 @@ claim before Plan.save(plan, _) { last folder.read returned files and plan.files
 
 // The folder is locked, and an interrupted run is undone, before anything is read.
 claim before journal.recover(_) { io.Folder.lock returned _ }
-claim before folder.read(_, _) { journal.recover returned _ }
+claim before folder.read(_, _, _) { journal.recover returned _ }
+
+// Nothing is undone until the folders below have been checked for an unfinished run.
+claim before journal.recover(_) { journal.check_below returned _ }
 
 // Retunes the weights in nested reward tables, and keeps their published odds true.
 data Options {
@@ -98,7 +101,8 @@ fn main() -> u8 {
       rules.Refusal(_) | StalePages(_) => 1
       source.Mistake(_) | loot.UnknownChest(_) | folder.NoTables(_) => 2
       loot.UnknownTable(_) | tuner.UnknownPrize(_) | tuner.NoTargets(_) => 2
-      io.Error(_) | folder.UnreadLink(_) | journal.Stuck(_) | journal.Unsettled(_) => 3
+      io.Error(_) | folder.UnreadLink(_) => 3
+      journal.Stuck(_) | journal.Unsettled(_) | journal.UnfinishedBelow(_) => 3
     }
   }
 
@@ -138,11 +142,17 @@ fn run(path: Path, command: Command) -> Reply {
     journal.commit never called
   }
 
+  // No odds come from tables until they've been checked for a run below.
+  claim before Loot.parse(_) { journal.check_whole returned _ }
+
   root = io.Folder.open_to_edit(path)
   _lock = root.lock()
+  listing = folder.list(root)
+  journal.check_below(root, listing)
   if journal.recover(root) { io.print_error("retune: undid an interrupted run") }
 
-  files = folder.read(root, path)
+  files = folder.read(root, path, listing)
+  journal.check_whole(root, listing, files.tables)
   loot = Loot.parse(files.tables)
   text = match command {
     :show(some(name)) => report.odds_of_chests(loot, [loot.chest_named(name)])

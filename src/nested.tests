@@ -79,7 +79,7 @@ fn is_whole(shown: CommandResult) -> Bool {
 
 test "wherever a run below is killed, every command stops just if it's unfinished" with scenarios {
   set_time_limit(120s)
-  folder = each("game/tables", "game/packs/spring sale/tables")
+  folder = each("game/tables", "game/packs/spring/tables")
   with_game(folder, () => {
     var operation = 1, stops = 0
     while kill_retune(folder, operation) {

@@ -367,3 +367,87 @@ test "new weights are reported even if they change no prize's odds" with scenari
       """
   })
 }
+
+const gold_and_daily = """
+  [chest Gold]
+  Coins = 95
+  -> Rare = 5
+  [table Rare]
+  Sword = 9
+  Egg = 1
+  [chest Daily]
+  -> Gold = 1
+  Gems = 3
+  target Gems: 75%
+  """
+
+test "a met target that a retune can't move doesn't bend it" with scenarios {
+  with_game(gold_and_daily, () => {
+    expect run_command("game set Gold Egg 2%").stdout == """
+      Egg in Gold: 0.5% -> 2% (exactly 1/50)
+      Gems in Daily is already within the tolerance, at 75% (exactly 3/4).
+
+      Weights
+        a.loot:2  Gold  Coins  95  -> 931
+        a.loot:3  Gold  Rare   5   -> 64
+        a.loot:5  Rare  Sword  9   -> 441
+        a.loot:6  Rare  Egg    1   -> 199
+
+      Gold
+        Coins  95%   -> about 93.57%
+        Sword  4.5%  -> about 4.43%
+        Egg    0.5%  -> 2%
+
+      Daily
+        Gems   75%          unchanged
+        Coins  23.75%       -> about 23.39%
+        Sword  about 1.13%  -> about 1.11%
+        Egg    0.125%       -> 0.5%
+
+      No other chest changes.
+
+      No page has an odds paragraph for Gold, Daily.
+
+      Saved a.loot.
+
+      """
+  })
+}
+
+test "nor does a missed one that's met in other tables" with scenarios {
+  game = gold_and_daily
+    .replace("Gold]", "Gold]\ntarget Egg: 2%")
+    .replace("Gold = 1", "Gold = 1 locked")
+    .replace("75%", "80% within 0")
+  with_game(game, () => {
+    expect run_command("game tune").stdout == """
+      Egg in Gold: 0.5% -> 2% (exactly 1/50)
+      Gems in Daily: 75% -> 80% (exactly 4/5)
+
+      Weights
+        a.loot:3   Gold   Coins  95  -> 931
+        a.loot:4   Gold   Rare   5   -> 64
+        a.loot:6   Rare   Sword  9   -> 441
+        a.loot:7   Rare   Egg    1   -> 199
+        a.loot:10  Daily  Gems   3   -> 4
+
+      Gold
+        Coins  95%   -> about 93.57%
+        Sword  4.5%  -> about 4.43%
+        Egg    0.5%  -> 2%
+
+      Daily
+        Gems   75%          -> 80%
+        Coins  23.75%       -> about 18.71%
+        Sword  about 1.13%  -> about 0.886%
+        Egg    0.125%       -> 0.4%
+
+      No other chest changes.
+
+      No page has an odds paragraph for Gold, Daily.
+
+      Saved a.loot.
+
+      """
+  })
+}

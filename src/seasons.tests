@@ -2,10 +2,11 @@
 
 import big { Nat }
 import random
-import ./fraction { Fraction }
+import ./fraction { Fraction, ratio, whole }
 import ./percent
-import ./rules { Request }
+import ./rules { Goal, Request }
 import ./samples { Sketch, loot_of }
+import ./syntax { Subject }
 import ./tuner
 
 data Line { chest: Int, subject: Text, odds: Fraction }
@@ -136,4 +137,93 @@ test "no weights, odds or cap make it panic" {
     retune = tuner.retune(loot_of(text), Request { max_total }) catch rules.Refusal(_) { continue }
     expect retune.goals.all(goal => goal.is_met_in(retune.after))
   }
+}
+
+// The tables on the line's routes that can change.
+fn Line.free_tables(self, sketch: Sketch) -> List<Int> {
+  [0, 1, 2, 3].filter(at => {
+    leads_there = if @subject.strip_prefix("-> T")?.to_int() is some(tier) {
+      at != tier and sketch.leads_to(at, tier)
+    } else {
+      not sketch.odds(at, @subject).is_zero()
+    }
+
+    leads_there and sketch.leads_to(@chest, at) and sketch.tables[at].any(row => not row.is_locked)
+  })
+}
+
+fn Line.connected_tables(self, lines: [Line], sketch: Sketch) -> Set<Int> {
+  var tables = Set.of(@free_tables(sketch))
+  for _ in lines {
+    for line in lines {
+      own = line.free_tables(sketch)
+      if own.any(at => tables.has(at)) { tables.extend(own) }
+    }
+  }
+
+  tables
+}
+
+// Each table's weights once the lines are met. With `uses_set`, the first is asked for instead.
+fn weights_for(sketch: Sketch, lines: [Line], uses_set: Bool) -> List<List<Int>> {
+  Line { chest, subject, odds } = lines[0]
+  goal = Goal {
+    chest,
+    subject: Subject { name: subject },
+    odds,
+    tolerance: percent.default_tolerance(odds),
+  }
+
+  after = if uses_set {
+    tuner.retune(loot_of(with_targets(sketch, lines[1..])), Request { goal }).after
+  } else {
+    tuner.retune(loot_of(with_targets(sketch, lines)), Request {}).after
+  }
+
+  after.tables.map(table => table.entries.map(entry => Int(entry.weight)))
+}
+
+// A fixed sample, so that every game in it has weights that the search finds.
+test "tables that a target isn't connected to get the weights that they'd get without its line" {
+  set_time_limit(120s)
+  var rng = random.new(6), compared = 0
+  while compared < 150 {
+    // Targets that depend on no reweighted table are met already.
+    sketch = samples.random_sketch(edit rng)
+    var planted = sketch.reweighted(edit rng)
+    for at in 0..4 {
+      if rng.chance(0.4) { planted.tables[at] = sketch.tables[at] }
+    }
+
+    possible = possible_targets(planted)
+    if possible.size < 3 { continue }
+
+    lines = rng.sample(possible, 2 + rng.below(2))
+    if possible_targets(sketch).has(lines[0]) { continue }
+
+    connected = lines[lines.size - 1].connected_tables(lines, sketch)
+    if lines[0].free_tables(sketch).all(at => connected.has(at)) { continue }
+
+    uses_set = rng.chance(0.5) and not lines[0].subject.starts_with("->")
+    with_line = weights_for(sketch, lines, uses_set)
+    without_line = weights_for(sketch, lines[..lines.size - 1], uses_set)
+    for at in 0..4 {
+      expect connected.has(at) or with_line[at] == without_line[at]
+    }
+
+    compared += 1
+  }
+}
+
+test "nor does it decide whether exact odds are found" {
+  game = "[chest Box]\n-> Bag = 13\nGems = 4\nGems = 7 locked\n[table Bag]\n-> Nest = 3 locked\n"
+    + "Coins = 2\nEgg = 21\n[table Nest]\nEgg = 18 locked\nGems = 27\nGems = 19\n"
+    + "[chest Daily]\nHat = 1\nBow = 1\n"
+  goal = Goal { chest: 0, subject: samples.egg, odds: ratio(151, 445), tolerance: whole(0) }
+  outcomes = [game, game + "target Hat: 50%"].map(text => {
+    retune = tuner.retune(loot_of(text), Request { goal }) catch rules.Refusal(_) { return [] }
+    samples.weights(retune.after)
+  })
+
+  expect outcomes[0] == outcomes[1]
 }

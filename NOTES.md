@@ -37,6 +37,8 @@
 10. My target lines are never rewritten.
 11. A table that `rescale` saves adds up to exactly the total that I asked for.
 12. A target that was met before a `rescale` is still met after it.
+13. A target, met or missed, has no say in tables that it isn't connected to. They get the weights
+    that they'd get without its line.
 
 ## Other rules
 
@@ -50,11 +52,11 @@
 - A target that's met is kept near its present odds, and a missed one is aimed at the written odds.
   Either may end anywhere in its tolerance, if that saves drift or extreme weights.
 - Where targeted tiers are nested, an entry is kept in proportion within the innermost one.
-- Two chests with targets that pull a shared tier apart share the drift. A chest with no target has
+- Two chests whose connected targets pull a shared tier apart share the drift. Any other chest has
   no say in it.
-- A table is connected to a missed target when it's on a route from that target's chest to its
-  subject. A met target with such a table on its own routes brings those in too, and so on. A table
-  that can't change connects nothing.
+- A table is connected to a target when it's on a route from that target's chest to its subject.
+  Another target with such a table on its own routes brings those in too, and so on. A table that
+  can't change connects nothing.
 - When targets clash, the best try meets `set`'s request if it can, then the targets that were
   already met, and then the others in order. A refusal names those that are left.
 - `set` also meets written targets that were missed before it ran, even in unrelated chests.

@@ -105,10 +105,11 @@ The search isn't exhaustive. Around locks it can settle for worse proportions th
 with a very tight tolerance or enormous weights it can miss weights that exist. So read what
 `--dry-run` lists.
 
-Targets that share a table are met together, and tables that aren't connected to a missed one stay
-as they are. In each chest with targets, the other entries are kept in proportion inside each
-targeted tier, and outside them. Two chests that pull a shared tier apart share the drift. A chest
-with no target has no say, so give it one, or protect it, if its odds matter.
+Targets whose routes share a table are connected, and are met together. Tables that aren't connected
+to a missed one stay as they are. In each of those targets' chests, the other entries are kept in
+proportion inside each targeted tier, and outside them. Two chests that pull a shared tier apart
+share the drift. A target has no say in tables that it isn't connected to, even if its chest draws
+from them. So if a chest's odds matter, give it a target inside the shared tier, or protect it.
 
 That search finds the best fractional weights, and then makes them whole one at a time. It has these
 limits:
@@ -178,7 +179,8 @@ Stet's libraries.
   proportion is only tested where no drift is forced. No check stops a save that's out of
   proportion, and with a tolerance of 0 it can be far out even without locks (see REVIEWS.md).
 - That in a game with targets, `set` and `tune` leave the weights of unconnected tables, and of a
-  protected chest's tables, as they are.
+  protected chest's tables, as they are. A target's line makes no difference to the weights of
+  tables that it isn't connected to.
 - Files are saved all or nothing, under simulated kills, power cuts, disk failures and simultaneous
   commands. After a crash, some may be old and some new until the next command on that same folder
   undoes the run.

@@ -10,13 +10,11 @@ import ./syntax { Table }
 // What a search may do: change any table but those that are held, within the cap.
 pub data Freedom { max_total: Nat, held: Set<Size> = Set() }
 
+// No other goal has any say in its tables.
 pub data Group {
   goals: List<Goal>,
   tables: List<Size>,  // Those on the goals' routes that may change, parents first.
   max_total: Nat,
-  // Every goal of the chests that draw from those tables. Their other prizes are kept in
-  // proportion.
-  context: List<Goal>,
 }
 
 // The groups that have a missed goal. Each keeps its goals in the order given.
@@ -43,7 +41,6 @@ pub fn to_search(loot: Loot, goals: [Goal], freedom: Freedom) -> List<Group> {
       goals: members.map(at => goals[at]),
       tables: loot.reached_from(tables.keys()).filter(at => tables.has(at)),
       max_total: copy freedom.max_total,
-      context: goals.filter(goal => loot.reached_from([goal.chest]).any(at => tables.has(at))),
     })
   }
 

@@ -27,14 +27,14 @@ fn groups_in(text: Str, max_total: u64 = 100, held: [Size] = []) -> List<Text> {
   freedom = Freedom { max_total: Nat.from_u64(max_total), held: Set.of(held) }
   to_search(loot, rules.written_goals(loot), freedom).map(group => {
     tables = group.tables.map(at => loot.tables[at].name).sorted()
-    "{tables.join(" ")} for {group.context.map(goal => loot.tables[goal.chest].name).join(" ")}"
+    "{tables.join(" ")} for {group.goals.map(goal => loot.tables[goal.chest].name).join(" ")}"
   })
 }
 
 test "a met target joins a missed one only through a table on both their routes" {
-  expect groups_in(game) == ["Gold Rare Silver for Gold Silver Bronze"]
+  expect groups_in(game) == ["Gold Rare Silver for Gold Silver"]
   expect groups_in(game.replace("50%", "40%"))
-    == ["Gold Rare Silver for Gold Silver Bronze", "Bronze for Bronze"]
+    == ["Gold Rare Silver for Gold Silver", "Bronze for Bronze"]
   expect groups_in(game.replace(" 2%", " 25%")).is_empty()
 }
 

@@ -36,7 +36,7 @@ pub fn Network.of(loot: Loot, group: Group) -> Network {
 
   wiring = Wiring(loot, nodes, all_levers)
   var zones = List<Zone>()
-  for chest, goals in group.context.group_by(goal => goal.chest) {
+  for chest, goals in group.goals.group_by(goal => goal.chest) {
     zones.append(wiring.zones(chest, Set.of(goals.map(goal => goal.subject))))
   }
 

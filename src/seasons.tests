@@ -93,7 +93,12 @@ test "with no locks, prizes keep their proportions inside and outside a tier, in
   expect after.tables.all(table => table.entries.any(entry => entry.weight < 10_000))
 }
 
-test "a shared tier is left alone if the chest can do without it" {
+test "a shared tier is left alone for a target inside it, if the chest can do without it" {
+  (target, weights) = each(
+    ("target Egg: 0.1%", [15, 935, 50, 990, 10, 90, 10]),
+    ("target Coins: 99%", [10, 935, 55, 990, 10, 90, 20]),
+    ("", [10, 935, 55, 990, 10, 90, 20]),
+  )
   loot = loot_of("""
     [chest Gold]
     target Egg: 2%
@@ -101,14 +106,14 @@ test "a shared tier is left alone if the chest can do without it" {
     Coins = 935
     -> Rare = 50
     [chest Silver]
-    target {each("Egg: 0.1%", "Coins: 99%")}
+    {target}
     Coins = 990
     -> Rare = 10
     [table Rare]
     Sword = 90
     Egg = 10
     """)
-  expect samples.weights(tuner.retune(loot, Request {}).after) == [15, 935, 50, 990, 10, 90, 10]
+  expect samples.weights(tuner.retune(loot, Request {}).after) == weights
 }
 
 test "no weights, odds or cap make it panic" {

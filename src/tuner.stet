@@ -209,10 +209,21 @@ fn Try.add_all(edit self, more: [Goal], loot: Loot, freedom: Freedom) -> Bool {
 
 // A goal that's on its own gets the weights that it would in a game without targets.
 fn solve(loot: Loot, group: Group, freedom: Freedom) -> Changes? {
-  if group.context is [goal] {
+  if group.goals is [goal] {
+    if goal.place is none {
+      changes = without_targets(loot, goal, freedom)
+      is_allowed = group.is_solved_by(loot, changes) and spares_protected(loot, changes)
+      return if is_allowed { changes } else { none }
+    }
+
     changes = single.best_changes(loot, goal, Routes.of(loot, goal).holding(freedom.held))
     if group.is_solved_by(loot, changes) { return changes }
   }
 
   joint.search(loot, group)
+}
+
+fn spares_protected(loot: Loot, changes: Changes) -> Bool {
+  after = loot.with_changes(changes)
+  protected_chests(loot).all(chest => after.odds(chest) == loot.odds(chest))
 }

@@ -451,3 +451,43 @@ test "nor does a missed one that's met in other tables" with scenarios {
       """
   })
 }
+
+test "a tier with a lock is left alone, if the chest can meet exact odds without it"
+    with scenarios {
+  game = """
+    [chest Gold]
+    target Potion: 10% within 0
+    Coins = 83 locked
+    Potion = 10
+    Gem = 1
+    -> Rare = 6
+    [table Rare]
+    Gem = 900 locked
+    Sword = 99
+    Egg = 1
+    """
+  with_game(game, () => {
+    expect run_command("game set Gold Gem 46% --tolerance 0").stdout == """
+      Gem in Gold: 6.4% -> 46% (exactly 23/50)
+      Potion in Gold is already within the tolerance, at 10% (exactly 1/10).
+
+      Weights
+        a.loot:4  Gold  Potion  10  -> 19
+        a.loot:5  Gold  Gem     1   -> 82
+
+      Gold
+        Coins   83%     -> about 43.68%
+        Potion  10%     unchanged
+        Gem     6.4%    -> 46%
+        Sword   0.594%  -> about 0.313%
+        Egg     0.006%  -> about 0.00316%
+
+      No other chest changes.
+
+      No page has an odds paragraph for Gold.
+
+      Saved a.loot.
+
+      """
+  })
+}

@@ -122,7 +122,8 @@ limits:
 - Forty targets over twenty chests usually take a few seconds, even among 47,000 entries. Of 60
   such seasons that had weights, it refused 1. A refusal can take ten seconds, or a minute or two in
   the largest games, and may then name targets that it didn't get to.
-- Beside small locked weights it can settle for worse proportions than the best.
+- Where locks force some drift, or the tolerance is 0, it can settle for worse proportions than the
+  best.
 - It makes no table that totals 2^53 or more, whatever the cap.
 
 ## What you can rely on
@@ -176,7 +177,7 @@ Stet's libraries.
 - That the search finds weights at all, keeps the other prizes in proportion, with or without locks
   and protected chests, and uses no more digits than it should. Around locks, proportion is compared
   with edits by hand on a fixed sample, and not with the best possible. With several targets,
-  proportion is only tested where no drift is forced. No check stops a save that's out of
+  proportion is only tested where no drift is forced, with locks and without. No check stops a save that's out of
   proportion, and with a tolerance of 0 it can be far out even without locks (see REVIEWS.md).
 - That in a game with targets, `set` and `tune` leave the weights of unconnected tables, and of a
   protected chest's tables, as they are. A target's line makes no difference to the weights of

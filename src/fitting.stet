@@ -163,6 +163,11 @@ pub fn Fitter.refit(edit self, draft: Draft) -> Draft? {
   @land(settled) else landed
 }
 
+// A refit only takes a few short steps, so it can stop well short if a lever was pinned far away.
+pub fn Fitter.refit_from_afar(edit self, draft: Draft) -> Draft? {
+  @refit(@lessen_drift(copy draft, [1e1, 1e3, 1e5], band => band.safe))
+}
+
 // Moves the free levers just far enough to meet every goal and limit. This errs toward yes, so that
 // rounding can't hide an exact hit from the exact check.
 fn Fitter.land(edit self, draft: Draft) -> Draft? {

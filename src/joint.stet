@@ -11,7 +11,7 @@ import ./groups { Group }
 import ./least_squares { Range }
 import ./loot { Changes, Loot }
 import ./network { Network }
-import ./pins { Pin }
+import ./pins { Pin, Setting }
 
 // Limits count the solver's work and not time, so that every machine finds the same weights. A
 // large group gets more, in proportion to what one pass over its levers takes.
@@ -214,7 +214,14 @@ fn Search.next_draft(edit self, draft: Draft, edit fork: Fork) -> Draft? {
   // Fits stop a little short of the best, so a large drift is only known to about 0.1%.
   allowed_drift = max(@fitter.rounding_drift(draft) * 1.001, 2.0 * slight_drift).hypot(slight_drift)
   while fork.costly.size < batch_size and fork.pins.pop() is some(pin) {
-    fitted = @fit(pin, draft, edit fork) else continue
+    var fitted = @fit(pin, draft, edit fork) else continue
+
+    // Beside a lock, the old weights may be far from the ideal, and yet cost no drift.
+    keeps_locked_table = pin is :keep(_) and not @network.can_scale(fork.node)
+    if keeps_locked_table and @fitter.rounding_drift(fitted) > allowed_drift {
+      fitted = @fitter.refit_from_afar(fitted) else fitted
+    }
+
     drift = @fitter.rounding_drift(fitted)
     if drift <= allowed_drift { return fitted }
 
@@ -230,7 +237,9 @@ fn Search.fit(edit self, pin: Pin, draft: Draft, edit fork: Fork) -> Draft? {
   if not fork.shifts.low < shift < fork.shifts.high { return none }
 
   pinned = pin.applied_to(copy draft, @network)
-  if @fitter.refit(pinned) is some(fitted) {
+  is_leap = pin is :set(Setting { is_leap: true, .. })
+  refitted = if is_leap { @fitter.refit_from_afar(pinned) } else { @fitter.refit(pinned) }
+  if refitted is some(fitted) {
     fork.is_dead_end = false
     return fitted
   }
@@ -254,7 +263,7 @@ fn Search.next_lever(self, draft: Draft) -> Size? {
 
   // A table's lightest lever goes first, since the others have to make up for its coarse steps.
   free = List.filled_by(draft.totals.size, at => Size(at)).filter(at => draft.is_free[at])
-  free.min_by(at => {
+  lightest = try free.min_by(at => {
     node = network.levers[at].node
     is_fine = network.can_scale(node)
     match @attempt.order {
@@ -263,6 +272,10 @@ fn Search.next_lever(self, draft: Draft) -> Size? {
       :coarsest_first => (is_fine, if is_fine { -node } else { 0 }, draft.totals[at])
     }
   })
+
+  // One that may have to leap goes before even that.
+  in_table = network.levers_of[network.levers[lightest].node]
+  in_table.first_where(at => draft.is_free[at] and pins.is_uneven(network, draft, at)) else lightest
 }
 
 // The drift that one more digit in a table has to save. It's more where much is forced anyway.

@@ -84,6 +84,19 @@ pub fn Lever.unevenness(self, total: F64) -> F64 {
   estimate.scatter(gains)
 }
 
+// Totals that the members can share in proportion, or nearly: the one that they had, and those on
+// either side of `wanted` at which the lightest is whole.
+pub fn Lever.even_totals(self, wanted: F64) -> List<F64> {
+  unit = @original_total / @members[0].original
+  below = (wanted / unit).floor()
+  var totals: List<F64> = [@original_total]
+  for count in [below, below + 1.0].sorted_by(count => (count * unit - wanted).abs()) {
+    if count >= 1.0 { totals.push_unique((count * unit).round()) }
+  }
+
+  totals
+}
+
 // A node's total weight, and the chance that a draw from it gives the prize.
 pub data Mix { total: F64, chance: F64 }
 

@@ -18,7 +18,7 @@ pub type Pin =
   | set(Setting)
 
 // The lever's whole table is multiplied by `factor`, and then the lever gets `total`.
-pub data Setting { lever: Size, total: F64, factor: F64 = 1.0 }
+pub data Setting { lever: Size, total: F64, factor: F64 = 1.0, is_leap: Bool = false }
 
 // How far it moves the lever against the rest of its table, as a logarithm.
 pub fn Setting.shift(self, draft: Draft) -> F64 { (@total / (draft.totals[@lever] * @factor)).ln() }
@@ -55,7 +55,7 @@ pub fn choices(network: Network, draft: Draft, lever: Size, width: Int) -> List<
   free = network.levers_of[node].filter(at => draft.is_free[at])
   is_begun = free.size < network.levers_of[node].size
   settings = if not network.can_scale(node) {
-    beside_a_lock(draft, lever, width)
+    beside_a_lock(network, draft, lever, width)
   } else if is_begun {
     by_scaling(network, draft, lever, width)
   } else {
@@ -86,13 +86,25 @@ fn Setting.is_within_limits(self, network: Network, draft: Draft) -> Bool {
   @total >= F64(network.levers[@lever].members.size) and least_total <= network.max_total
 }
 
-// The totals on either side, nearest first.
-fn beside_a_lock(draft: Draft, lever: Size, width: Int) -> List<Setting> {
+// The totals on either side, nearest first. A light entry can't follow such small steps. So if the
+// nearest total is uneven, the next choices are leaps to even ones, however far off those are.
+fn beside_a_lock(network: Network, draft: Draft, lever: Size, width: Int) -> List<Setting> {
   wanted = draft.totals[lever]
   var totals = List<F64>()
   for distance in -width..=width { totals.push(wanted.round() + F64(distance)) }
   totals.sort_by(total => (total - wanted).abs())
-  totals.map(total => Setting { lever, total })
+  steps = totals.map(total => Setting { lever, total })
+  if not is_uneven(network, draft, lever) { return steps }
+
+  even = network.levers[lever].even_totals(wanted).filter(total => total != totals[0])
+  leaps = even.map(total => Setting { lever, total, is_leap: true })
+  steps[..1] + leaps + steps[1..].filter(step => not even.has(step.total))
+}
+
+// Whether it's beside a lock, and the nearest whole total would bend its entries out of proportion.
+pub fn is_uneven(network: Network, draft: Draft, lever: Size) -> Bool {
+  own = network.levers[lever]
+  not network.can_scale(own.node) and own.unevenness(own.nearest(draft.totals[lever])) > near_enough
 }
 
 // A table with no lock starts as small as it can. Its entries that are on no route stay exactly in

@@ -260,3 +260,16 @@ test "a pair of markers inside one code block is refreshed" with scenarios {
     )
   })
 }
+
+test "odds that no weights give in proportion are refused" with scenarios {
+  game = "[chest Gold]\nCoins = 99\nHat = 1\nEgg = 1\n"
+  scenarios.run(main, autostart: false, () => {
+    write_file("game/a.loot", game)
+    expect run_command("game set Gold Egg 2147483644/2147483647 --tolerance 0") == failure(
+      1,
+      "found no weights for Egg in Gold that keep its other prizes in proportion to within 1%. "
+        + "Nothing was written.",
+    )
+    expect read_file("game/a.loot") == game
+  })
+}

@@ -1,5 +1,6 @@
 // No other prize gains more than 1% on another, when one prize is retuned and nothing is fixed.
 
+import random
 import ./fraction { Fraction, ratio, whole }
 import ./loot { Loot }
 import ./rules { Goal, Refusal, Request }
@@ -39,4 +40,36 @@ const three_tiers = """
 test "exact odds through three tables keep the other prizes in proportion" {
   after = set_egg(three_tiers, ratio(1, 200))
   expect after.odds(0)["Egg"] == ratio(1, 200) and gains_at_most(2, three_tiers, after)
+}
+
+// Each table has two common prizes and a rare way down. With `is_tangled` it may have more ways, to
+// the next table or the one after, and an Egg of its own.
+fn random_tiers(edit rng: random.Rng, count: Int, is_tangled: Bool) -> Text {
+  var text = ""
+  for at in 0..count {
+    text += "[chest T{at}]\nA{at} = {rng.between(1, 1000)}\nB{at} = {rng.between(1, 1000)}\n"
+    for way in 0..if is_tangled { rng.between(1, 3) } else { 1 } {
+      below = at + if way == 0 { 1 } else { rng.between(1, 3) }
+      text += "{if below < count { "-> T{below}" } else { "Egg" }} = {rng.between(1, 50)}\n"
+    }
+  }
+
+  text
+}
+
+type PerMille = Int where 1 <= it <= 999
+
+test "whatever the odds and tolerance, it saves the other prizes in proportion or not at all" (
+  seed: u32,
+  per_mille: PerMille,
+  is_tangled: Bool,
+) {
+  set_time_limit(120s)
+  var rng = random.new(seed)
+  text = random_tiers(edit rng, rng.between(1, 4), is_tangled)
+  rarest = ratio(per_mille, 1_000_000_000)
+  odds = [ratio(per_mille, 1000), rarest, rarest.complement()][rng.below(3)]
+  tolerance = [whole(0), ratio(1, 1_000_000_000_000), ratio(1, 1_000_000_000)][rng.below(3)]
+  after = set_egg(text, odds, tolerance) catch Refusal(_) { return }
+  expect gains_at_most(10, text, after)
 }

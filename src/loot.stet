@@ -206,6 +206,10 @@ pub fn Loot.chests(self) -> List<Size> {
   @positions.values().filter(at => @tables[at].is_chest())
 }
 
+pub fn Loot.protected_chests(self) -> List<Size> {
+  @chests().filter(chest => @tables[chest].kind is :protected_chest)
+}
+
 pub data UnknownChest { name: Text }
 
 pub UnknownChest is Shown {

@@ -5,6 +5,8 @@ part proofs/rules
 
 import big { Nat }
 import ./fraction { Fraction }
+import ./gains
+import ./groups
 import ./loot { Loot }
 import ./outcomes { Drop, table_drop }
 import ./percent
@@ -223,6 +225,16 @@ pub type Retune {
       has_same_odds(@before, @after, table_drop(table))
     }
   }
+
+  // A retune of one prize, with nothing in its way, keeps the chest's other prizes in proportion.
+  claim every goal in groups.bound_goals(@request, @before, @after) {
+    keeps_proportion(goal, @before, @after)
+  }
+
+spec fn keeps_proportion(goal: Goal, before: Loot, after: Loot) -> Bool {
+  goal.chest < before.tables.size
+    and gains.are_truly_even(before, after, table_drop(before.tables[goal.chest]), goal.subject.name)
+}
 
 // The same tables have the same names, protections, targets, entries, arrows and locks. The rules
 // in these spec functions are stated apart from the code that checks them, so that one slip can't

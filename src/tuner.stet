@@ -46,11 +46,7 @@ pub fn retune(loot: Loot, request: Request) -> Retune {
   proof loot.unchanged_is_allowed()
   if goals.all(goal => goal.is_met_in(loot)) { return rules.approve(request, loot, loot) }
 
-  freedom = Freedom {
-    max_total: request.max_total,
-    held: Set.of(loot.reached_from(protected_chests(loot))),
-  }
-
+  freedom = Freedom.of(loot, request.max_total)
   changes = if goals is [only] and only.place is none {
     without_targets(loot, only, freedom)
   } else {
@@ -90,10 +86,6 @@ fn check_request(loot: Loot, own: Goal) {
   for goal in rules.written_goals(loot) {
     if goal.contradicts(own) { fail Refusal.contradicts(goal.citation(loot)) }
   }
-}
-
-fn protected_chests(loot: Loot) -> List<Size> {
-  loot.chests().filter(chest => loot.tables[chest].kind is :protected_chest)
 }
 
 // If it finds nothing, it returns the changes that best explain the refusal.
@@ -155,7 +147,7 @@ fn in_the_way(loot: Loot, unsolved: [Goal], freedom: Freedom) -> List<Size> {
     if joint.search(loot, group) is some(found) { add(edit changes, found) }
   }
 
-  protected_chests(loot).filter(chest => {
+  loot.protected_chests().filter(chest => {
     unsolved.any(goal => goal.chest == chest)
       or loot.reached_from([chest])
         .any(at => loot.tables[at].entries.any(entry => changes.has(entry.place)))
@@ -225,5 +217,5 @@ fn solve(loot: Loot, group: Group, freedom: Freedom) -> Changes? {
 
 fn spares_protected(loot: Loot, changes: Changes) -> Bool {
   after = loot.with_changes(changes)
-  protected_chests(loot).all(chest => after.odds(chest) == loot.odds(chest))
+  loot.protected_chests().all(chest => after.odds(chest) == loot.odds(chest))
 }

@@ -76,9 +76,13 @@ fn as_one(goals: [Goal]) -> Goal? {
 
 fn lowest_odds(goal: Goal) -> Fraction { goal.odds.distance_to(smaller(goal.tolerance, goal.odds)) }
 
-fn smaller(a: Fraction, b: Fraction) -> Fraction { if a.is_below(b) { a } else { b } }
+fn smaller(a: Fraction, b: Fraction) -> Fraction {
+  if a.is_below(b) { a } else { b }
+}
 
-fn larger(a: Fraction, b: Fraction) -> Fraction { if a.is_below(b) { b } else { a } }
+fn larger(a: Fraction, b: Fraction) -> Fraction {
+  if a.is_below(b) { b } else { a }
+}
 
 // The lone goal, if it's one whose chest's other prizes have to stay in proportion to within 1%.
 pub fn Group.bound_to_proportion(self) -> Goal? {
@@ -96,8 +100,7 @@ pub fn bound_goals(request: Request, before: Loot, after: Loot) -> List<Goal> {
   for group in to_search(before, request.goals(before), Freedom.of(before, request.max_total)) {
     goal = group.bound_to_proportion() else continue
     own = Set.of(group.tables)
-    is_only_change = before
-      .reached_from([goal.chest])
+    is_only_change = before.reached_from([goal.chest])
       .all(at => own.has(at) or after.tables[at].weights() == before.tables[at].weights())
     if is_only_change { found.push(goal) }
   }

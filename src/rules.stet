@@ -159,6 +159,7 @@ pub type Refusal =
   | contradicts(citation: Text)
   | exceeds_cap(max_total: Nat, tables: List<Text>)
   | alters_protected(chests: List<Text>)
+  | bends_others(title: Text)
   | changes_locked(entries: List<Text>)
   | rounds_to_zero(entries: List<Text>)
 
@@ -177,6 +178,8 @@ pub Refusal is Shown {
         "the only weights found would total more than {max_total} in " + tables.join(", ")
       :alters_protected(chests) =>
         "the only weights found would alter a protected chest: " + chests.join(", ")
+      :bends_others(title) =>
+        "found no weights for {title} that keep its other prizes in proportion to within 1%"
       :changes_locked(entries) => "that total would change a locked weight: " + entries.join(", ")
       :rounds_to_zero(entries) => "that total would leave a weight at 0: " + entries.join(", ")
     }
@@ -233,7 +236,12 @@ pub type Retune {
 
 spec fn keeps_proportion(goal: Goal, before: Loot, after: Loot) -> Bool {
   goal.chest < before.tables.size
-    and gains.are_truly_even(before, after, table_drop(before.tables[goal.chest]), goal.subject.name)
+    and gains.are_truly_even(
+      before,
+      after,
+      table_drop(before.tables[goal.chest]),
+      goal.subject.name,
+    )
 }
 
 // The same tables have the same names, protections, targets, entries, arrows and locks. The rules
@@ -302,9 +310,10 @@ pub fn approve(request: Request, before: Loot, after: Loot) -> Retune {
       or (any at, table in after.tables {
         not respects_cap(before.tables[at], table, request.max_total)
       })
-      or any at, table in before.tables {
+      or (any at, table in before.tables {
         table.kind is :protected_chest and before.odds(at) != after.odds(at)
-      }
+      })
+      or bent_goal(request, before, after) is not none
   }
 
   if not changes_only_free_weights(before.tables, after.tables) {
@@ -318,6 +327,7 @@ pub fn approve(request: Request, before: Loot, after: Loot) -> Retune {
   goals = request.goals(before)
   missed = missed_goals(goals, after)
   if not missed.is_empty() {
+    prove goals.has(missed[0]) and not missed[0].is_met_in(after)
     if goals is [only] and only.place is none { fail Refusal.misses(only, only.odds_in(after)) }
     citations = missed.map(goal => goal.citation(before))
     if request.rescale is not none { fail Refusal.undoes_targets(citations) }
@@ -336,7 +346,26 @@ pub fn approve(request: Request, before: Loot, after: Loot) -> Retune {
     fail Refusal.exceeds_cap(request.max_total, too_large.map(at => after.tables[at].name))
   }
 
+  if bent_goal(request, before, after) is some(goal) {
+    fail Refusal.bends_others(goal.title(before))
+  }
+
   Retune { request, goals, before, after, changed_chests }
+}
+
+// A goal whose chest's other prizes should have stayed in proportion, and haven't.
+fn bent_goal(request: Request, before: Loot, after: Loot) -> Goal? {
+  claim if result is none {
+    every goal in groups.bound_goals(request, before, after) {
+      keeps_proportion(goal, before, after)
+    }
+  }
+
+  for goal in groups.bound_goals(request, before, after) {
+    if not gains.are_even(before, after, goal.chest, goal.subject.name) { return goal }
+  }
+
+  none
 }
 
 fn missed_goals(goals: [Goal], loot: Loot) -> List<Goal> {

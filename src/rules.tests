@@ -118,3 +118,47 @@ test "notices a name, an arrow, a lock, a protection or a target that has change
   expect changes_only_free_weights(loot_of(text).tables, loot_of(text.replace("9", "1000")).tables)
   expect not changes_only_free_weights(loot_of(text).tables, loot_of(text.replace(was, now)).tables)
 }
+
+fn with_hat(hat: Int, egg: Int, more: Str = "") -> Loot {
+  loot_of("[chest Box]\nCoins = 100000\nHat = {hat}\nEgg = {egg}\n{more}")
+}
+
+// Any odds but the old ones will do.
+const more_eggs = Goal { chest: 0, subject: samples.egg, odds: ratio(1, 2), tolerance: ratio(2, 5) }
+
+test "another prize may gain or lose 1% on the rest, and no more" {
+  (request, before) = (Request { goal: more_eggs }, with_hat(10_100, 1))
+  _ = approve(request, before, with_hat(each(10_000, 10_201), 50_000))
+  expect approve(request, before, with_hat(each(9999, 10_202), 50_000)) fails Refusal.bends_others(
+    "Egg in Box"
+  )
+}
+
+test "it's prizes that are compared, and not the entries that give them" {
+  before = with_hat(10, 1, "Hat = 30")
+  _ = approve(Request { goal: more_eggs }, before, with_hat(30, 50_000, "Hat = 10"))
+}
+
+test "a lock, a protected chest, a connected target or a lowered cap allows more drift" {
+  (more, max_total) = each(
+    ("Gems = 1 locked", 2_147_483_647),
+    ("-> Rare = 1\n[chest Rare] protected\nEgg = 1\nGems = 1", 2_147_483_647),
+    ("target Coins: 50% within 50%", 2_147_483_647),
+    ("", 2_147_483_646),
+  )
+  request = Request { goal: more_eggs, max_total: Nat.from_u64(u64(max_total)) }
+  _ = approve(request, with_hat(1, 1, more), with_hat(2, 50_000, more))
+}
+
+test "but not one that's off the prize's routes, a target for the same prize or a raised cap" {
+  (more, max_total) = each(
+    ("-> Rare = 1\n[table Rare]\nGems = 1 locked", 2_147_483_647),
+    ("-> Rare = 1\n[chest Rare] protected\nGems = 1", 2_147_483_647),
+    ("[chest Daily]\n-> Box = 1\nGems = 3\ntarget Gems: 75%", 2_147_483_647),
+    ("target Egg: 30% within 300%", 2_147_483_647),
+    ("", 2_147_483_648),
+  )
+  request = Request { goal: more_eggs, max_total: Nat.from_u64(u64(max_total)) }
+  after = with_hat(2, 50_000, more)
+  expect approve(request, with_hat(1, 1, more), after) fails Refusal.bends_others(_)
+}

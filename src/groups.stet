@@ -8,6 +8,9 @@ import ./routes
 import ./rules { Goal, Request }
 import ./syntax { Table }
 
+// A float holds every whole number up to 2^53.
+const largest_total = 9_007_199_254_740_991
+
 // What a search may do: change any table but those that are held, within the cap.
 pub data Freedom { max_total: Nat, held: Set<Size> = Set() }
 
@@ -117,6 +120,11 @@ fn can_change(table: Table, max_total: Nat) -> Bool {
   table.entries.size > 1
     and table.entries.any(entry => not entry.is_locked)
     and least.compare(max_total) <= 0
+}
+
+// The cap, for a search that works in floats.
+pub fn Group.float_cap(self) -> F64 {
+  F64(min(@max_total.to_u64() else largest_total, largest_total))
 }
 
 // Whether the changes meet the goals within the cap, in exact arithmetic.

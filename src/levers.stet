@@ -60,14 +60,14 @@ pub fn Lever.nearest(self, wanted: F64) -> F64 {
 
 // The total has to be one from `nearest`.
 pub fn Lever.set(self, edit weights: Weights, total: F64) {
-  @share_out(total, (member, share) => { weights[@node][member.row] = share })
+  share_out(@members, total, (member, share) => { weights[@node][member.row] = share })
 }
 
-// Shares out a total in proportion to the original weights. The lightest are rounded first, so the
+// Shares out a total in proportion to the original weights. The lightest have to come first, so the
 // heaviest takes up what's left over, and feels it least.
-pub fn Lever.share_out(self, total: F64, give: fn(Member, F64)) {
-  var left = total, original_left = @original_total
-  for member in @members {
+pub fn share_out(members: [Member], total: F64, give: fn(Member, F64)) {
+  var left = total, original_left = members.sum(member => member.original)
+  for member in members {
     share = max((left * (member.original / original_left)).round(), 1.0)
     give(member, share)
     left -= share
@@ -80,7 +80,7 @@ pub fn Lever.unevenness(self, total: F64) -> F64 {
   if @members.size == 1 { return 0.0 }
 
   var gains = List<F64>()
-  @share_out(total, (member, share) => gains.push((share / member.original).ln()))
+  share_out(@members, total, (member, share) => gains.push((share / member.original).ln()))
   estimate.scatter(gains)
 }
 

@@ -9,9 +9,6 @@ import ./routes { Node, Routes }
 import ./source { Place }
 import ./syntax { Entry, Subject }
 
-// A float holds every whole number up to 2^53.
-const largest_total = 9_007_199_254_740_991
-
 pub data Network {
   nodes: List<Node>,  // The group's tables. A slot leads to `:prize` if it's on any goal's route.
   levers: List<Lever>,
@@ -49,7 +46,7 @@ pub fn Network.of(loot: Loot, group: Group) -> Network {
     } else {
       0.0
     })),
-    max_total: F64(min(group.max_total.to_u64() else largest_total, largest_total)),
+    max_total: group.float_cap(),
     goals: all_routes.map(routes => wiring.goal_flow(routes)),
     nodes_of: all_routes.map(
       routes => routes.nodes.filter_map(node => group.tables.find(node.table))
@@ -86,7 +83,7 @@ pub fn Network.changes_for(self, totals: [F64]) -> Changes {
 
     var weights = node.slots.map(slot => slot.weight)
     for lever in @levers_of[at] {
-      @levers[lever].share_out(totals[lever], (member, share) => {
+      levers.share_out(@levers[lever].members, totals[lever], (member, share) => {
         weights[member.row] = share.to_int() else panic("it's within the cap")
       })
     }

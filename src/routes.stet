@@ -80,6 +80,48 @@ pub fn Routes.with_changes(self, changes: Changes) -> Routes {
   Routes { nodes }
 }
 
+// The same routes, to everything but the prize.
+pub fn Routes.inverted(self) -> Routes {
+  var nodes = copy @nodes
+  for edit node in nodes {
+    for edit slot in node.slots {
+      slot.lead = match slot.lead {
+        :prize => :elsewhere
+        :elsewhere => :prize
+        :node(child) => :node(child)
+      }
+    }
+  }
+
+  Routes { nodes }
+}
+
+// How many nodes the longest route has.
+pub fn Routes.depth(self) -> Int {
+  var depths = List.filled(@nodes.size, 1)
+  for at, node in reverse @nodes {
+    for slot in node.slots {
+      if slot.lead is :node(child) { depths[at] = max(depths[at], depths[child] + 1) }
+    }
+  }
+
+  depths[0]
+}
+
+// The last node that every draw comes to. The weights before it make no difference to the odds.
+pub fn Routes.first_choice(self) -> Size {
+  var found: Size = 0, furthest: Size = 0
+  for at, node in @nodes {
+    if furthest == at { found = at }
+    for slot in node.slots {
+      :node(child) = slot.lead else return found
+      furthest = max(furthest, child)
+    }
+  }
+
+  found
+}
+
 // Whether all the weights can be multiplied together, to make room for finer odds.
 pub fn Node.can_scale(self) -> Bool { not @slots.any(slot => slot.is_fixed) }
 

@@ -95,6 +95,12 @@ pub fn drift(before: OtherOdds, after: OtherOdds) -> F64 {
   scatter(free) + scatter(free_as_a_whole + gains(before.fixed, after.fixed))
 }
 
+// The most that one free slot has gained on another. It's about 0.01 for 1%.
+pub fn widest_gain(before: OtherOdds, after: OtherOdds) -> F64 {
+  sorted = gains(before.free, after.free).sorted_by(gain => gain)
+  if sorted.is_empty() { 0.0 } else { sorted[sorted.size - 1] - sorted[0] }
+}
+
 // The logarithm of the factor by which each has changed.
 fn gains(before: [F64], after: [F64]) -> List<F64> {
   var found = List<F64>()

@@ -1,8 +1,10 @@
 // No other prize gains more than 1% on another, when one prize is retuned and nothing is fixed.
 
 import random
+import ./compact
 import ./fraction { Fraction, ratio, whole }
 import ./loot { Loot }
+import ./routes { Routes }
 import ./rules { Goal, Refusal, Request }
 import ./samples { loot_of }
 import ./tuner
@@ -72,4 +74,40 @@ test "whatever the odds and tolerance, it saves the other prizes in proportion o
   tolerance = [whole(0), ratio(1, 1_000_000_000_000), ratio(1, 1_000_000_000)][rng.below(3)]
   after = set_egg(text, odds, tolerance) catch Refusal(_) { return }
   expect gains_at_most(10, text, after)
+}
+
+// A fixed sample. It asks the last search directly, since the ones before it take seconds to miss.
+test "exact weights in proportion are found through up to four tables, shared or not" {
+  var rng = random.new(8)
+  for _ in 0..200 {
+    text = random_tiers(edit rng, rng.between(2, 4), is_tangled: rng.chance(0.5))
+    odds = ratio(rng.between(1, 999), 10_000)
+    goal = Goal { chest: 0, subject: samples.egg, odds, tolerance: whole(0) }
+    loot = loot_of(text)
+    after = loot.with_changes(compact.proposals(Routes.of(loot, goal), goal, 2_147_483_647.0)[0])
+    expect after.odds(0)["Egg"] == odds and gains_at_most(3, text, after)
+  }
+}
+
+fn with_target(target: Str) -> Text { three_tiers.replace("Gold]", "Gold]\ntarget {target}") }
+
+test "so they are for a target, with or without a request for the same prize" {
+  set_time_limit(120s)
+  text = with_target("Egg: 0.5% within 0")
+  request = Goal { chest: 0, subject: samples.egg, odds: ratio(1, 100), tolerance: ratio(1, 100) }
+  after = tuner.retune(loot_of(text), Request { goal: each(none, some(request)) }).after
+  expect after.odds(0)["Egg"] == ratio(1, 200) and gains_at_most(2, text, after)
+}
+
+test "and for a tier" {
+  text =
+    with_target("-> Nest: 0.5% within 0").replace("Egg =", "-> Nest =") + "\n[table Nest]\nEgg = 1"
+  expect gains_at_most(2, text, tuner.retune(loot_of(text), Request {}).after)
+}
+
+test "a target that's met in another of the chest's tables neither counts as drift nor excuses it" {
+  text = "[chest Gold]\nCoins = 99\n-> Hats = 1\nEgg = 1\n"
+    + "[chest Hats]\nRed = 1\nBlue = 1\ntarget Red: 90%"
+  expect samples.weights(set_egg(text, ratio(1, 2))) == [99, 1, 100, 9, 1]
+  expect set_egg(text, ratio(3, 2_147_483_647).complement()) fails Refusal.bends_others(_)
 }

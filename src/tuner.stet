@@ -1,5 +1,8 @@
 // Chooses the new weights.
 
+import ./compact
+import ./estimate
+import ./gains
 import ./groups { Freedom, Group }
 import ./joint
 import ./loot { Changes, Loot }
@@ -48,7 +51,7 @@ pub fn retune(loot: Loot, request: Request) -> Retune {
 
   freedom = Freedom.of(loot, request.max_total)
   changes = if goals is [only] and only.place is none {
-    without_targets(loot, only, freedom)
+    without_targets(loot, groups.to_search(loot, goals, freedom)[0], freedom)
   } else {
     with_targets(loot, goals, freedom)
   }
@@ -89,10 +92,15 @@ fn check_request(loot: Loot, own: Goal) {
 }
 
 // If it finds nothing, it returns the changes that best explain the refusal.
-fn without_targets(loot: Loot, goal: Goal, freedom: Freedom) -> Changes {
+fn without_targets(loot: Loot, group: Group, freedom: Freedom) -> Changes {
+  goal = group.goals[0]
   (changes, is_solved) = solve_alone(loot, goal, freedom)
+  if in_proportion(loot, group, if is_solved { changes } else { none }) is some(kept) {
+    return kept
+  }
+
   routes = Routes.of(loot, goal)
-  if is_solved or routes.holding(freedom.held) == routes { return changes }
+  if routes.holding(freedom.held) == routes { return changes }
 
   // This is nearly always refused, but the refusal then names the chests that are in the way.
   solve_alone(loot, goal, Freedom { max_total: freedom.max_total }).0
@@ -106,10 +114,50 @@ fn solve_alone(loot: Loot, goal: Goal, freedom: Freedom) -> (Changes, Bool) {
     return (changes, true)
   }
 
-  // Only the joint search knows about the cap.
-  within_cap =
-    joint.search(loot, groups.to_search(loot, [goal], freedom)[0]) else return (changes, false)
-  (within_cap, true)
+  group = groups.to_search(loot, [goal], freedom)[0]
+  (within_cap(loot, group) else return (changes, false), true)
+}
+
+// These are the searches that know about the cap. The joint one only hits exact odds by luck.
+fn within_cap(loot: Loot, group: Group) -> Changes? {
+  if group.lone is some(goal) and goal.tolerance.is_zero() {
+    return compact_changes(loot, group, goal) else joint.search(loot, group)
+  }
+
+  joint.search(loot, group)
+}
+
+// What was found, unless it bends the other prizes where nothing is fixed, and better weights
+// exist. It refuses bent weights that the rules forbid.
+fn in_proportion(loot: Loot, group: Group, found: Changes?) -> Changes? {
+  goal = group.lone else return found
+  if found is some(changes) and is_even(loot, goal, changes) { return changes }
+  if compact_changes(loot, group, goal) is some(changes) { return changes }
+
+  if found is not none and group.bound_to_proportion() is not none {
+    fail Refusal.bends_others(goal.title(loot))
+  }
+
+  found
+}
+
+fn compact_changes(loot: Loot, group: Group, goal: Goal) -> Changes? {
+  compact.proposals(Routes.of(loot, goal), goal, group.float_cap())
+    .first_where(changes => group.is_solved_by(loot, changes) and is_even(loot, goal, changes))
+}
+
+// If no entry gains this much on another, no prize gains 1%, whatever the floats' noise.
+const surely_even = 0.0099
+
+// The entries are quick to compare, and are all that a tier's goal has to go by.
+fn is_even(loot: Loot, goal: Goal, changes: Changes) -> Bool {
+  routes = Routes.of(loot, goal)
+  before = estimate.other_odds(routes, estimate.original_weights(routes))
+  after = estimate.other_odds(routes, estimate.original_weights(routes.with_changes(changes)))
+  if estimate.widest_gain(before, after) < surely_even { return true }
+
+  not goal.subject.is_table
+    and gains.are_even(loot, loot.with_changes(changes), goal.chest, goal.subject.name)
 }
 
 // If it can't meet them all, it returns its best try.
@@ -203,16 +251,16 @@ fn Try.add_all(edit self, more: [Goal], loot: Loot, freedom: Freedom) -> Bool {
 fn solve(loot: Loot, group: Group, freedom: Freedom) -> Changes? {
   if group.goals is [goal] {
     if goal.place is none {
-      changes = without_targets(loot, goal, freedom)
+      changes = without_targets(loot, group, freedom)
       is_allowed = group.is_solved_by(loot, changes) and spares_protected(loot, changes)
       return if is_allowed { changes } else { none }
     }
 
     changes = single.best_changes(loot, goal, Routes.of(loot, goal).holding(freedom.held))
-    if group.is_solved_by(loot, changes) { return changes }
+    if group.is_solved_by(loot, changes) { return in_proportion(loot, group, changes) }
   }
 
-  joint.search(loot, group)
+  in_proportion(loot, group, within_cap(loot, group))
 }
 
 fn spares_protected(loot: Loot, changes: Changes) -> Bool {

@@ -1,4 +1,5 @@
-// Weights that hit the odds exactly and stay within the cap, for routes on which nothing is fixed.
+// Weights that keep the other prizes in proportion within the cap, if nothing on the routes is
+// fixed.
 //
 // Exact weights grow long because each table inherits the denominators of those below it. So this
 // goes from the chest down, and hands each table a chance. An arrow's weight is a whole number of
@@ -10,6 +11,7 @@
 
 import ./estimate { negligible_drift }
 import ./fraction { Fraction, whole }
+import ./ideal
 import ./levers { Member }
 import ./loot { Changes }
 import ./percent
@@ -21,7 +23,8 @@ import ./syntax { Weight }
 // Each total that's tried for a table is this much larger than the last.
 const growth = 1.003
 
-// The weights for the goal's own odds, and for the shortest odds near them, if each has any.
+// The weights for the goal's own odds, for the shortest odds near them, and for any that are near,
+// if each has any.
 pub fn proposals(routes: Routes, goal: Goal, max_total: F64) -> List<Changes> {
   var aims = List<Split>()
   if Split.of(goal.odds) is some(own) { aims.push(own) }
@@ -32,8 +35,37 @@ pub fn proposals(routes: Routes, goal: Goal, max_total: F64) -> List<Changes> {
     (wins_per_loss(goal.odds.distance_to(margin)), wins_per_loss(goal.odds.plus(margin)))
   if splits.simplest(low, high, max_total) is some(near) { aims.push_unique(near) }
 
-  aims.filter_map(aim => propose(routes, aim, max_total))
+  var found = aims.filter_map(aim => propose(routes, aim, max_total))
+  if not margin.is_zero() and rounded(routes, goal.odds.to_float(), max_total) is some(changes) {
+    found.push(changes)
+  }
+
+  found
 }
+
+// Where the cap leaves a table's lightest entries only a few units, just some totals keep them in
+// proportion. If the odds needn't be exact, each table can have the total that suits it best.
+fn rounded(routes: Routes, odds: F64, max_total: F64) -> Changes? {
+  allowed_drift = negligible_drift / F64(routes.depth())
+  var changes = Changes()
+  for at, weights in try ideal.weights(routes, odds) {
+    members = List
+      .filled_by(weights.size, row => Member { row, original: weights[row] })
+      .sorted_by(member => member.original)
+    total = try best_total(1.0, max_total, allowed_drift, total => {
+      if total < F64(members.size) { return none }
+      drift_of([Pool { split: Split(0, 1), members }], [try total.to_int()])
+    })
+
+    var shares = routes.nodes[at].slots.map(slot => slot.weight)
+    levers.share_out(members, total, (member, share) => { shares[member.row] = as_whole(share) })
+    routes.nodes[at].add_changes(shares, max_total, edit changes)
+  }
+
+  changes
+}
+
+fn as_whole(share: F64) -> Int { share.to_int() else panic("it's within the cap") }
 
 fn wins_per_loss(odds: Fraction) -> F64 { odds.over(odds.complement()).to_float() }
 
@@ -54,9 +86,8 @@ fn propose(routes: Routes, aim: Split, max_total: F64) -> Changes? {
     for index, count in try plan.best_counts(pools, chance) {
       split = pools[index].split
       levers.share_out(pools[index].members, F64(count), (member, share) => {
-        whole_share = share.to_int() else panic("it's within the cap")
-        wins[member.row] += whole_share * split.wins
-        losses[member.row] += whole_share * split.losses
+        wins[member.row] += as_whole(share) * split.wins
+        losses[member.row] += as_whole(share) * split.losses
       })
     }
 
@@ -66,9 +97,7 @@ fn propose(routes: Routes, aim: Split, max_total: F64) -> Changes? {
       if slot.lead is :node(child) { wanted[child] = Split(wins[row], losses[row]) }
     }
 
-    for row, weight in node.tidied(weights, max_total) {
-      if weight != node.slots[row].weight { changes[node.slots[row].place] = weight }
-    }
+    node.add_changes(weights, max_total, edit changes)
   }
 
   changes
@@ -181,15 +210,22 @@ fn wins_per_loss_of(pools: [Pool], factor: fn(Split) -> F64) -> F64 {
   wins / losses
 }
 
-// Each pool's count, at the smallest total that's in proportion, or else at the best within the
-// cap.
 fn Plan.best_counts(self, pools: [Pool], chance: Split) -> List<Int>? {
   blend = try Blend.of(pools.map(pool => Part { split: pool.split, weight: pool.weight() }), chance)
-  var best: List<Int>? = none, least_drift = F64.infinity(), multiple = 1.0
-  while multiple * chance.total() <= @max_total and least_drift > @allowed_drift {
-    if blend.counts_near(multiple * chance.total()) is some(counts) and @fits(pools, counts) {
-      drift = drift_of(pools, counts)
-      if drift < least_drift { (best, least_drift) = (counts, drift) }
+  total = try best_total(chance.total(), @max_total, @allowed_drift, total => {
+    counts = try blend.counts_near(total)
+    if @fits(pools, counts) { drift_of(pools, counts) } else { none }
+  })
+
+  blend.counts_near(total)
+}
+
+// The smallest multiple of `unit` that's tried and has little enough drift, or else the best.
+fn best_total(unit: F64, max_total: F64, allowed_drift: F64, drift_at: fn(F64) -> F64?) -> F64? {
+  var best: F64? = none, least_drift = F64.infinity(), multiple = 1.0
+  while multiple * unit <= max_total and least_drift > allowed_drift {
+    if drift_at(multiple * unit) is some(drift) and drift < least_drift {
+      (best, least_drift) = (multiple * unit, drift)
     }
 
     multiple = (multiple * growth).ceil()

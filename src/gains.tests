@@ -4,6 +4,7 @@ import random
 import ./compact
 import ./fraction { Fraction, ratio, whole }
 import ./loot { Loot }
+import ./percent
 import ./routes { Routes }
 import ./rules { Goal, Refusal, Request }
 import ./samples { loot_of }
@@ -110,4 +111,11 @@ test "a target that's met in another of the chest's tables neither counts as dri
     + "[chest Hats]\nRed = 1\nBlue = 1\ntarget Red: 90%"
   expect samples.weights(set_egg(text, ratio(1, 2))) == [99, 1, 100, 9, 1]
   expect set_egg(text, ratio(3, 2_147_483_647).complement()) fails Refusal.bends_others(_)
+}
+
+test "near the cap, a table takes a total at which its lightest prizes are in proportion" {
+  text = "[chest Gold]\nCoins = 251\nHat = 205\n-> Rare = 2\n[table Rare]\nSword = 33\nBow = 672\n"
+    + "Egg = 9"
+  odds = ratio(9_999_833, 10_000_000)
+  expect gains_at_most(10, text, set_egg(text, odds, percent.default_tolerance(odds)))
 }

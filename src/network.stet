@@ -88,9 +88,7 @@ pub fn Network.changes_for(self, totals: [F64]) -> Changes {
       })
     }
 
-    for row, weight in node.tidied(weights, @max_total) {
-      if weight != node.slots[row].weight { changes[node.slots[row].place] = weight }
-    }
+    node.add_changes(weights, @max_total, edit changes)
   }
 
   changes

@@ -135,9 +135,16 @@ pub fn Node.shortest_weights_after(self, changes: Changes) -> List<Weight> {
   if @can_scale() { in_lowest_terms(weights) } else { weights }
 }
 
+// Adds the changes that give the node these weights, tidied.
+pub fn Node.add_changes(self, weights: [Weight], max_total: F64, edit changes: Changes) {
+  for row, weight in @tidied(weights, max_total) {
+    if weight != @slots[row].weight { changes[@slots[row].place] = weight }
+  }
+}
+
 // Weights with the same odds. They're the most familiar ones if that makes them no longer than they
 // were and keeps them within the cap, and otherwise the shortest.
-pub fn Node.tidied(self, weights: [Weight], max_total: F64) -> List<Weight> {
+fn Node.tidied(self, weights: [Weight], max_total: F64) -> List<Weight> {
   if not @can_scale() { return weights }
 
   smallest = in_lowest_terms(weights)

@@ -45,3 +45,9 @@ test "odds that are too long for the cap give way to short ones within the toler
   expect proposed(text, odds, 1000.0) is none
   expect proposed(text, odds, 1000.0, ratio(1, 1_000_000))?.odds(0).get("Egg") == ratio(1, 3)
 }
+
+test "a table with one entry is left alone, even over the cap" {
+  text = "[chest Box]\nCoins = 1\n-> Bag = 1\n[table Bag]\n-> Rare = 5000\n"
+    + "[table Rare]\nEgg = 1\nSword = 1"
+  expect proposed(text, ratio(1, 2), 1000.0)?.tables[1].weights() == [5000]
+}

@@ -135,8 +135,10 @@ pub fn Node.shortest_weights_after(self, changes: Changes) -> List<Weight> {
   if @can_scale() { in_lowest_terms(weights) } else { weights }
 }
 
-// Adds the changes that give the node these weights, tidied.
+// Adds the changes that give the node these weights, tidied. A sole entry's makes no difference.
 pub fn Node.add_changes(self, weights: [Weight], max_total: F64, edit changes: Changes) {
+  if @slots.size == 1 { return }
+
   for row, weight in @tidied(weights, max_total) {
     if weight != @slots[row].weight { changes[@slots[row].place] = weight }
   }

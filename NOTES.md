@@ -2,10 +2,11 @@
 
 ## Open questions about the spec
 
-- **What if `rescale`'s shares would change a locked weight, leave a weight at 0, or move a
-  protected chest's odds?** Rules 2 and 4 win, so it refuses, and names the entries or the chests.
-  It doesn't share out the total some other way. So a table with a lock can only be rescaled to a
-  total at which that weight comes out the same.
+- **When is a lock, a protected chest or another target "involved", for rule 14?** A lock or a
+  protection counts if it's in, or holds, a table on a route to the prize. A target for the very
+  prize that `set` asks for isn't another one. Any `--max-total` below 2147483647 is a lowered cap.
+  If the same run meets an unconnected target in a table that the chest draws from, the 1% is
+  measured without that change.
 - **What do the files look like?** The spec names no format. Tables are in `.loot` files and odds
   paragraphs are in Markdown pages, all below one folder. README.md describes both.
 - **What does "in proportion" cover?** It's taken to mean the chest as a player sees it: the other
@@ -39,6 +40,10 @@
 12. A target that was met before a `rescale` is still met after it.
 13. A target, met or missed, has no say in tables that it isn't connected to. They get the weights
     that they'd get without its line.
+14. A saved retune of one prize lets none of its chest's other prizes gain more than 1% on another,
+    provided that no lock, protected chest, other connected target or lowered cap is involved.
+15. `rescale` refuses if its shares would change a locked weight, leave a weight at 0 or move a
+    protected chest's odds. It doesn't share out the total some other way.
 
 ## Other rules
 
@@ -83,7 +88,8 @@
 - Hidden files and folders are ignored. A table or a page that isn't UTF-8 is an error.
 - No symbolic link is followed. One is an error if it's named `.loot`, leads out of the folder, or
   shows a page or a folder that isn't read by its own name. Any other is skipped with a warning.
-- A read-only file is never replaced, and nor is one that was edited while the command ran.
+- A read-only file is never replaced, except by root, and nor is one that was edited while the
+  command ran.
 - An interrupted run leaves `.retune-pending` in the folder. If a file that it had replaced has been
   edited since, commands stop and say so, and don't overwrite the edit. They also stop if it names
   a file that isn't a table or a page.

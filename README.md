@@ -98,8 +98,13 @@ A rounded figure says so, as in "about 33.33%", and nothing is ever rounded to 0
 Every route to the prize is boosted alike, so the chest's other prizes keep their odds relative to
 each other. Tables that a protected chest draws from are held as they are, and the rest make up for
 them. A table with no lock is scaled up if its weights are too coarse, until the other prizes are in
-proportion to about one part in a thousand. Locks and held tables can force more drift than
+proportion to about one part in a thousand. Locks, held tables and the cap can force more drift than
 that, and a wider tolerance often allows less. A very tight one can take very long weights.
+
+A retune of one prize, by `set` or by a target, lets none of its chest's other prizes gain more than
+1% on another. If it finds no such weights, it says so and writes nothing. That holds unless a table
+on the prize's routes has a lock or is held, another target is connected, or you've lowered the cap.
+In those cases nothing limits drift, or warns of it.
 
 The search isn't exhaustive. Around locks it can settle for worse proportions than the best, and
 with a very tight tolerance or enormous weights it can miss weights that exist. So read what
@@ -125,6 +130,24 @@ limits:
 - Where locks force some drift, or the tolerance is 0, it can settle for worse proportions than the
   best.
 - It makes no table that totals 2^53 or more, whatever the cap.
+
+## Other limits
+
+REVIEWS.md has examples of these.
+- Root can replace read-only files. A save cuts a hard link, so the other name keeps the old text.
+- Ctrl-C or SIGTERM during a save counts as a crash, with no message. Run a command on the folder
+  before you commit or deploy it.
+- A hand edit during a run may go unnoticed, unless it's in a file that the run replaces.
+- A low cap on a chest of hundreds of tables, such as `--max-total 65535`, can give far worse
+  proportions than it has to, or a needless refusal.
+- One `within 0` beside ordinary targets is often refused.
+- Some games take minutes: `set` on a chest of 2,000 tables, and `tune` on 2,000 separate chests or
+  on 400 targets in one chest. A hundred targets that add up to over 100% take a minute to refuse,
+  and the refusal doesn't mention their sum.
+- Some slips are read as something else, with no warning. `[chest Box PROTECTED]` isn't protected,
+  `Coins locked = 5` isn't locked, `→ Rare` and `- > Rare` are prizes, and `<!-- odds Gold -->` with
+  `<!-- end odds -->` is prose.
+- A link that leads out of the folder also prints advice about package.stet, which you can ignore.
 
 ## What you can rely on
 
@@ -156,6 +179,9 @@ checks are proved to mean what they say here, in true odds.
 - Every weight is a positive whole number, and no locked weight has changed.
 - Every table and entry has the same name, arrow, lock, protection and targets as before.
 - No prize's odds have changed in a protected chest.
+- After a retune of one prize, none of its chest's other prizes has gained more than 1% on another.
+  Deciding which retunes that applies to is only tested. So is the same rule when another target
+  changes one of the chest's tables in the same run.
 - Every other chest whose odds have changed has been found. Printing them is only tested.
 
 **Only tested.** The proofs begin with the tables as they were parsed and the lines that were taken
@@ -177,8 +203,7 @@ Stet's libraries.
 - That the search finds weights at all, keeps the other prizes in proportion, with or without locks
   and protected chests, and uses no more digits than it should. Around locks, proportion is compared
   with edits by hand on a fixed sample, and not with the best possible. With several targets,
-  proportion is only tested where no drift is forced, with locks and without. No check stops a save that's out of
-  proportion, and with a tolerance of 0 it can be far out even without locks (see REVIEWS.md).
+  proportion is only tested where no drift is forced, with locks and without.
 - That in a game with targets, `set` and `tune` leave the weights of unconnected tables, and of a
   protected chest's tables, as they are. A target's line makes no difference to the weights of
   tables that it isn't connected to.

@@ -206,3 +206,9 @@ Run `set Gold Gem 30%`. The Potion target is met beforehand, and the tolerances 
   program's own message, a line tells them to list the folder in `package.stet`.
 - **`Coins locked = 5` is an unlocked prize named "Coins locked",** with no warning, and a retune
   changes its weight. The same slip with `protected` in a heading is refused.
+
+## 2027-01-08, since then
+
+Fixed: the first review's bugs 1 and 2, the second's bug 1, the target that bent a retune that it
+couldn't affect, and the prose between two code blocks. The owner has settled that the other
+findings stay as they are, and README.md gives them as limits.

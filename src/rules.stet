@@ -337,7 +337,6 @@ pub fn approve(request: Request, before: Loot, after: Loot) -> Retune {
   changed_chests = chests_that_differ(before, after)
   altered = changed_chests.filter(chest => before.tables[chest].kind is :protected_chest)
   if not altered.is_empty() {
-    prove changed_chests.has(altered[0]) and before.tables[altered[0]].kind is :protected_chest
     fail Refusal.alters_protected(altered.map(chest => before.tables[chest].name))
   }
 

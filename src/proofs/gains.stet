@@ -111,7 +111,4 @@ proof fn pair_is_even(old_a: Int, new_a: Int, old_b: Int, new_b: Int, up: Int, d
   require old_a >= 0, old_b >= 0, up > 0
   require is_just_above(new_a * up, old_a * down), is_just_above(new_b * up, old_b * down)
   claim 100 * new_a * old_b <= 101 * new_b * old_a
-
-  prove 100 * new_a * up * old_b <= 101 * old_a * down * old_b
-  prove old_a * down * old_b <= old_a * new_b * up
 }

@@ -3,15 +3,13 @@
 import file_details
 import system { any_path }
 import server/scenarios { main_host, read_file, run_command, write_file }
-import ./main
+import ./commands { with_files }
 
 const box = "[chest Box]\nEgg = 1\nCoins = 9"
 const protected_crate = "[chest Crate] protected\n-> Box = 1"
 const stale_page = "<!-- odds: Box -->\nStale.\n<!-- /odds -->"
 
-fn with_box(scene: fn()) {
-  scenarios.run(main.main, autostart: false, files: [("game/box.loot", box)], scene)
-}
+fn with_box(scene: fn()) { with_files([("game/box.loot", box)], scene) }
 
 fn link(at: Path, to: Path) {
   main_host().run_function(() => file_details.make_symlink(to, at))

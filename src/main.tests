@@ -3,28 +3,25 @@
 import server/scenarios {
   CommandResult, check_all_or_nothing, check_concurrent, read_file, run_command, write_file,
 }
+import ./commands { failure, refusal, with_files, with_game }
 
 const chests: Str = embed "../example/tables/chests.loot"
 const shared_tables: Str = embed "../example/tables/shared.loot"
 const page: Str = embed "../example/odds.md"
 
 fn with_example(scene: fn()) {
-  files: [(Str, [u8])] = [
+  files = [
     ("game/tables/chests.loot", chests),
     ("game/tables/shared.loot", shared_tables),
     ("game/odds.md", page),
   ]
-  scenarios.run(main, autostart: false, files: files, scene)
+  with_files(files, scene)
 }
 
 fn is_untouched() -> Bool {
   read_file("game/tables/chests.loot") == chests
     and read_file("game/tables/shared.loot") == shared_tables
     and read_file("game/odds.md") == page
-}
-
-fn failure(exit_code: Int, message: Str) -> CommandResult {
-  CommandResult { exit_code, stderr: "retune: {message}\n" }
 }
 
 test "show prints percentages and exact fractions" with scenarios {
@@ -168,17 +165,13 @@ test "a wrong request or a broken page writes nothing" with scenarios {
 
 test "a miss or a protected chest writes nothing" with scenarios {
   with_example(() => {
-    expect run_command("game set 'Starter Chest' Coins 50%") == failure(
-      1,
-      "the only weights found would alter a protected chest: Starter Chest. Nothing was written.",
-    )
+    expect run_command("game set 'Starter Chest' Coins 50%")
+      == refusal("the only weights found would alter a protected chest: Starter Chest")
 
     bag = "[chest Bag]\nEgg = 1\nCoins = 9 locked"
     write_file("game/bag.loot", bag)
-    expect run_command("game set Bag Egg 12% --tolerance 1%") == failure(
-      1,
-      "found no weights that put Egg within 1% of 12%. The closest gave 10%. Nothing was written.",
-    )
+    expect run_command("game set Bag Egg 12% --tolerance 1%")
+      == refusal("found no weights that put Egg within 1% of 12%. The closest gave 10%")
     expect is_untouched() and read_file("game/bag.loot") == bag
   })
 }
@@ -235,7 +228,7 @@ test "a page that explains the markers in two code blocks keeps its prose" with 
       4,
     ),
   )
-  scenarios.run(main, autostart: false, files: [("game/a.loot", gold)], () => {
+  with_game(gold, () => {
     write_file("game/howto.md", howto)
     for command in ["publish", "publish --check", "set Gold Egg 2%", "rescale Rare 100"] {
       run = run_command("game {command}")
@@ -251,7 +244,7 @@ test "a page that explains the markers in two code blocks keeps its prose" with 
 
 test "a pair of markers inside one code block is refreshed" with scenarios {
   howto = "For example:\n\n```\n<!-- odds: Gold -->\nold\n<!-- /odds -->\n```\n"
-  scenarios.run(main, autostart: false, files: [("game/a.loot", gold)], () => {
+  with_game(gold, () => {
     write_file("game/howto.md", howto)
     expect run_command("game publish") == CommandResult { stdout: "Saved howto.md.\n" }
     expect read_file("game/howto.md") == howto.replace(
@@ -263,12 +256,9 @@ test "a pair of markers inside one code block is refreshed" with scenarios {
 
 test "odds that no weights give in proportion are refused" with scenarios {
   game = "[chest Gold]\nCoins = 99\nHat = 1\nEgg = 1\n"
-  scenarios.run(main, autostart: false, () => {
-    write_file("game/a.loot", game)
-    expect run_command("game set Gold Egg 2147483644/2147483647 --tolerance 0") == failure(
-      1,
-      "found no weights for Egg in Gold that keep its other prizes in proportion to within 1%. "
-        + "Nothing was written.",
+  with_game(game, () => {
+    expect run_command("game set Gold Egg 2147483644/2147483647 --tolerance 0") == refusal(
+      "found no weights for Egg in Gold that keep its other prizes in proportion to within 1%"
     )
     expect read_file("game/a.loot") == game
   })

@@ -2,7 +2,7 @@
 
 import sim
 import server/scenarios { CommandResult, read_file, run_command, write_file }
-import ./main
+import ./commands { failure, with_files }
 
 const gold = "[chest Gold]\nCoins = 95\n-> Rare = 5\n"
 const rare = "[table Rare]\nSword = 9\nEgg = 1\n"
@@ -12,14 +12,9 @@ const site = """
   <!-- /odds -->
   """
 
-// The tables are in `folder`, and the page is in game.
-fn with_game(folder: Str, scene: fn()) {
-  scenarios.run(main.main, autostart: false, () => {
-    write_file("{folder}/a.loot", gold)
-    write_file("{folder}/b.loot", rare)
-    write_file("game/site.md", site)
-    scene()
-  })
+// The page is always in game.
+fn with_tables_in(folder: Str, scene: fn()) {
+  with_files([("{folder}/a.loot", gold), ("{folder}/b.loot", rare), ("game/site.md", site)], scene)
 }
 
 // Kills a retune just before one of its file operations, and returns whether it got that far.
@@ -44,15 +39,15 @@ fn kill_between_the_tables(folder: Str) {
 }
 
 fn stopped_by(folder: Str) -> CommandResult {
-  CommandResult {
-    exit_code: 3,
-    stderr: "retune: there's an unfinished run in {folder}. Run a command there first, such as "
-      + "show, to undo it. Nothing was written.\n",
-  }
+  failure(
+    3,
+    "there's an unfinished run in {folder}. Run a command there first, such as show, to undo it. "
+      + "Nothing was written.",
+  )
 }
 
 test "half a retune in a folder below isn't published" with scenarios {
-  with_game("game/tables", () => {
+  with_tables_in("game/tables", () => {
     kill_between_the_tables("game/tables")
     expect run_command("game publish") == stopped_by("game/tables")
     expect run_command("game publish --check") == stopped_by("game/tables")
@@ -63,7 +58,7 @@ test "half a retune in a folder below isn't published" with scenarios {
   })
 }
 
-const commands: List<Text> = [
+const every_command: List<Text> = [
   "show", "targets", "publish", "publish --check", "tune", "set Gold Egg 3%", "set Gold Egg 3% -n",
   "rescale Rare 100",
 ]
@@ -80,7 +75,7 @@ fn is_whole(shown: CommandResult) -> Bool {
 test "wherever a run below is killed, every command stops just if it's unfinished" with scenarios {
   set_time_limit(120s)
   folder = each("game/tables", "game/packs/spring/tables")
-  with_game(folder, () => {
+  with_tables_in(folder, () => {
     var operation = 1, stops = 0
     while kill_retune(folder, operation) {
       left = contents(folder)
@@ -89,7 +84,7 @@ test "wherever a run below is killed, every command stops just if it's unfinishe
       expect is_stopped or is_whole(shown)
       if is_stopped {
         stops += 1
-        for command in commands { expect run_command("game {command}") == shown }
+        for command in every_command { expect run_command("game {command}") == shown }
       }
 
       expect contents(folder) == left
@@ -104,7 +99,7 @@ test "wherever a run below is killed, every command stops just if it's unfinishe
 }
 
 test "a run below that goes on during a command doesn't give it half a retune" with scenarios {
-  with_game("game/tables", () => {
+  with_tables_in("game/tables", () => {
     is_killed = each(false, true)
     for operation in 1..100 {
       (shown, below) = sim.pause_at_file_operation(
@@ -134,7 +129,7 @@ test "a run below that goes on during a command doesn't give it half a retune" w
 }
 
 test "with runs below unfinished, a command names each, and doesn't undo its own" with scenarios {
-  with_game("game", () => {
+  with_tables_in("game", () => {
     kill_between_the_tables("game")
     left = contents("game")
     for folder in ["a", "b/c"] { write_file("game/{folder}/.retune-pending/journal", "") }
@@ -144,7 +139,7 @@ test "with runs below unfinished, a command names each, and doesn't undo its own
 }
 
 test "a run in a hidden folder stops nothing, since its tables aren't read" with scenarios {
-  with_game("game/tables", () => {
+  with_tables_in("game/tables", () => {
     write_file("game/{each(".backup", ".backup/tables")}/.retune-pending/journal", "")
     expect run_command("game publish --check").exit_code == 0
   })

@@ -1,22 +1,7 @@
 // Runs the real main's `rescale`.
 
 import server/scenarios { CommandResult, read_file, run_command, write_file }
-import ./main
-
-fn with_game(text: Str, scene: fn()) {
-  scenarios.run(main.main, autostart: false, () => {
-    write_file("game/a.loot", text)
-    scene()
-  })
-}
-
-fn gold_page(prizes: Str) -> Text {
-  "<!-- odds: Gold -->\nEach Gold holds one of these: {prizes}.\n<!-- /odds -->\n"
-}
-
-fn refusal(reason: Str) -> CommandResult {
-  CommandResult { exit_code: 1, stderr: "retune: {reason}. Nothing was written.\n" }
-}
+import ./commands { failure, gold_page, refusal, with_game }
 
 const rare_game = """
   [chest Gold]
@@ -190,7 +175,7 @@ test "an unknown name or a total out of range is a mistake" with scenarios {
   with_game(game, () => {
     for name in ["Silver", "Egg"] {
       expect run_command("game rescale {name} 100")
-        == CommandResult { exit_code: 2, stderr: "retune: no table or chest is named \"{name}\"\n" }
+        == failure(2, "no table or chest is named \"{name}\"")
     }
 
     for total in ["2147483648", "99999999999999999999", "0", "-1", "1.5", "1e3", "1,000", ""] {

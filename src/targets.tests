@@ -1,14 +1,7 @@
 // Runs the real main on games with written targets.
 
 import server/scenarios { CommandResult, check_all_or_nothing, read_file, run_command, write_file }
-import ./main
-
-fn with_game(text: Str, scene: fn()) {
-  scenarios.run(main.main, autostart: false, () => {
-    write_file("game/a.loot", text)
-    scene()
-  })
-}
+import ./commands { failure, refusal, with_game }
 
 test "targets says which are met, and fails if any is missed" with scenarios {
   game = """
@@ -61,10 +54,7 @@ test "a mistaken target stops every command" with scenarios {
     "[chest Gold]\nCoins = 9\nEgg = 1\ntarget -> Rare: 5%\n[table Rare]\nSword = 1\n",
     () => {
       for command in ["show", "targets", "publish", "set Gold Egg 2%"] {
-        expect run_command("game {command}") == CommandResult {
-          exit_code: 2,
-          stderr: "retune: a.loot:4: Gold never draws \"-> Rare\"\n",
-        }
+        expect run_command("game {command}") == failure(2, `a.loot:4: Gold never draws "-> Rare"`)
       }
     },
   )
@@ -101,11 +91,8 @@ test "set refuses to go over the cap, which --max-total changes" with scenarios 
   game = "[chest Gold]\nCoins = 99\nEgg = 1 locked\n"
   with_game(game, () => {
     command = "game set Gold Egg 1/2147483648 --tolerance 0"
-    expect run_command(command) == CommandResult {
-      exit_code: 1,
-      stderr: "retune: the only weights found would total more than 2147483647 in Gold. "
-        + "Nothing was written.\n",
-    }
+    expect run_command(command)
+      == refusal("the only weights found would total more than 2147483647 in Gold")
 
     for cap in ["0", "-1", "1.5", "1e9", "many"] {
       expect run_command("{command} --max-total {cap}").exit_code == 2
@@ -266,13 +253,11 @@ test "both commands look for weights within the cap" with scenarios {
   })
 }
 
-// Why the command is refused. It has to leave the game as it was.
-fn refusal(command: Str) -> Text {
+// The command also has to leave the game as it was.
+fn check_refused(command: Str, reason: Str) {
   before = read_file("game/a.loot")
-  run = run_command("game {command}")
-  expect run.exit_code == 1 and run.stdout == "" and read_file("game/a.loot") == before
-  expect run.stderr.ends_with(". Nothing was written.\n")
-  run.stderr.trim_prefix("retune: ").trim_suffix(". Nothing was written.\n")
+  expect run_command("game {command}") == refusal(reason)
+  expect read_file("game/a.loot") == before
 }
 
 const missed = "found no weights that meet every target. The best try missed"
@@ -281,11 +266,15 @@ const altered = "the only weights found would alter a protected chest:"
 test "set names the target that it contradicts" with scenarios {
   with_game(season, () => {
     expect run_command("game tune").exit_code == 0
-    expect refusal("set Gold Egg 3%")
-      == "that contradicts a target: Egg in Gold within 0% of 2% (a.loot:5)"
-    expect refusal("set Gold Coins 75%")
-      == "{missed} Egg in Gold within 0% of 2% (a.loot:5), "
-        + "-> Rare in Gold within 0% of 10% (a.loot:6)"
+    check_refused(
+      "set Gold Egg 3%",
+      "that contradicts a target: Egg in Gold within 0% of 2% (a.loot:5)",
+    )
+    check_refused(
+      "set Gold Coins 75%",
+      "{missed} Egg in Gold within 0% of 2% (a.loot:5), "
+        + "-> Rare in Gold within 0% of 10% (a.loot:6)",
+    )
     expect run_command("game set Gold Egg 3% --tolerance 1%").stdout.ends_with("Saved nothing.\n")
   })
 }
@@ -312,9 +301,11 @@ test "a refusal names each target that's out of reach, and no other" with scenar
     Hat = 1
     """
   with_game(game, () => {
-    expect refusal("tune")
-      == "{missed} Egg in Box within 0.2% of 60% (a.loot:2), "
-        + "Egg in Bag within 0.005% of 1% (a.loot:8)"
+    check_refused(
+      "tune",
+      "{missed} Egg in Box within 0.2% of 60% (a.loot:2), "
+        + "Egg in Bag within 0.005% of 1% (a.loot:8)",
+    )
   })
 }
 
@@ -334,13 +325,13 @@ const shared_with_starter = """
   """
 
 test "a refusal names the protected chest in the way" with scenarios {
-  with_game(shared_with_starter, () => { expect refusal("tune") == "{altered} Starter" })
+  with_game(shared_with_starter, () => check_refused("tune", "{altered} Starter"))
 }
 
 test "a protected chest isn't reweighted, even to keep its own target" with scenarios {
   game =
     shared_with_starter.replace("Sword", "Coins").replace("= 99", "= 99\ntarget Egg: 0.1% within 0")
-  with_game(game, () => { expect refusal("tune") == "{altered} Starter" })
+  with_game(game, () => check_refused("tune", "{altered} Starter"))
 }
 
 test "a protected chest's target is only in the way if it's missed" with scenarios {
@@ -348,7 +339,7 @@ test "a protected chest's target is only in the way if it's missed" with scenari
   with_game(game, () => {
     expect run_command("game tune").stdout.contains("No other chest changes.")
     write_file("game/a.loot", game.replace("1%", "2%"))
-    expect refusal("tune") == "{altered} Starter"
+    check_refused("tune", "{altered} Starter")
   })
 }
 

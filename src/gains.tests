@@ -7,7 +7,7 @@ import ./loot { Loot }
 import ./percent
 import ./routes { Routes }
 import ./rules { Goal, Refusal, Request }
-import ./samples { loot_of }
+import ./samples { loot_of, three_tiers }
 import ./tuner
 
 fn set_egg(text: Str, odds: Fraction, tolerance: Fraction = whole(0)) -> Loot {
@@ -24,21 +24,6 @@ fn gains_at_most(thousandths: Int, text: Str, after: Loot) -> Bool {
     not ratio(1000 + thousandths, 1000).is_below(gain)
   }))
 }
-
-const three_tiers = """
-  [chest Gold]
-  Coins = 120
-  Potion = 650
-  -> Rare = 6
-  [table Rare]
-  Sword = 623
-  Shield = 802
-  -> Epic = 37
-  [table Epic]
-  Staff = 935
-  Ring = 667
-  Egg = 10
-  """
 
 test "exact odds through three tables keep the other prizes in proportion" {
   after = set_egg(three_tiers, ratio(1, 200))

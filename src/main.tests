@@ -3,7 +3,8 @@
 import server/scenarios {
   CommandResult, check_all_or_nothing, check_concurrent, read_file, run_command, write_file,
 }
-import ./commands { failure, refusal, with_files, with_game }
+import ./commands { failure, gold_page, refusal, with_files, with_game }
+import ./samples { three_tiers }
 
 const chests: Str = embed "../example/tables/chests.loot"
 const shared_tables: Str = embed "../example/tables/shared.loot"
@@ -261,5 +262,141 @@ test "odds that no weights give in proportion are refused" with scenarios {
       "found no weights for Egg in Gold that keep its other prizes in proportion to within 1%"
     )
     expect read_file("game/a.loot") == game
+  })
+}
+
+test "show lists every chest, and leaves a stale page stale" with scenarios {
+  game = """
+    [chest Gold]
+    Coins = 90
+    Egg = 1
+    -> Rare = 9
+    [table Rare]
+    Sword = 2
+    Egg = 1
+    [chest Starter] protected
+    Coins = 29999
+    Egg = 1
+    """
+  report = """
+    Gold
+      Coins  90%  9/10
+      Sword  6%   3/50
+      Egg    4%   1/25
+
+    Starter (protected)
+      Coins  about 99.99667%  29999/30000
+      Egg    about 0.00333%   1/30000
+
+    """
+  with_game(game, () => {
+    write_file("game/odds.md", gold_page("Coins (90%), Sword (6%), Egg (1%)"))
+    expect run_command("game show") == CommandResult { stdout: report }
+    expect run_command("game publish --check") == failure(1, "the odds are out of date in odds.md")
+  })
+}
+
+test "set moves the one weight that a lock and a protected chest leave free" with scenarios {
+  game = """
+    [chest Gold]
+    Coins = 80 locked
+    -> Rare = 5
+    [table Rare]
+    Sword = 9
+    Egg = 1
+    [chest Starter] protected
+    Coins = 99
+    -> Rare = 1
+    """
+  report = """
+    Egg in Gold: about 0.588% -> 2% (exactly 1/50)
+
+    Weights
+      a.loot:3  Gold  Rare  5  -> 20
+
+    Gold
+      Coins  about 94.12%  -> 80%
+      Sword  about 5.29%   -> 18%
+      Egg    about 0.588%  -> 2%
+
+    No other chest changes.
+
+    Saved a.loot, odds.md.
+
+    """
+  with_game(game, () => {
+    write_file(
+      "game/odds.md",
+      gold_page("Coins (about 94.12%), Sword (about 5.29%), Egg (about 0.588%)"),
+    )
+    expect run_command("game set Gold Egg 1/50") == CommandResult { stdout: report }
+    expect run_command("game rescale Gold 1000")
+      == refusal("that total would change a locked weight: Coins from 80 to 800 (a.loot:2)")
+    expect read_file("game/a.loot") == game.replace("Rare = 5", "Rare = 20")
+    expect read_file("game/odds.md") == gold_page("Coins (80%), Sword (18%), Egg (2%)")
+  })
+}
+
+test "under a low cap, set scales a table down as evenly as it can" with scenarios {
+  report = """
+    Egg in Gold: about 0.962% -> 2% (exactly 1/50)
+
+    Weights
+      a.loot:3  Gold  Coins  71  -> 34
+      a.loot:4  Gold  Gems   32  -> 15
+
+    Gold
+      Coins  about 68.27%  -> 68%
+      Gems   about 30.77%  -> 30%
+      Egg    about 0.962%  -> 2%
+
+    No other chest changes.
+
+    No page has an odds paragraph for Gold.
+
+    A real run would save a.loot.
+
+    """
+  with_game("[chest Gold]\nEgg = 1\nCoins = 71\nGems = 32\n", () => {
+    expect run_command("game set Gold Egg 2% --max-total 50 --dry-run")
+      == CommandResult { stdout: report }
+  })
+}
+
+test "set gives exact odds through three tables in short weights" with scenarios {
+  set_time_limit(120s)
+  report = """
+    Egg in Gold: about 0.000121% -> 0.5% (exactly 1/200)
+
+    Weights
+      a.loot:2   Gold  Coins   120  -> 400
+      a.loot:3   Gold  Potion  650  -> 2167
+      a.loot:4   Gold  Rare    6    -> 33
+      a.loot:6   Rare  Sword   623  -> 2694
+      a.loot:7   Rare  Shield  802  -> 3467
+      a.loot:8   Rare  Epic    37   -> 4267
+      a.loot:10  Epic  Staff   935  -> 464
+      a.loot:11  Epic  Ring    667  -> 331
+      a.loot:12  Epic  Egg     10   -> 20540
+
+    Gold
+      Potion  about 83.76%     -> about 83.35%
+      Coins   about 15.46%     -> about 15.38%
+      Shield  about 0.424%     -> about 0.422%
+      Sword   about 0.329%     -> about 0.328%
+      Staff   about 0.0113%    -> about 0.0113%
+      Ring    about 0.0081%    -> about 0.00806%
+      Egg     about 0.000121%  -> 0.5%
+
+    No other chest changes.
+
+    No page has an odds paragraph for Gold.
+
+    A real run would save a.loot.
+
+    """
+  with_game(three_tiers, () => {
+    expect run_command("game set Gold Egg 0.5% --tolerance 0 --dry-run")
+      == CommandResult { stdout: report }
   })
 }

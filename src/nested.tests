@@ -138,6 +138,13 @@ test "with runs below unfinished, a command names each, and doesn't undo its own
   })
 }
 
+test "any journal below stops a command, whatever it holds" with scenarios {
+  with_tables_in("game/tables", () => {
+    write_file("game/tables/.retune-pending/journal", "unfinished\n")
+    expect run_command("game show") == stopped_by("game/tables")
+  })
+}
+
 test "a run in a hidden folder stops nothing, since its tables aren't read" with scenarios {
   with_tables_in("game/tables", () => {
     write_file("game/{each(".backup", ".backup/tables")}/.retune-pending/journal", "")

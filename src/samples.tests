@@ -12,6 +12,22 @@ import ./syntax { Subject }
 
 pub const egg = Subject { name: "Egg" }
 
+// Egg's exact weights for 0.5% are far over the cap, if the other prizes aren't to drift at all.
+pub const three_tiers = """
+  [chest Gold]
+  Coins = 120
+  Potion = 650
+  -> Rare = 6
+  [table Rare]
+  Sword = 623
+  Shield = 802
+  -> Epic = 37
+  [table Epic]
+  Staff = 935
+  Ring = 667
+  Egg = 10
+  """
+
 pub fn loot_of(text: Str) -> Loot { Loot.parse([Source { path: "a.loot", text }]) }
 
 // The routes from the first chest to Egg.

@@ -1,10 +1,10 @@
 import ./fraction { ratio, whole }
 import ./loot { Loot }
-import ./samples { Sketch, loot_of }
+import ./samples { PerMille, Sketch, egg_goal, loot_of }
 
 fn proposed(text: Str, odds: Fraction, max_total: F64, tolerance: Fraction = whole(0)) -> Loot? {
   loot = loot_of(text)
-  goal = Goal { chest: 0, subject: samples.egg, odds, tolerance }
+  goal = egg_goal(odds, tolerance)
   loot.with_changes(try proposals(Routes.of(loot, goal), goal, max_total).first())
 }
 
@@ -13,8 +13,6 @@ test "takes the shortest weights that hit the odds in proportion" {
   after = proposed(text, ratio(1, 50), 1000.0) else panic("weights exist")
   expect samples.weights(after) == [131, 9, 31, 14]
 }
-
-type PerMille = Int where 1 <= it <= 999
 
 test "through shared tables too, what it proposes has exactly the odds, within the cap" (
   drawn: Sketch,

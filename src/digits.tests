@@ -2,12 +2,8 @@
 
 import big { Nat }
 import ./fraction { Fraction, ratio, whole }
-import ./rules { Goal, Request }
-import ./samples { Sketch, loot_of }
+import ./samples { PerMille, Sketch, egg_goal, loot_of, set_request }
 import ./tuner
-import ./percent
-
-type PerMille = Int where 1 <= it <= 999
 
 // The smallest whole numbers that are in these proportions.
 fn lowest_terms(shares: [Fraction]) -> List<Nat> {
@@ -36,16 +32,10 @@ fn most_digits(tables: [List<Nat>]) -> Int {
 
 fn check_digits(sketch: Sketch, target: Fraction) {
   odds = sketch.odds(0, "Egg")
-  goal = Goal {
-    chest: 0,
-    subject: samples.egg,
-    odds: target,
-    tolerance: percent.default_tolerance(target),
-  }
-
+  goal = egg_goal(target)
   if odds == whole(0) or odds == whole(1) or goal.accepts(odds) { return }
 
-  after = tuner.retune(loot_of(sketch.text()), Request { goal }).after
+  after = tuner.retune(loot_of(sketch.text()), set_request(goal)).after
   on_routes =
     [0, 1, 2, 3].filter(at => sketch.leads_to(0, at) and not sketch.odds(at, "Egg").is_zero())
   weights = on_routes.map(at => after.tables[at].entries.map(entry => whole(entry.weight)))

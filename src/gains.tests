@@ -7,22 +7,16 @@ import ./loot { Loot }
 import ./percent
 import ./routes { Routes }
 import ./rules { Goal, Refusal, Request }
-import ./samples { loot_of, three_tiers }
+import ./samples { PerMille, egg_goal, egg_request, loot_of, three_tiers, tune_request, worst_gain }
 import ./tuner
 
 fn set_egg(text: Str, odds: Fraction, tolerance: Fraction = whole(0)) -> Loot {
-  goal = Goal { chest: 0, subject: samples.egg, odds, tolerance }
-  tuner.retune(loot_of(text), Request { goal }).after
+  tuner.retune(loot_of(text), egg_request(odds, tolerance)).after
 }
 
-// Compares every pair of the first chest's prizes, apart from Egg. 1% is 10 thousandths.
+// Whether the first chest's prizes, apart from Egg, are that close. 1% is 10 thousandths.
 fn gains_at_most(thousandths: Int, text: Str, after: Loot) -> Bool {
-  (was, now) = (loot_of(text).odds(0), after.odds(0))
-  others = was.keys().filter(prize => prize != "Egg")
-  others.all(a => others.all(b => {
-    gain = now[a].over(was[a]).over(now[b].over(was[b]))
-    not ratio(1000 + thousandths, 1000).is_below(gain)
-  }))
+  not ratio(thousandths, 1000).is_below(worst_gain(loot_of(text), after, apart_from: ["Egg"]))
 }
 
 test "exact odds through three tables keep the other prizes in proportion" {
@@ -45,8 +39,6 @@ fn random_tiers(edit rng: random.Rng, count: Int, is_tangled: Bool) -> Text {
   text
 }
 
-type PerMille = Int where 1 <= it <= 999
-
 test "whatever the odds and tolerance, it saves the other prizes in proportion or not at all" (
   seed: u32,
   per_mille: PerMille,
@@ -68,7 +60,7 @@ test "exact weights in proportion are found through up to four tables, shared or
   for _ in 0..200 {
     text = random_tiers(edit rng, rng.between(2, 4), is_tangled: rng.chance(0.5))
     odds = ratio(rng.between(1, 999), 10_000)
-    goal = Goal { chest: 0, subject: samples.egg, odds, tolerance: whole(0) }
+    goal = egg_goal(odds, whole(0))
     loot = loot_of(text)
     after = loot.with_changes(compact.proposals(Routes.of(loot, goal), goal, 2_147_483_647.0)[0])
     expect after.odds(0)["Egg"] == odds and gains_at_most(3, text, after)
@@ -80,15 +72,15 @@ fn with_target(target: Str) -> Text { three_tiers.replace("Gold]", "Gold]\ntarge
 test "so they are for a target, with or without a request for the same prize" {
   set_time_limit(120s)
   text = with_target("Egg: 0.5% within 0")
-  request = Goal { chest: 0, subject: samples.egg, odds: ratio(1, 100), tolerance: ratio(1, 100) }
-  after = tuner.retune(loot_of(text), Request { goal: each(none, some(request)) }).after
+  request = each(tune_request(), egg_request(ratio(1, 100), ratio(1, 100)))
+  after = tuner.retune(loot_of(text), request).after
   expect after.odds(0)["Egg"] == ratio(1, 200) and gains_at_most(2, text, after)
 }
 
 test "and for a tier" {
   text =
     with_target("-> Nest: 0.5% within 0").replace("Egg =", "-> Nest =") + "\n[table Nest]\nEgg = 1"
-  expect gains_at_most(2, text, tuner.retune(loot_of(text), Request {}).after)
+  expect gains_at_most(2, text, tuner.retune(loot_of(text), tune_request()).after)
 }
 
 test "a target that's met in another of the chest's tables neither counts as drift nor excuses it" {

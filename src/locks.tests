@@ -2,26 +2,14 @@
 
 import random
 import ./fraction { Fraction, ratio }
-import ./percent
-import ./rules { Goal, Request }
-import ./samples { loot_of }
-import ./syntax { Subject }
+import ./samples { goal_for, loot_of, set_request, worst_gain }
 import ./tuner
 
-// The most that one of Gold's other prizes gains on another. It's 0.01 for 1%.
-fn worst_gain(text: Str, odds: Fraction) -> F64 {
-  goal = Goal {
-    chest: 0,
-    subject: Subject { name: "Gem" },
-    odds,
-    tolerance: percent.default_tolerance(odds),
-  }
-
-  retune = tuner.retune(loot_of(text), Request { goal })
-  (was, now) = (retune.before.odds(0), retune.after.odds(0))
-  others = was.keys().filter(prize => prize != "Gem" and prize != "Potion")
-  gains = others.map(prize => now[prize].over(was[prize]).to_float()).sorted_by(gain => gain)
-  gains[gains.size - 1] / gains[0] - 1.0
+// Whether one of Gold's other prizes then gains 1% or more on another.
+fn is_bent_by_setting_gem(text: Str, odds: Fraction) -> Bool {
+  retune = tuner.retune(loot_of(text), set_request(goal_for(0, "Gem", odds)))
+  gain = worst_gain(retune.before, retune.after, apart_from: ["Gem", "Potion"])
+  not gain.is_below(ratio(1, 100))
 }
 
 test "a lock and a met target don't multiply a rare prize" {
@@ -37,7 +25,7 @@ test "a lock and a met target don't multiply a rare prize" {
     Sword = 99
     Egg = 1
     """
-  expect worst_gain(game, ratio(3, 10)) < 0.01
+  expect not is_bent_by_setting_gem(game, ratio(3, 10))
 }
 
 // Gem has a free entry that can be raised with no drift at all, in Gold or beside the first lock.
@@ -70,7 +58,7 @@ test "where the locks force no drift, no prize gains 1% on another, however ligh
     room = was["Gem"].plus(potion).complement()
     odds = was["Gem"].plus(room.times(ratio(rng.between(5, 60), 100)))
     with_target = game.replace("Gold]", "Gold]\ntarget Potion: {potion}")
-    if worst_gain(with_target, odds) >= 0.01 { bent += 1 }
+    if is_bent_by_setting_gem(with_target, odds) { bent += 1 }
   }
 
   expect bent == 0

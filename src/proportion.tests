@@ -5,14 +5,9 @@ import random
 import ./fraction { Fraction, ratio, whole }
 import ./loot { Loot }
 import ./rules { Goal, Refusal, Request }
-import ./samples { Row, Sketch, loot_of }
+import ./samples { PerMille, Row, Sketch, allowed_drift, egg_goal, loot_of, set_request }
 import ./tuner
 import ./percent
-
-type PerMille = Int where 1 <= it <= 999
-
-// NOTES.md says "about one part in a thousand".
-const allowed_drift = 0.003
 
 const no_cap = Nat.from_u64(2).pow(100)
 
@@ -23,8 +18,8 @@ fn retuned(
   max_total: Nat = rules.default_max_total,
 ) -> Loot {
   tolerance = percent.default_tolerance(odds).over(whole(strictness))
-  goal = Goal { chest: 0, subject: samples.egg, odds, tolerance }
-  tuner.retune(loot_of(text), Request { goal, max_total }).after
+  goal = egg_goal(odds, tolerance)
+  tuner.retune(loot_of(text), set_request(goal, max_total)).after
 }
 
 fn text_of(sketch: Sketch, protects_t2: Bool) -> Text {
@@ -178,8 +173,8 @@ test "if the chest has no lock and a prize of its own, exact odds cost next to n
     // The chest's entries can make up for a miss of this size by moving about as much.
     odds = ratio(1 + rng.below(300), 1000)
     near = retuned(sketch.text(), odds, strictness: 100) catch Refusal(_) { continue }
-    goal = Goal { chest: 0, subject: samples.egg, odds, tolerance: whole(0) }
-    exact = tuner.retune(loot_of(sketch.text()), Request { goal, max_total: no_cap }).after
+    goal = egg_goal(odds, whole(0))
+    exact = tuner.retune(loot_of(sketch.text()), set_request(goal, no_cap)).after
     expect drift(sketch, exact) < drift(sketch, near) + allowed_drift
       or free_drift(sketch, exact) < free_drift(sketch, near) - allowed_drift
   }

@@ -1,13 +1,5 @@
 import ./fraction { ratio, whole }
-import ./samples { loot_of }
-
-fn egg_goal(odds: Fraction, tolerance: Fraction) -> Goal {
-  Goal { chest: 0, subject: samples.egg, odds, tolerance }
-}
-
-fn egg_request(odds: Fraction, tolerance: Fraction) -> Request {
-  Request { goal: egg_goal(odds, tolerance) }
-}
+import ./samples { egg_goal, egg_request, loot_of, set_request, tune_request }
 
 fn game(egg: Int, coins: Int, mark: Str = "") -> Loot {
   loot_of("""
@@ -25,7 +17,7 @@ test "the tolerance includes its ends, and nothing beyond them" {
   goal = egg_goal(ratio(3, 100), ratio(1, 100))
   expect goal.accepts(ratio(each(2, 3, 4), 100))
   expect not goal.accepts(ratio(each(1_999_999_999, 4_000_000_001), 100_000_000_000))
-  expect approve(Request { goal }, game(1, 99), game(5, 95)) fails Refusal.misses(_, _)
+  expect approve(set_request(goal), game(1, 99), game(5, 95)) fails Refusal.misses(_, _)
 }
 
 test "every written target has to be met, as well as the request" {
@@ -33,7 +25,7 @@ test "every written target has to be met, as well as the request" {
     + "target Gems: 80% within 10%\n[table Rare]\nGems = 1"
   (before, after) = (loot_of(text), loot_of(text.replace("= 9", "= 4")))
   request = egg_request(ratio(1, 5), whole(0))
-  expect approve(Request {}, before, before).goals.size == 2
+  expect approve(tune_request(), before, before).goals.size == 2
   expect approve(request, before, before) fails Refusal.misses_targets([
     "Egg in Box within 0% of 20% (requested)",
   ])
@@ -87,7 +79,7 @@ test "a protected chest's odds can't move by a hair" {
 
 test "protection is about odds, and not weights" {
   goal = egg_goal(ratio(1, 2), whole(0))
-  expect approve(Request { goal }, game(1, 1, "protected"), game(2, 2, "protected")).changed_chests
+  expect approve(set_request(goal), game(1, 1, "protected"), game(2, 2, "protected")).changed_chests
     .is_empty()
 }
 
@@ -124,10 +116,10 @@ fn with_hat(hat: Int, egg: Int, more: Str = "") -> Loot {
 }
 
 // Any odds but the old ones will do.
-const more_eggs = Goal { chest: 0, subject: samples.egg, odds: ratio(1, 2), tolerance: ratio(2, 5) }
+const more_eggs = egg_goal(ratio(1, 2), ratio(2, 5))
 
 test "another prize may gain or lose 1% on the rest, and no more" {
-  (request, before) = (Request { goal: more_eggs }, with_hat(10_100, 1))
+  (request, before) = (set_request(more_eggs), with_hat(10_100, 1))
   _ = approve(request, before, with_hat(each(10_000, 10_201), 50_000))
   expect approve(request, before, with_hat(each(9999, 10_202), 50_000)) fails Refusal.bends_others(
     "Egg in Box"
@@ -136,7 +128,7 @@ test "another prize may gain or lose 1% on the rest, and no more" {
 
 test "it's prizes that are compared, and not the entries that give them" {
   before = with_hat(10, 1, "Hat = 30")
-  _ = approve(Request { goal: more_eggs }, before, with_hat(30, 50_000, "Hat = 10"))
+  _ = approve(set_request(more_eggs), before, with_hat(30, 50_000, "Hat = 10"))
 }
 
 test "a lock, a protected chest, a connected target or a lowered cap allows more drift" {
@@ -146,7 +138,7 @@ test "a lock, a protected chest, a connected target or a lowered cap allows more
     ("target Coins: 50% within 50%", 2_147_483_647),
     ("", 2_147_483_646),
   )
-  request = Request { goal: more_eggs, max_total: Nat.from_u64(u64(max_total)) }
+  request = set_request(more_eggs, Nat.from_u64(u64(max_total)))
   _ = approve(request, with_hat(1, 1, more), with_hat(2, 50_000, more))
 }
 
@@ -158,7 +150,7 @@ test "but not one that's off the prize's routes, a target for the same prize or 
     ("target Egg: 30% within 300%", 2_147_483_647),
     ("", 2_147_483_648),
   )
-  request = Request { goal: more_eggs, max_total: Nat.from_u64(u64(max_total)) }
+  request = set_request(more_eggs, Nat.from_u64(u64(max_total)))
   after = with_hat(2, 50_000, more)
   expect approve(request, with_hat(1, 1, more), after) fails Refusal.bends_others(_)
 }

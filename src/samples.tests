@@ -1,12 +1,14 @@
-// Tables for tests, and a plain model of their odds.
+// Tables and goals for tests, and a plain model of their odds.
 
+import big { Nat }
 import random
 import ./fraction { Fraction, ratio }
 import ./groups { Freedom, Group }
-import ./loot { Loot }
+import ./loot { Loot, Odds }
 import ./network { Network }
 import ./routes { Routes }
-import ./rules
+import ./percent
+import ./rules { Goal, Request }
 import ./source { Source }
 import ./syntax { Subject }
 
@@ -30,6 +32,33 @@ pub const three_tiers = """
 
 pub fn loot_of(text: Str) -> Loot { Loot.parse([Source { path: "a.loot", text }]) }
 
+pub type PerMille = Int where 1 <= it <= 999
+
+// What `set` would ask for. Without a tolerance, it has the default one.
+pub fn goal_for(chest: Size, prize: Str, odds: Fraction, tolerance: Fraction? = none) -> Goal {
+  Goal {
+    chest,
+    subject: Subject { name: prize },
+    odds,
+    tolerance: tolerance else percent.default_tolerance(odds),
+  }
+}
+
+// For Egg in the first chest.
+pub fn egg_goal(odds: Fraction, tolerance: Fraction? = none) -> Goal {
+  goal_for(0, "Egg", odds, tolerance)
+}
+
+pub fn set_request(goal: Goal, max_total: Nat = rules.default_max_total) -> Request {
+  Request { goal, max_total }
+}
+
+pub fn tune_request(max_total: Nat = rules.default_max_total) -> Request { Request { max_total } }
+
+pub fn egg_request(odds: Fraction, tolerance: Fraction? = none) -> Request {
+  set_request(egg_goal(odds, tolerance))
+}
+
 // The routes from the first chest to Egg.
 pub fn egg_routes(text: Str) -> Routes {
   Routes.find(loot_of(text), 0, egg) else panic("the chest gives an Egg")
@@ -50,6 +79,30 @@ pub fn network_of(text: Str) -> Network {
 // Every weight, in the order of the files.
 pub fn weights(loot: Loot) -> List<Int> {
   loot.tables.flat_map(table => table.entries.map(entry => Int(entry.weight)))
+}
+
+// README.md says "about one part in a thousand".
+pub const allowed_drift = 0.003
+
+// How far the prize `a` has gained or lost on `b`. It's 1/100 for 1%.
+pub fn drift_between(was: Odds, now: Odds, a: Str, b: Str) -> Fraction {
+  now[a].over(was[a]).over(now[b].over(was[b])).distance_to(ratio(1, 1))
+}
+
+// The most that one of the first chest's prizes has gained on another. It compares every pair, and
+// shares nothing with the check in gains.stet.
+pub fn worst_gain(before: Loot, after: Loot, apart_from: [Str]) -> Fraction {
+  (was, now) = (before.odds(0), after.odds(0))
+  others = was.keys().filter(prize => not apart_from.has(prize))
+  var worst = ratio(0, 1)
+  for a in others {
+    for b in others {
+      drift = drift_between(was, now, a, b)
+      if worst.is_below(drift) { worst = drift }
+    }
+  }
+
+  worst
 }
 
 // Tables T0 to T3, each of which can draw from the later ones. T0 is the chest.

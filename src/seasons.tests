@@ -5,8 +5,9 @@ import random
 import ./fraction { Fraction, ratio, whole }
 import ./percent
 import ./rules { Goal, Request }
-import ./samples { Sketch, loot_of }
-import ./syntax { Subject }
+import ./samples {
+  Sketch, allowed_drift, drift_between, egg_goal, goal_for, loot_of, set_request, tune_request,
+}
 import ./tuner
 
 data Line { chest: Int, subject: Text, odds: Fraction }
@@ -46,22 +47,19 @@ test "it meets up to six targets that other weights are known to meet, around lo
     possible = possible_targets(sketch.reweighted(edit rng))
     lines = rng.sample(possible, min(2 + rng.below(5), possible.size))
     if lines.is_empty() { continue }
-    retune =
-      tuner.retune(loot_of(with_targets(sketch, lines)), Request { max_total: copy max_total })
+    retune = tuner.retune(loot_of(with_targets(sketch, lines)), tune_request(max_total))
     expect retune.goals.count(goal => goal.is_met_in(retune.after)) == lines.size
   }
 }
 
-// NOTES.md says "about one part in a thousand".
-const allowed_drift = 0.003
-
-type PerMille = Int where 1 <= it <= 400
+// Two such odds in one chest leave room for its other prizes.
+type ModestPerMille = Int where 1 <= it <= 400
 
 test "with no locks, prizes keep their proportions inside and outside a tier, in short weights" (
   weights: [samples.SmallWeight; 10],
-  tier: PerMille,
-  egg_in_tier: PerMille,
-  mana: PerMille,
+  tier: ModestPerMille,
+  egg_in_tier: ModestPerMille,
+  mana: ModestPerMille,
 ) {
   before = loot_of("""
     [chest Box]
@@ -82,11 +80,10 @@ test "with no locks, prizes keep their proportions inside and outside a tier, in
     Crown = {weights[8]}
     Egg = {weights[9]}
     """)
-  after = tuner.retune(before, Request {}).after
+  after = tuner.retune(before, tune_request()).after
   (was, now) = (before.odds(0), after.odds(0))
   for (a, b) in [("Coins", "Gems"), ("Coins", "Health"), ("Sword", "Crown")] {
-    gain = now[a].over(was[a]).over(now[b].over(was[b]))
-    expect (gain.to_float() - 1.0).abs() < allowed_drift
+    expect drift_between(was, now, a, b).to_float() < allowed_drift
   }
 
   // One part in a thousand takes four digits in a table's lightest entry.
@@ -113,7 +110,7 @@ test "a shared tier is left alone for a target inside it, if the chest can do wi
     Sword = 90
     Egg = 10
     """)
-  expect samples.weights(tuner.retune(loot, Request {}).after) == weights
+  expect samples.weights(tuner.retune(loot, tune_request()).after) == weights
 }
 
 test "no weights, odds or cap make it panic" {
@@ -139,7 +136,10 @@ test "no weights, odds or cap make it panic" {
     }
 
     max_total = Nat.from_u64(2).pow([0, 3, 31, 63, 70][rng.below(5)])
-    retune = tuner.retune(loot_of(text), Request { max_total }) catch rules.Refusal(_) { continue }
+    retune = tuner.retune(loot_of(text), tune_request(max_total)) catch rules.Refusal(_) {
+      continue
+    }
+
     expect retune.goals.all(goal => goal.is_met_in(retune.after))
   }
 }
@@ -172,17 +172,11 @@ fn Line.connected_tables(self, lines: [Line], sketch: Sketch) -> Set<Int> {
 // Each table's weights once the lines are met. With `uses_set`, the first is asked for instead.
 fn weights_for(sketch: Sketch, lines: [Line], uses_set: Bool) -> List<List<Int>> {
   Line { chest, subject, odds } = lines[0]
-  goal = Goal {
-    chest,
-    subject: Subject { name: subject },
-    odds,
-    tolerance: percent.default_tolerance(odds),
-  }
-
+  goal = goal_for(chest, subject, odds)
   after = if uses_set {
-    tuner.retune(loot_of(with_targets(sketch, lines[1..])), Request { goal }).after
+    tuner.retune(loot_of(with_targets(sketch, lines[1..])), set_request(goal)).after
   } else {
-    tuner.retune(loot_of(with_targets(sketch, lines)), Request {}).after
+    tuner.retune(loot_of(with_targets(sketch, lines)), tune_request()).after
   }
 
   after.tables.map(table => table.entries.map(entry => Int(entry.weight)))
@@ -224,9 +218,9 @@ test "nor does it decide whether exact odds are found" {
   game = "[chest Box]\n-> Bag = 13\nGems = 4\nGems = 7 locked\n[table Bag]\n-> Nest = 3 locked\n"
     + "Coins = 2\nEgg = 21\n[table Nest]\nEgg = 18 locked\nGems = 27\nGems = 19\n"
     + "[chest Daily]\nHat = 1\nBow = 1\n"
-  goal = Goal { chest: 0, subject: samples.egg, odds: ratio(151, 445), tolerance: whole(0) }
+  goal = egg_goal(ratio(151, 445), whole(0))
   outcomes = [game, game + "target Hat: 50%"].map(text => {
-    retune = tuner.retune(loot_of(text), Request { goal }) catch rules.Refusal(_) { return [] }
+    retune = tuner.retune(loot_of(text), set_request(goal)) catch rules.Refusal(_) { return [] }
     samples.weights(retune.after)
   })
 

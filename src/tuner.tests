@@ -2,25 +2,14 @@ import random
 import ./fraction { Fraction, ratio, whole }
 import ./percent
 import ./rules { Goal, Refusal }
-import ./samples { Sketch, SmallWeight, loot_of }
-
-fn egg_goal(odds: Fraction, tolerance: Fraction? = none) -> Goal {
-  Goal {
-    chest: 0,
-    subject: samples.egg,
-    odds,
-    tolerance: tolerance else percent.default_tolerance(odds),
-  }
-}
-
-fn egg_request(odds: Fraction, tolerance: Fraction? = none) -> Request {
-  Request { goal: egg_goal(odds, tolerance) }
+import ./samples {
+  PerMille, Sketch, SmallWeight, drift_between, egg_goal, egg_request, loot_of, set_request,
 }
 
 // Retunes Egg in a chest that begins with these entries, and returns all the weights.
 fn tuned(entries: Str, odds: Str, tolerance: Str = "default") -> List<Int> {
   goal = egg_goal(percent.parse(odds) else panic("valid odds"), percent.parse(tolerance))
-  samples.weights(retune(loot_of("[chest Box]\n{entries}"), Request { goal }).after)
+  samples.weights(retune(loot_of("[chest Box]\n{entries}"), set_request(goal)).after)
 }
 
 test "changes only the prize's weight, if that's close enough" {
@@ -64,8 +53,7 @@ test "asking for exact odds doesn't halve the prize's neighbors, if a table can 
   before = loot_of("[chest Box]\nCoins = 700\nGems = 10\n-> Rare = 90\n{rare}")
   was = before.odds(0)
   now = retune(before, egg_request(ratio(1, 50), whole(0))).after.odds(0)
-  gain = now["Sword"].over(was["Sword"]).over(now["Coins"].over(was["Coins"]))
-  expect (gain.to_float() - 1.0).abs() < 0.02
+  expect drift_between(was, now, "Sword", "Coins").is_below(ratio(2, 100))
 }
 
 test "refuses what the locks rule out, and says how close it came" {
@@ -108,8 +96,6 @@ test "names the protected chest when there's no way around it" {
   ])
 }
 
-type PerMille = Int where 1 <= it <= 999
-
 test "with no locks, any odds are reached, and no other prize gains 0.3% on another" (
   sketch: Sketch,
   per_mille: PerMille,
@@ -117,10 +103,10 @@ test "with no locks, any odds are reached, and no other prize gains 0.3% on anot
   if sketch.odds(0, "Egg") == whole(0) or sketch.odds(0, "Egg") == whole(1) { return }
 
   goal = egg_goal(ratio(per_mille, 1000))
-  odds = retune(loot_of(sketch.text().replace(" locked", "")), Request { goal }).after.odds(0)
-  if odds.get("Coins") is some(coins) and odds.get("Gems") is some(gems) {
-    gain = coins.over(gems).over(sketch.odds(0, "Coins").over(sketch.odds(0, "Gems")))
-    expect gain.distance_to(whole(1)).is_below(ratio(3, 1000))
+  odds = retune(loot_of(sketch.text().replace(" locked", "")), set_request(goal)).after.odds(0)
+  if odds.has("Coins") and odds.has("Gems") {
+    was = Map.of(samples.prizes, prize => (prize, sketch.odds(0, prize)))
+    expect drift_between(was, odds, "Coins", "Gems").is_below(ratio(3, 1000))
   }
 }
 
@@ -182,7 +168,7 @@ test "in nested tables with locks, it reaches odds that other weights are known 
     odds = sketch.reweighted(edit rng).odds(0, "Egg")
     if odds == whole(0) or odds == whole(1) { continue }
     goal = egg_goal(odds)
-    expect goal.accepts(goal.odds_in(retune(loot_of(sketch.text()), Request { goal }).after))
+    expect goal.accepts(goal.odds_in(retune(loot_of(sketch.text()), set_request(goal)).after))
   }
 }
 

@@ -6,9 +6,7 @@ import server/scenarios { read_file, run_command, write_file }
 import ./fraction { Fraction, ratio, whole }
 import ./main
 import ./percent
-import ./samples { Sketch }
-
-type PerMille = Int where 1 <= it <= 999
+import ./samples { PerMille, Sketch }
 
 data Game { sketch: Sketch, protects_t2: Bool, has_crlf: Bool, has_byte_order_mark: Bool }
 

@@ -66,7 +66,7 @@ test "weights are exact unless rounded ones are shorter, and are never scaled up
   check_digits(sketch.without_locks(), ratio(per_mille, 1000))
 }
 
-test "a case where the least changed weights aren't the shortest" {
+test "the least changed weights cost at most one digit more than the shortest" {
   check_digits(
     Sketch {
       tables: [
@@ -85,6 +85,9 @@ fn rows(drops: [(samples.Drop, samples.SmallWeight)]) -> samples.Rows {
 }
 
 // Exact weights are most often short when the odds are simple.
-test "the same holds for simple odds" (sketch: Sketch, one_in: samples.SmallWeight) {
+test "for simple odds, weights are exact unless rounded ones are shorter" (
+  sketch: Sketch,
+  one_in: samples.SmallWeight,
+) {
   check_digits(sketch.without_locks(), ratio(1, one_in + 1))
 }

@@ -69,7 +69,7 @@ test "exact weights in proportion are found through up to four tables, shared or
 
 fn with_target(target: Str) -> Text { three_tiers.replace("Gold]", "Gold]\ntarget {target}") }
 
-test "so they are for a target, with or without a request for the same prize" {
+test "an exact target keeps the other prizes in proportion, even if set asks for its prize too" {
   set_time_limit(120s)
   text = with_target("Egg: 0.5% within 0")
   request = each(tune_request(), egg_request(ratio(1, 100), ratio(1, 100)))
@@ -77,7 +77,7 @@ test "so they are for a target, with or without a request for the same prize" {
   expect after.odds(0)["Egg"] == ratio(1, 200) and gains_at_most(2, text, after)
 }
 
-test "and for a tier" {
+test "an exact target for a tier keeps the other prizes in proportion" {
   text =
     with_target("-> Nest: 0.5% within 0").replace("Egg =", "-> Nest =") + "\n[table Nest]\nEgg = 1"
   expect gains_at_most(2, text, tuner.retune(loot_of(text), tune_request()).after)

@@ -15,7 +15,7 @@ test "with no lock, the other entries stay exactly in proportion" {
   expect with_others_at(text, -5.0) == [1.0, 3.0, 2.0]
 }
 
-test "beside a lock they share any total, and each keeps at least 1" (
+test "beside a lock, the other entries share any total, and each keeps at least 1" (
   first: SmallWeight,
   rest: List<SmallWeight>,
   wanted: u16,

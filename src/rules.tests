@@ -34,7 +34,7 @@ test "every written target has to be met, as well as the request" {
   ])
 }
 
-test "a table that changes may total the cap and no more, and any other may" {
+test "a table may total more than the cap only if it's unchanged" {
   request = egg_request(ratio(1, 2), whole(1))
   huge = game(Int.max_value(), Int.max_value())
   _ = approve(request, huge, huge)
@@ -126,7 +126,7 @@ test "another prize may gain or lose 1% on the rest, and no more" {
   )
 }
 
-test "it's prizes that are compared, and not the entries that give them" {
+test "the 1% rule compares prizes, and not the entries that give them" {
   before = with_hat(10, 1, "Hat = 30")
   _ = approve(set_request(more_eggs), before, with_hat(30, 50_000, "Hat = 10"))
 }
@@ -142,7 +142,7 @@ test "a lock, a protected chest, a connected target or a lowered cap allows more
   _ = approve(request, with_hat(1, 1, more), with_hat(2, 50_000, more))
 }
 
-test "but not one that's off the prize's routes, a target for the same prize or a raised cap" {
+test "nothing off the routes lifts the 1% rule, nor does the prize's own target or a raised cap" {
   (more, max_total) = each(
     ("-> Rare = 1\n[table Rare]\nGems = 1 locked", 2_147_483_647),
     ("-> Rare = 1\n[chest Rare] protected\nGems = 1", 2_147_483_647),

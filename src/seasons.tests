@@ -214,7 +214,7 @@ test "tables that a target isn't connected to get the weights that they'd get wi
   }
 }
 
-test "nor does it decide whether exact odds are found" {
+test "an unconnected target doesn't decide whether set finds exact odds" {
   game = "[chest Box]\n-> Bag = 13\nGems = 4\nGems = 7 locked\n[table Bag]\n-> Nest = 3 locked\n"
     + "Coins = 2\nEgg = 21\n[table Nest]\nEgg = 18 locked\nGems = 27\nGems = 19\n"
     + "[chest Daily]\nHat = 1\nBow = 1\n"

@@ -405,7 +405,7 @@ test "a met target that a retune can't move doesn't bend it" with scenarios {
   })
 }
 
-test "nor does a missed one that's met in other tables" with scenarios {
+test "a missed target that's met in other tables doesn't bend a retune" with scenarios {
   game = gold_and_daily
     .replace("Gold]", "Gold]\ntarget Egg: 2%")
     .replace("Gold = 1", "Gold = 1 locked")

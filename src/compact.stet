@@ -11,12 +11,12 @@
 
 import ./estimate { negligible_drift }
 import ./fraction { Fraction, whole }
+import ./goals { Goal }
 import ./ideal
 import ./levers { Member }
 import ./loot { Changes }
 import ./percent
 import ./routes { Routes }
-import ./rules { Goal }
 import ./splits { Blend, Part, Split }
 import ./syntax { Weight }
 

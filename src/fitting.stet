@@ -2,11 +2,11 @@
 
 import ./flows { Quantity }
 import ./fraction { Fraction, ratio, whole }
+import ./goals { Goal }
 import ./least_squares { Effort, Range, Wish, exactly }
 import ./linear { Slope }
 import ./network { Network }
 import ./percent
-import ./rules { Goal }
 
 // How far a lever may go just to center the odds, as a logarithm.
 const max_shift_to_center = 0.2

@@ -5,8 +5,8 @@ import ./compact
 import ./fraction { Fraction, ratio, whole }
 import ./loot { Loot }
 import ./percent
+import ./refusals { Refusal }
 import ./routes { Routes }
-import ./rules { Goal, Refusal, Request }
 import ./samples { PerMille, egg_goal, egg_request, loot_of, three_tiers, tune_request, worst_gain }
 import ./tuner
 

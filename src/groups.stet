@@ -2,10 +2,12 @@
 
 import big { Nat }
 import graph { UnionFind }
+import ./cap
 import ./fraction { Fraction, ratio, whole }
+import ./goals { Goal }
 import ./loot { Changes, Loot }
+import ./requests { Request }
 import ./routes
-import ./rules { Goal, Request }
 import ./syntax { Table }
 
 // A float holds every whole number up to 2^53.
@@ -90,7 +92,7 @@ fn larger(a: Fraction, b: Fraction) -> Fraction {
 // The lone goal, if it's one whose chest's other prizes have to stay in proportion to within 1%.
 pub fn Group.bound_to_proportion(self) -> Goal? {
   goal = try @lone
-  is_cap_lowered = @max_total.compare(rules.default_max_total) < 0
+  is_cap_lowered = @max_total.compare(cap.default_max_total) < 0
   if goal.subject.is_table or is_cap_lowered { none } else { goal }
 }
 
@@ -130,6 +132,6 @@ pub fn Group.float_cap(self) -> F64 {
 // Whether the changes meet the goals within the cap, in exact arithmetic.
 pub fn Group.is_solved_by(self, loot: Loot, changes: Changes) -> Bool {
   after = loot.with_changes(changes)
-  rules.tables_over_cap(loot.tables, after.tables, @max_total).is_empty()
+  cap.tables_over_cap(loot.tables, after.tables, @max_total).is_empty()
     and @goals.all(goal => goal.is_met_in(after))
 }

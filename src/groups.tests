@@ -1,3 +1,4 @@
+import ./goals { written_goals }
 import ./samples { loot_of }
 
 const game = """
@@ -25,7 +26,7 @@ const game = """
 fn groups_in(text: Str, max_total: u64 = 100, held: [Size] = []) -> List<Text> {
   loot = loot_of(text)
   freedom = Freedom { max_total: Nat.from_u64(max_total), held: Set.of(held) }
-  to_search(loot, rules.written_goals(loot), freedom).map(group => {
+  to_search(loot, written_goals(loot), freedom).map(group => {
     tables = group.tables.map(at => loot.tables[at].name).sorted()
     "{tables.join(" ")} for {group.goals.map(goal => loot.tables[goal.chest].name).join(" ")}"
   })

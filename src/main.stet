@@ -1,13 +1,16 @@
 import big { Nat }
 import cli
 import io
+import ./cap
 import ./folder { Files }
+import ./goals { Goal, written_goals }
 import ./journal
 import ./loot { Loot }
 import ./pages
 import ./percent
+import ./refusals
 import ./report
-import ./rules { Goal, Request, Rescale }
+import ./requests { Request, Rescale }
 import ./saving { Plan }
 import ./shares { Total }
 import ./source
@@ -98,7 +101,7 @@ fn main() -> u8 {
   reply = run(options.folder.path(), options.command) catch e {
     io.print_error("retune: {e}")
     return match e {
-      rules.Refusal(_) | StalePages(_) => 1
+      refusals.Refusal(_) | StalePages(_) => 1
       source.Mistake(_) | loot.UnknownChest(_) | folder.NoTables(_) => 2
       loot.UnknownTable(_) | tuner.UnknownPrize(_) | tuner.NoTargets(_) => 2
       io.Error(_) | folder.UnreadLink(_) => 3
@@ -115,14 +118,14 @@ fn run(path: Path, command: Command) -> Reply {
   claim before tuner.retune(loot, request) {
     match command {
       :set(chest, prize, target, options) => request.max_total
-          == (options.max_total else rules.default_max_total)
+          == (options.max_total else cap.default_max_total)
         and request.goal is some(goal)
         and goal.chest < loot.tables.size
         and loot.tables[goal.chest].name == chest
         and goal.subject == Subject { name: prize }
         and goal.odds == target.odds
         and if options.tolerance is some(asked) { goal.tolerance == asked.odds }
-      :tune(options) => request.max_total == (options.max_total else rules.default_max_total)
+      :tune(options) => request.max_total == (options.max_total else cap.default_max_total)
         and request.goal is none
         and request.rescale is none
       :rescale(name, total, _) => request.rescale is some(rescale)
@@ -166,11 +169,11 @@ fn run(path: Path, command: Command) -> Reply {
         tolerance,
       }
 
-      max_total = options.max_total else rules.default_max_total
+      max_total = options.max_total else cap.default_max_total
       change_weights(root, files, loot, Request { goal, max_total }, options.dry_run)
     }
     :tune(options) => {
-      max_total = options.max_total else rules.default_max_total
+      max_total = options.max_total else cap.default_max_total
       change_weights(root, files, loot, Request { max_total }, options.dry_run)
     }
     :rescale(name, total, options) => {
@@ -185,7 +188,7 @@ fn run(path: Path, command: Command) -> Reply {
 }
 
 fn list_targets(loot: Loot) -> Reply {
-  goals = rules.written_goals(loot)
+  goals = written_goals(loot)
   if goals.is_empty() { return Reply { text: "No targets." } }
 
   var reply = Reply { text: "" }

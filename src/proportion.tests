@@ -2,12 +2,13 @@
 
 import big { Nat }
 import random
+import ./cap
 import ./fraction { Fraction, ratio, whole }
 import ./loot { Loot }
-import ./rules { Goal, Refusal, Request }
+import ./percent
+import ./refusals { Refusal }
 import ./samples { PerMille, Row, Sketch, allowed_drift, egg_goal, loot_of, set_request }
 import ./tuner
-import ./percent
 
 const no_cap = Nat.from_u64(2).pow(100)
 
@@ -15,7 +16,7 @@ fn retuned(
   text: Str,
   odds: Fraction,
   strictness: Int = 1,
-  max_total: Nat = rules.default_max_total,
+  max_total: Nat = cap.default_max_total,
 ) -> Loot {
   tolerance = percent.default_tolerance(odds).over(whole(strictness))
   goal = egg_goal(odds, tolerance)

@@ -2,10 +2,12 @@
 
 import unicode
 import ./fraction { Fraction }
+import ./goals { Goal }
 import ./journal { Edit }
 import ./loot { Loot }
 import ./percent
-import ./rules { Goal, Rescale, Retune }
+import ./requests { Rescale }
+import ./rules { Retune }
 
 pub fn odds_of_chests(loot: Loot, chests: [Size]) -> Text {
   chests.map(chest => odds_of_chest(loot, chest)).join("\n")

@@ -1,8 +1,8 @@
 // The part of the tables that a retune can change: those on a route from the chest to the prize.
 // A targeted tier counts as a prize here, so its routes end at the arrows to it.
 
+import ./goals { Goal }
 import ./loot { Changes, Loot }
-import ./rules { Goal }
 import ./source { Place }
 import ./syntax { Entry, Subject, Weight }
 

@@ -4,189 +4,18 @@
 part proofs/rules
 
 import big { Nat }
+import ./cap { respects_cap, tables_over_cap }
 import ./fraction { Fraction }
 import ./gains
+import ./goals { Goal, covers_targets, is_truly_met }
 import ./groups
 import ./loot { Loot }
 import ./outcomes { Drop, table_drop }
 import ./percent
+import ./refusals { Refusal }
+import ./requests { Request, Rescale }
 import ./shares { Total }
-import ./source { Place }
 import ./syntax { Entry, Subject, Table, Target }
-
-// A written target, or the request that `set` was given.
-pub data Goal {
-  chest: Size,  // A position in the Loot's tables.
-  subject: Subject,
-  odds: Fraction,
-  tolerance: Fraction,
-  place: Place? = none,  // A request has none.
-}
-
-// Every target, by file and then line.
-pub fn written_goals(loot: Loot) -> List<Goal> {
-  claim covers_targets(result, loot.tables)
-
-  var goals = List<Goal>()
-  for chest, table in loot.tables {
-    for target in table.targets {
-      Target { subject, odds, tolerance, place } = target
-      goals.push(Goal { chest, subject, odds, tolerance, place })
-    }
-  }
-
-  goals
-}
-
-spec fn covers_targets(goals: [Goal], tables: [Table]) -> Bool {
-  every at, table in tables {
-    every target in table.targets {
-      any goal in goals { goal.stands_for(at, target) }
-    }
-  }
-}
-
-spec fn Goal.stands_for(self, chest: Int, target: Target) -> Bool {
-  @chest == chest
-    and @subject == target.subject
-    and @odds == target.odds
-    and @tolerance == target.tolerance
-}
-
-// Whether there's a goal for each target whose true odds are within its tolerance.
-spec fn covers_met_targets(goals: [Goal], loot: Loot) -> Bool {
-  every at, table in loot.tables {
-    every target in table.targets {
-      if is_truly_met(target, table, loot) {
-        any goal in goals { goal.stands_for(at, target) }
-      }
-    }
-  }
-}
-
-spec fn is_truly_met(target: Target, chest: Table, loot: Loot) -> Bool {
-  Goal {
-    chest: 0,
-    subject: target.subject,
-    odds: target.odds,
-    tolerance: target.tolerance,
-  }.is_met_by(loot.hits(table_drop(chest), target.subject), loot.rolls(target.subject))
-}
-
-pub fn Goal.title(self, loot: Loot) -> Text { "{@subject} in {loot.tables[@chest].name}" }
-
-pub fn Goal.odds_in(self, loot: Loot) -> Fraction {
-  claim @chest < loot.tables.size
-    and result.equals(loot.hits(table_drop(loot.tables[@chest]), @subject), loot.rolls(@subject))
-
-  loot.chance(@chest, @subject)
-}
-
-// Whether `wins` out of `count` is within the tolerance.
-pub spec fn Goal.is_met_by(self, wins: Int, count: Int) -> Bool {
-  gap = (wins * @odds.bottom.value() - @odds.top.value() * count).abs()
-  gap * @tolerance.bottom.value() <= @tolerance.top.value() * (count * @odds.bottom.value())
-}
-
-pub fn Goal.accepts(self, odds: Fraction) -> Bool {
-  claim result == @is_met_by(odds.top.value(), odds.bottom.value())
-
-  not @tolerance.is_below(odds.distance_to(@odds))
-}
-
-pub fn Goal.is_met_in(self, loot: Loot) -> Bool {
-  claim result == @is_truly_met_in(loot)
-
-  odds = @odds_in(loot)
-  spec hits = loot.hits(table_drop(loot.tables[@chest]), @subject)
-  proof met_by_true_odds(self, odds, hits, loot.rolls(@subject))
-  @accepts(odds)
-}
-
-// Whether the subject's true odds are within the tolerance.
-spec fn Goal.is_truly_met_in(self, loot: Loot) -> Bool {
-  @chest < loot.tables.size
-    and @is_met_by(loot.hits(table_drop(loot.tables[@chest]), @subject), loot.rolls(@subject))
-}
-
-// Whether they ask for the same thing, and no odds would meet both.
-pub fn Goal.contradicts(self, other: Goal) -> Bool {
-  @chest == other.chest
-    and @subject == other.subject
-    and @tolerance.plus(other.tolerance).is_below(@odds.distance_to(other.odds))
-}
-
-// How a refusal names it.
-pub fn Goal.citation(self, loot: Loot) -> Text {
-  origin = if @place is some(place) { "{place}" } else { "requested" }
-  "{@title(loot)} within {percent.show(@tolerance)} of {percent.show(@odds)} ({origin})"
-}
-
-// Many engines add up a table's weights in 32 bits.
-pub const default_max_total = Nat.from_u64(2_147_483_647)
-
-// `table` is a position in the Loot's tables.
-pub data Rescale { table: Size, total: Total }
-
-// What the command line asks for. `set` has a goal, `rescale` has a total, and `tune` has neither.
-pub data Request {
-  goal: Goal? = none,
-  rescale: Rescale? = none,
-  max_total: Nat = default_max_total,
-} where goal is none or rescale is none
-
-// What has to be met afterward. A rescale only answers for the targets that are met already.
-pub fn Request.goals(self, loot: Loot) -> List<Goal> {
-  claim if @goal is some(own) { result.has(own) }
-  claim if @rescale is none { covers_targets(result, loot.tables) }
-  claim if @rescale is not none {
-    covers_met_targets(result, loot) and every goal in result { goal.is_truly_met_in(loot) }
-  }
-
-  if @rescale is not none {
-    return written_goals(loot).filter(goal => goal.is_met_in(loot))
-  }
-
-  var goals = List<Goal>()
-  if @goal is some(own) { goals.push(own) }
-  goals + written_goals(loot)
-}
-
-pub type Refusal =
-  | misses(goal: Goal, closest: Fraction)  // The game has no targets.
-  | misses_targets(citations: List<Text>)
-  | undoes_targets(citations: List<Text>)
-  | contradicts(citation: Text)
-  | exceeds_cap(max_total: Nat, tables: List<Text>)
-  | alters_protected(chests: List<Text>)
-  | bends_others(title: Text)
-  | changes_locked(entries: List<Text>)
-  | rounds_to_zero(entries: List<Text>)
-
-pub Refusal is Shown {
-  fn text(self) -> Text {
-    reason = match self {
-      :misses(goal, closest) => "found no weights that put {goal.subject} within "
-        + "{percent.show(goal.tolerance)} of {percent.show(goal.odds)}. "
-        + "The closest gave {percent.show(closest)}"
-      :misses_targets(citations) =>
-        "found no weights that meet every target. The best try missed " + citations.join(", ")
-      :undoes_targets(citations) =>
-        "that total would miss a target that's met now: " + citations.join(", ")
-      :contradicts(citation) => "that contradicts a target: {citation}"
-      :exceeds_cap(max_total, tables) =>
-        "the only weights found would total more than {max_total} in " + tables.join(", ")
-      :alters_protected(chests) =>
-        "the only weights found would alter a protected chest: " + chests.join(", ")
-      :bends_others(title) =>
-        "found no weights for {title} that keep its other prizes in proportion to within 1%"
-      :changes_locked(entries) => "that total would change a locked weight: " + entries.join(", ")
-      :rounds_to_zero(entries) => "that total would leave a weight at 0: " + entries.join(", ")
-    }
-
-    "{reason}. Nothing was written."
-  }
-}
 
 // A change that has passed every rule. `changed_chests` are those whose odds differ.
 pub type Retune {
@@ -270,11 +99,6 @@ spec fn keeps_locked_weights(before: [Table], after: [Table]) -> Bool {
   }
 }
 
-spec fn respects_cap(was: Table, now: Table, max_total: Nat) -> Bool {
-  outcomes.sides(now) <= max_total.value()
-    or every row, entry in now.entries { was.entries.get(row)?.weight == entry.weight }
-}
-
 spec fn is_rescaled(before: [Table], after: [Table], rescale: Rescale) -> Bool {
   rescale.table < after.size
     and outcomes.sides(after[rescale.table]) == rescale.total
@@ -320,16 +144,17 @@ pub fn approve(request: Request, before: Loot, after: Loot) -> Retune {
     panic("the tuner only moves unlocked weights")
   }
 
-  if request.rescale is some(rescale) and not rescale.is_done(before.tables, after.tables) {
+  if request.rescale is some(rescale)
+      and not rescales_only_its_table(rescale, before.tables, after.tables) {
     panic("a rescale gives its table the total, and changes no other")
   }
 
   goals = request.goals(before)
-  missed = missed_goals(goals, after)
+  missed = goals.filter(goal => not goal.is_met_in(after))
   if not missed.is_empty() {
     prove goals.has(missed[0]) and not missed[0].is_met_in(after)
     if goals is [only] and only.place is none { fail Refusal.misses(only, only.odds_in(after)) }
-    citations = missed.map(goal => goal.citation(before))
+    citations = missed.map(goal => refusals.citation(goal, before))
     if request.rescale is not none { fail Refusal.undoes_targets(citations) }
     fail Refusal.misses_targets(citations)
   }
@@ -367,48 +192,6 @@ fn bent_goal(request: Request, before: Loot, after: Loot) -> Goal? {
   none
 }
 
-fn missed_goals(goals: [Goal], loot: Loot) -> List<Goal> {
-  claim if result.is_empty() {
-    every goal in goals { goal.is_truly_met_in(loot) }
-  }
-
-  claim every goal in result { goals.has(goal) and not goal.is_met_in(loot) }
-  claim every goal in goals { result.has(goal) or goal.is_met_in(loot) }
-
-  var missed = List<Goal>()
-  for goal in goals {
-    odds = goal.odds_in(loot)
-    if goal.accepts(odds) {
-      spec hits = loot.hits(table_drop(loot.tables[goal.chest]), goal.subject)
-      proof met_by_true_odds(goal, odds, hits, loot.rolls(goal.subject))
-    } else {
-      missed.push(goal)
-    }
-  }
-
-  missed
-}
-
-// The positions of the tables that have changed, and now total more than the cap.
-pub fn tables_over_cap(before: [Table], after: [Table], max_total: Nat) -> List<Size> {
-  require before.size == after.size
-  claim every at in result { at < after.size }
-  claim every at, table in after {
-    result.has(at) == not respects_cap(before[at], table, max_total)
-  }
-
-  var found = List<Size>()
-  for at, table in after {
-    has_changed = any row, entry in table.entries {
-      before[at].entries.get(row)?.weight != entry.weight
-    }
-
-    if has_changed and table.total().compare(max_total) > 0 { found.push(at) }
-  }
-
-  found
-}
-
 fn chests_that_differ(before: Loot, after: Loot) -> List<Size> {
   proved require before.tables.size == after.tables.size
   proved require every at, table in before.tables { after.tables[at].name == table.name }
@@ -439,11 +222,12 @@ fn chests_that_differ(before: Loot, after: Loot) -> List<Size> {
   differing
 }
 
-fn Rescale.is_done(self, before: [Table], after: [Table]) -> Bool {
-  claim if result { is_rescaled(before, after, self) }
+fn rescales_only_its_table(rescale: Rescale, before: [Table], after: [Table]) -> Bool {
+  claim if result { is_rescaled(before, after, rescale) }
 
-  after[@table].total() == Nat.from_u64(u64(@total))
-    and every at, table in after { at == @table or table.weights() == before[at].weights() }
+  after[rescale.table].total() == Nat.from_u64(u64(rescale.total)) and every at, table in after {
+    at == rescale.table or table.weights() == before[at].weights()
+  }
 }
 
 fn changes_only_free_weights(before: [Table], after: [Table]) -> Bool {

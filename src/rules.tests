@@ -1,5 +1,6 @@
 import ./fraction { ratio, whole }
 import ./samples { egg_goal, egg_request, loot_of, set_request, tune_request }
+import ./shares { Total }
 
 fn game(egg: Int, coins: Int, mark: Str = "") -> Loot {
   loot_of("""
@@ -59,9 +60,9 @@ test "a rescale has to keep the targets that were met, and no others" {
 
 test "notices a rescale that's off its total, or that changes another table" {
   (before, after) = (game(1, 9).tables, game(10, 90).tables)
-  expect Rescale { table: 0, total: 100 }.is_done(before, after)
-  expect not Rescale { table: 0, total: each(99, 101) }.is_done(before, after)
-  expect not Rescale { table: 1, total: 1 }.is_done(before, after)
+  expect rescales_only_its_table(Rescale { table: 0, total: 100 }, before, after)
+  expect not rescales_only_its_table(Rescale { table: 0, total: each(99, 101) }, before, after)
+  expect not rescales_only_its_table(Rescale { table: 1, total: 1 }, before, after)
 }
 
 test "lists every chest whose odds change" {

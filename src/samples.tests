@@ -2,13 +2,15 @@
 
 import big { Nat }
 import random
+import ./cap
 import ./fraction { Fraction, ratio }
+import ./goals { Goal, written_goals }
 import ./groups { Freedom, Group }
 import ./loot { Loot, Odds }
 import ./network { Network }
-import ./routes { Routes }
 import ./percent
-import ./rules { Goal, Request }
+import ./requests { Request }
+import ./routes { Routes }
 import ./source { Source }
 import ./syntax { Subject }
 
@@ -49,11 +51,11 @@ pub fn egg_goal(odds: Fraction, tolerance: Fraction? = none) -> Goal {
   goal_for(0, "Egg", odds, tolerance)
 }
 
-pub fn set_request(goal: Goal, max_total: Nat = rules.default_max_total) -> Request {
+pub fn set_request(goal: Goal, max_total: Nat = cap.default_max_total) -> Request {
   Request { goal, max_total }
 }
 
-pub fn tune_request(max_total: Nat = rules.default_max_total) -> Request { Request { max_total } }
+pub fn tune_request(max_total: Nat = cap.default_max_total) -> Request { Request { max_total } }
 
 pub fn egg_request(odds: Fraction, tolerance: Fraction? = none) -> Request {
   set_request(egg_goal(odds, tolerance))
@@ -66,9 +68,7 @@ pub fn egg_routes(text: Str) -> Routes {
 
 // The first group of written targets that has a missed one.
 pub fn group_of(loot: Loot) -> Group {
-  groups.to_search(loot, rules.written_goals(loot), Freedom {
-    max_total: rules.default_max_total,
-  })[0]
+  groups.to_search(loot, written_goals(loot), Freedom { max_total: cap.default_max_total })[0]
 }
 
 pub fn network_of(text: Str) -> Network {

@@ -4,7 +4,7 @@ import big { Nat }
 import random
 import ./fraction { Fraction, ratio, whole }
 import ./percent
-import ./rules { Goal, Request }
+import ./refusals { Refusal }
 import ./samples {
   Sketch, allowed_drift, drift_between, egg_goal, goal_for, loot_of, set_request, tune_request,
 }
@@ -136,9 +136,7 @@ test "no weights, odds or cap make it panic" {
     }
 
     max_total = Nat.from_u64(2).pow([0, 3, 31, 63, 70][rng.below(5)])
-    retune = tuner.retune(loot_of(text), tune_request(max_total)) catch rules.Refusal(_) {
-      continue
-    }
+    retune = tuner.retune(loot_of(text), tune_request(max_total)) catch Refusal(_) { continue }
 
     expect retune.goals.all(goal => goal.is_met_in(retune.after))
   }
@@ -220,7 +218,7 @@ test "an unconnected target doesn't decide whether set finds exact odds" {
     + "[chest Daily]\nHat = 1\nBow = 1\n"
   goal = egg_goal(ratio(151, 445), whole(0))
   outcomes = [game, game + "target Hat: 50%"].map(text => {
-    retune = tuner.retune(loot_of(text), set_request(goal)) catch rules.Refusal(_) { return [] }
+    retune = tuner.retune(loot_of(text), set_request(goal)) catch Refusal(_) { return [] }
     samples.weights(retune.after)
   })
 

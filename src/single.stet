@@ -3,12 +3,12 @@
 import ./estimate { Target, Weights, negligible_drift }
 import ./exact
 import ./fraction { Fraction, ratio }
+import ./goals { Goal }
 import ./ideal
 import ./loot { Changes, Loot }
 import ./percent
 import ./rounding
 import ./routes { Routes, most_digits }
-import ./rules { Goal }
 import ./search
 import ./syntax { Weight }
 

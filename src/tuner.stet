@@ -1,13 +1,17 @@
 // Chooses the new weights.
 
+import ./cap
 import ./compact
 import ./estimate
 import ./gains
+import ./goals { Goal, written_goals }
 import ./groups { Freedom, Group }
 import ./joint
 import ./loot { Changes, Loot }
+import ./refusals { Refusal }
+import ./requests { Request, Rescale }
 import ./routes { Routes }
-import ./rules { Goal, Refusal, Request, Rescale, Retune }
+import ./rules { Retune }
 import ./shares
 import ./single
 import ./syntax { Weight }
@@ -86,8 +90,8 @@ fn check_request(loot: Loot, own: Goal) {
     fail UnknownPrize { chest: loot.tables[own.chest].name, prize: own.subject.name }
   }
 
-  for goal in rules.written_goals(loot) {
-    if goal.contradicts(own) { fail Refusal.contradicts(goal.citation(loot)) }
+  for goal in written_goals(loot) {
+    if goal.contradicts(own) { fail Refusal.contradicts(refusals.citation(goal, loot)) }
   }
 }
 
@@ -110,7 +114,7 @@ fn solve_alone(loot: Loot, goal: Goal, freedom: Freedom) -> (Changes, Bool) {
   changes = single.best_changes(loot, goal, Routes.of(loot, goal).holding(freedom.held))
   after = loot.with_changes(changes)
   if not goal.is_met_in(after) { return (changes, false) }
-  if rules.tables_over_cap(loot.tables, after.tables, freedom.max_total).is_empty() {
+  if cap.tables_over_cap(loot.tables, after.tables, freedom.max_total).is_empty() {
     return (changes, true)
   }
 

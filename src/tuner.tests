@@ -1,7 +1,7 @@
 import random
 import ./fraction { Fraction, ratio, whole }
 import ./percent
-import ./rules { Goal, Refusal }
+import ./refusals { Refusal }
 import ./samples {
   PerMille, Sketch, SmallWeight, drift_between, egg_goal, egg_request, loot_of, set_request,
 }

@@ -31,3 +31,11 @@ pub fn tables_over_cap(before: [Table], after: [Table], max_total: Nat) -> List<
 
   found
 }
+
+// A float holds every whole number up to 2^53.
+const largest_float_total = 9_007_199_254_740_991
+
+// The cap, for a search that works in floats.
+pub fn as_float(max_total: Nat) -> F64 {
+  F64(min(max_total.to_u64() else largest_float_total, largest_float_total))
+}

@@ -29,8 +29,7 @@ pub fn proposals(routes: Routes, goal: Goal, max_total: F64) -> List<Changes> {
   var aims = List<Split>()
   if Split.of(goal.odds) is some(own) { aims.push(own) }
 
-  usual = percent.default_tolerance(goal.odds)
-  margin = if usual.is_below(goal.tolerance) { usual } else { goal.tolerance }
+  margin = goal.tolerance.at_most(percent.default_tolerance(goal.odds))
   (low, high) =
     (wins_per_loss(goal.odds.distance_to(margin)), wins_per_loss(goal.odds.plus(margin)))
   if splits.simplest(low, high, max_total) is some(near) { aims.push_unique(near) }

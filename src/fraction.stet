@@ -53,6 +53,14 @@ pub fn Fraction.is_below(self, other: Fraction) -> Bool {
   @top.mul(other.bottom).compare(other.top.mul(@bottom)) < 0
 }
 
+pub fn Fraction.at_most(self, limit: Fraction) -> Fraction {
+  if @is_below(limit) { self } else { limit }
+}
+
+pub fn Fraction.at_least(self, limit: Fraction) -> Fraction {
+  if @is_below(limit) { limit } else { self }
+}
+
 pub fn Fraction.plus(self, other: Fraction) -> Fraction {
   claim result.equals(
     @top.value() * other.bottom.value() + other.top.value() * @bottom.value(),

@@ -12,6 +12,12 @@ test "arithmetic is exact" {
   expect ratio(1, 50).complement() == ratio(49, 50)
 }
 
+test "a limit only changes a fraction that's beyond it" {
+  (third, half) = (ratio(1, 3), ratio(1, 2))
+  expect third.at_most(half) == third and half.at_most(third) == third
+  expect third.at_least(half) == half and half.at_least(third) == half
+}
+
 test "a difference too small for a float still counts" {
   hair = ratio(1, Int.max_value()).times(ratio(1, Int.max_value()))
   expect ratio(1, 2).is_below(ratio(1, 2).plus(hair))

@@ -1,11 +1,42 @@
-// Whether a retune of one prize keeps its chest's other prizes in proportion.
+// The 1% rule: a retune of one prize lets none of its chest's other prizes gain more than 1% on
+// another. This says where the rule binds, and whether it's kept.
 
 part proofs/gains
 
 import big { Nat }
+import ./cap
 import ./fraction { Fraction, whole }
+import ./goals { Goal }
+import ./groups { Freedom, Group }
 import ./loot { Loot, Odds }
 import ./outcomes { Drop, table_drop }
+import ./requests { Request }
+
+// The group's goal that the rule binds, if any. A lock, a held table, another goal or a lowered cap
+// can force more drift than the rule allows, so each of those lifts it.
+pub fn bound_goal(group: Group) -> Goal? {
+  goal = try group.lone
+  is_cap_lowered = group.max_total.compare(cap.default_max_total) < 0
+  if goal.subject.is_table or is_cap_lowered { none } else { goal }
+}
+
+// The same for a whole retune. It leaves out a chest in which another group has changed a table,
+// since that's a retune of more than one of its prizes.
+pub fn bound_goals(request: Request, before: Loot, after: Loot) -> List<Goal> {
+  if request.rescale is not none { return [] }
+
+  freedom = Freedom.of(before, request.max_total)
+  var found = List<Goal>()
+  for group in groups.to_search(before, request.goals(before), freedom) {
+    goal = bound_goal(group) else continue
+    own = Set.of(group.tables)
+    is_only_change = before.reached_from([goal.chest])
+      .all(at => own.has(at) or after.tables[at].weights() == before.tables[at].weights())
+    if is_only_change { found.push(goal) }
+  }
+
+  found
+}
 
 // Apart from `prize`, no prize's true odds have gained more than 1% on another's.
 pub spec fn are_truly_even(before: Loot, after: Loot, chest: Drop, prize: Text) -> Bool {

@@ -2,7 +2,7 @@
 
 part proofs/goals
 
-import ./fraction { Fraction }
+import ./fraction { Fraction, ratio, whole }
 import ./loot { Loot }
 import ./outcomes { table_drop }
 import ./source { Place }
@@ -109,3 +109,20 @@ pub fn Goal.contradicts(self, other: Goal) -> Bool {
     and @subject == other.subject
     and @tolerance.plus(other.tolerance).is_below(@odds.distance_to(other.odds))
 }
+
+// The one goal that these come to, if they ask for the same thing. `set` may ask for the very thing
+// that a target does, and then that's where their tolerances overlap.
+pub fn as_one(goals: [Goal]) -> Goal? {
+  if goals is [only] { return only }
+  [a, b] = goals else return none
+  if a.chest != b.chest or a.subject != b.subject { return none }
+
+  low = a.lowest_odds().at_least(b.lowest_odds())
+  high = a.highest_odds().at_most(b.highest_odds())
+  half = ratio(1, 2)
+  Goal { ..a, odds: low.plus(high).times(half), tolerance: low.distance_to(high).times(half) }
+}
+
+fn Goal.lowest_odds(self) -> Fraction { @odds.distance_to(@tolerance.at_most(@odds)) }
+
+fn Goal.highest_odds(self) -> Fraction { @odds.plus(@tolerance).at_most(whole(1)) }

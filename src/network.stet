@@ -1,6 +1,7 @@
 // A group's tables as a search sees them: the levers that it can move, and the flows that they
 // steer.
 
+import ./cap
 import ./flows { Branch, End, Flow, Quantity }
 import ./groups { Group }
 import ./levers { Lever }
@@ -46,7 +47,7 @@ pub fn Network.of(loot: Loot, group: Group) -> Network {
     } else {
       0.0
     })),
-    max_total: group.float_cap(),
+    max_total: cap.as_float(group.max_total),
     goals: all_routes.map(routes => wiring.goal_flow(routes)),
     nodes_of: all_routes.map(
       routes => routes.nodes.filter_map(node => group.tables.find(node.table))

@@ -59,7 +59,7 @@ pub type Retune {
   }
 
   // A retune of one prize, with nothing in its way, keeps the chest's other prizes in proportion.
-  claim every goal in groups.bound_goals(@request, @before, @after) {
+  claim every goal in gains.bound_goals(@request, @before, @after) {
     keeps_proportion(goal, @before, @after)
   }
 
@@ -180,12 +180,12 @@ pub fn approve(request: Request, before: Loot, after: Loot) -> Retune {
 // A goal whose chest's other prizes should have stayed in proportion, and haven't.
 fn bent_goal(request: Request, before: Loot, after: Loot) -> Goal? {
   claim if result is none {
-    every goal in groups.bound_goals(request, before, after) {
+    every goal in gains.bound_goals(request, before, after) {
       keeps_proportion(goal, before, after)
     }
   }
 
-  for goal in groups.bound_goals(request, before, after) {
+  for goal in gains.bound_goals(request, before, after) {
     if not gains.are_even(before, after, goal.chest, goal.subject.name) { return goal }
   }
 

@@ -138,7 +138,7 @@ fn in_proportion(loot: Loot, group: Group, found: Changes?) -> Changes? {
   if found is some(changes) and is_even(loot, goal, changes) { return changes }
   if compact_changes(loot, group, goal) is some(changes) { return changes }
 
-  if found is not none and group.bound_to_proportion() is not none {
+  if found is not none and gains.bound_goal(group) is not none {
     fail Refusal.bends_others(goal.title(loot))
   }
 
@@ -146,7 +146,7 @@ fn in_proportion(loot: Loot, group: Group, found: Changes?) -> Changes? {
 }
 
 fn compact_changes(loot: Loot, group: Group, goal: Goal) -> Changes? {
-  compact.proposals(Routes.of(loot, goal), goal, group.float_cap())
+  compact.proposals(Routes.of(loot, goal), goal, cap.as_float(group.max_total))
     .first_where(changes => group.is_solved_by(loot, changes) and is_even(loot, goal, changes))
 }
 

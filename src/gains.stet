@@ -23,9 +23,9 @@ pub fn bound_goal(group: Group) -> Goal? {
 // The same for a whole retune. It leaves out a chest in which another group has changed a table,
 // since that's a retune of more than one of its prizes.
 pub fn bound_goals(request: Request, before: Loot, after: Loot) -> List<Goal> {
-  if request.rescale is not none { return [] }
+  if request is :rescale(_) { return [] }
 
-  freedom = Freedom.of(before, request.max_total)
+  freedom = Freedom.of(before, request.max_total())
   var found = List<Goal>()
   for group in groups.to_search(before, request.goals(before), freedom) {
     goal = bound_goal(group) else continue

@@ -8,14 +8,16 @@ import ./outcomes { table_drop }
 import ./source { Place }
 import ./syntax { Subject, Table, Target }
 
-// A written target, or the request that `set` was given.
+// A written target, or the odds that `set` was asked for.
 pub data Goal {
   chest: Size,  // A position in the Loot's tables.
   subject: Subject,
   odds: Fraction,
   tolerance: Fraction,
-  place: Place? = none,  // A request has none.
+  origin: Origin,
 }
+
+pub type Origin = command_line | target(Place)
 
 // Every target, by file and then line.
 pub fn written_goals(loot: Loot) -> List<Goal> {
@@ -25,7 +27,7 @@ pub fn written_goals(loot: Loot) -> List<Goal> {
   for chest, table in loot.tables {
     for target in table.targets {
       Target { subject, odds, tolerance, place } = target
-      goals.push(Goal { chest, subject, odds, tolerance, place })
+      goals.push(Goal { chest, subject, odds, tolerance, origin: :target(place) })
     }
   }
 
@@ -64,6 +66,7 @@ pub spec fn is_truly_met(target: Target, chest: Table, loot: Loot) -> Bool {
     subject: target.subject,
     odds: target.odds,
     tolerance: target.tolerance,
+    origin: :target(target.place),
   }.is_met_by(loot.hits(table_drop(chest), target.subject), loot.rolls(target.subject))
 }
 

@@ -117,18 +117,16 @@ fn run(path: Path, command: Command) -> Reply {
   // A retune aims at what the command line asked for.
   claim before tuner.retune(loot, request) {
     match command {
-      :set(chest, prize, target, options) => request.max_total
-          == (options.max_total else cap.default_max_total)
-        and request.goal is some(goal)
+      :set(chest, prize, target, options) => request is :set(goal, _)
+        and request.max_total() == (options.max_total else cap.default_max_total)
         and goal.chest < loot.tables.size
         and loot.tables[goal.chest].name == chest
         and goal.subject == Subject { name: prize }
         and goal.odds == target.odds
         and if options.tolerance is some(asked) { goal.tolerance == asked.odds }
-      :tune(options) => request.max_total == (options.max_total else cap.default_max_total)
-        and request.goal is none
-        and request.rescale is none
-      :rescale(name, total, _) => request.rescale is some(rescale)
+      :tune(options) => request is :tune(_)
+        and request.max_total() == (options.max_total else cap.default_max_total)
+      :rescale(name, total, _) => request is :rescale(rescale)
         and rescale.table < loot.tables.size
         and loot.tables[rescale.table].name == name
         and rescale.total == total
@@ -167,18 +165,19 @@ fn run(path: Path, command: Command) -> Reply {
         subject: Subject { name: prize },
         odds: target.odds,
         tolerance,
+        origin: :command_line,
       }
 
       max_total = options.max_total else cap.default_max_total
-      change_weights(root, files, loot, Request { goal, max_total }, options.dry_run)
+      change_weights(root, files, loot, :set(goal, max_total), options.dry_run)
     }
     :tune(options) => {
       max_total = options.max_total else cap.default_max_total
-      change_weights(root, files, loot, Request { max_total }, options.dry_run)
+      change_weights(root, files, loot, :tune(max_total), options.dry_run)
     }
     :rescale(name, total, options) => {
       rescale = Rescale { table: loot.table_named(name), total }
-      change_weights(root, files, loot, Request { rescale }, options.dry_run)
+      change_weights(root, files, loot, :rescale(rescale), options.dry_run)
     }
     :targets => return list_targets(loot)
     :publish(options) => publish(root, files, loot, options.check)

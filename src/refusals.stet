@@ -44,6 +44,10 @@ pub Refusal is Shown {
 
 // How a refusal names a goal.
 pub fn citation(goal: Goal, loot: Loot) -> Text {
-  origin = if goal.place is some(place) { "{place}" } else { "requested" }
+  origin = match goal.origin {
+    :command_line => "requested"
+    :target(place) => "{place}"
+  }
+
   "{goal.title(loot)} within {percent.show(goal.tolerance)} of {percent.show(goal.odds)} ({origin})"
 }

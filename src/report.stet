@@ -30,7 +30,7 @@ pub fn standing(loot: Loot, goal: Goal, odds: Fraction) -> Text {
 
 pub fn retune(change: Retune, published: Set<Size>) -> Text {
   tables = change.before.tables
-  (opening, targeted) = if change.request.rescale is some(rescale) {
+  (opening, targeted) = if change.request is :rescale(rescale) {
     (total_line(change.before, rescale), Set.of([rescale.table]))
   } else {
     (

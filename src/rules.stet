@@ -30,12 +30,12 @@ pub type Retune {
   claim keeps_locked_weights(@before.tables, @after.tables)
 
   // The request is met in true odds. So is every written target, unless this is a rescale.
-  claim if @request.goal is some(own) { @goals.has(own) }
-  claim if @request.rescale is none { covers_targets(@goals, @before.tables) }
+  claim if @request is :set(own, _) { @goals.has(own) }
+  claim if @request is not :rescale(_) { covers_targets(@goals, @before.tables) }
   claim every goal in @goals { goal.is_truly_met_in(@after) }
 
   // A target that was met before a rescale is still met after it.
-  claim if @request.rescale is not none {
+  claim if @request is :rescale(_) {
     every table in @before.tables {
       every target in table.targets {
         if is_truly_met(target, table, @before) { is_truly_met(target, table, @after) }
@@ -44,11 +44,11 @@ pub type Retune {
   }
 
   // A rescaled table adds up to its total, and every other table has its old weights.
-  claim if @request.rescale is some(rescale) { is_rescaled(@before.tables, @after.tables, rescale) }
+  claim if @request is :rescale(rescale) { is_rescaled(@before.tables, @after.tables, rescale) }
 
   // A table is within the cap, unless it has all its old weights.
   claim every at, table in @after.tables {
-    at < @before.tables.size and respects_cap(@before.tables[at], table, @request.max_total)
+    at < @before.tables.size and respects_cap(@before.tables[at], table, @request.max_total())
   }
 
   // A chest's true odds have changed only if it's listed, and isn't protected.
@@ -132,7 +132,7 @@ pub fn approve(request: Request, before: Loot, after: Loot) -> Retune {
   claim if fails {
     (any goal in request.goals(before) { not goal.is_met_in(after) })
       or (any at, table in after.tables {
-        not respects_cap(before.tables[at], table, request.max_total)
+        not respects_cap(before.tables[at], table, request.max_total())
       })
       or (any at, table in before.tables {
         table.kind is :protected_chest and before.odds(at) != after.odds(at)
@@ -144,7 +144,7 @@ pub fn approve(request: Request, before: Loot, after: Loot) -> Retune {
     panic("the tuner only moves unlocked weights")
   }
 
-  if request.rescale is some(rescale)
+  if request is :rescale(rescale)
       and not rescales_only_its_table(rescale, before.tables, after.tables) {
     panic("a rescale gives its table the total, and changes no other")
   }
@@ -153,9 +153,12 @@ pub fn approve(request: Request, before: Loot, after: Loot) -> Retune {
   missed = goals.filter(goal => not goal.is_met_in(after))
   if not missed.is_empty() {
     prove goals.has(missed[0]) and not missed[0].is_met_in(after)
-    if goals is [only] and only.place is none { fail Refusal.misses(only, only.odds_in(after)) }
+    if goals is [only] and only.origin is :command_line {
+      fail Refusal.misses(only, only.odds_in(after))
+    }
+
     citations = missed.map(goal => refusals.citation(goal, before))
-    if request.rescale is not none { fail Refusal.undoes_targets(citations) }
+    if request is :rescale(_) { fail Refusal.undoes_targets(citations) }
     fail Refusal.misses_targets(citations)
   }
 
@@ -165,9 +168,9 @@ pub fn approve(request: Request, before: Loot, after: Loot) -> Retune {
     fail Refusal.alters_protected(altered.map(chest => before.tables[chest].name))
   }
 
-  too_large = tables_over_cap(before.tables, after.tables, request.max_total)
+  too_large = tables_over_cap(before.tables, after.tables, request.max_total())
   if not too_large.is_empty() {
-    fail Refusal.exceeds_cap(request.max_total, too_large.map(at => after.tables[at].name))
+    fail Refusal.exceeds_cap(request.max_total(), too_large.map(at => after.tables[at].name))
   }
 
   if bent_goal(request, before, after) is some(goal) {

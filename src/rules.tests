@@ -44,7 +44,7 @@ test "a table may total more than the cap only if it's unchanged" {
   expect approve(request, game(1, 1), huge) fails Refusal.exceeds_cap(_, ["Box"])
 }
 
-fn rescale_box(total: Total) -> Request { Request { rescale: Rescale { table: 0, total } } }
+fn rescale_box(total: Total) -> Request { :rescale(Rescale { table: 0, total }) }
 
 test "a rescale has to keep the targets that were met, and no others" {
   text = "[chest Box]\ntarget Egg: 2.5%\ntarget Coins: 50%\nEgg = 1\nCoins = 39"

@@ -43,6 +43,7 @@ pub fn goal_for(chest: Size, prize: Str, odds: Fraction, tolerance: Fraction? = 
     subject: Subject { name: prize },
     odds,
     tolerance: tolerance else percent.default_tolerance(odds),
+    origin: :command_line,
   }
 }
 
@@ -52,10 +53,10 @@ pub fn egg_goal(odds: Fraction, tolerance: Fraction? = none) -> Goal {
 }
 
 pub fn set_request(goal: Goal, max_total: Nat = cap.default_max_total) -> Request {
-  Request { goal, max_total }
+  :set(goal, max_total)
 }
 
-pub fn tune_request(max_total: Nat = cap.default_max_total) -> Request { Request { max_total } }
+pub fn tune_request(max_total: Nat = cap.default_max_total) -> Request { :tune(max_total) }
 
 pub fn egg_request(odds: Fraction, tolerance: Fraction? = none) -> Request {
   set_request(egg_goal(odds, tolerance))

@@ -37,24 +37,24 @@ pub fn retune(loot: Loot, request: Request) -> Retune {
 
   // For `set` and `tune`, odds that are all within their tolerances already change no weight.
   claim if succeeds
-      and request.rescale is none
+      and request is not :rescale(_)
       and request.goals(loot).all(goal => goal.is_met_in(loot)) {
     identical(result.after, loot)
   }
 
-  if request.rescale is some(rescale) {
+  if request is :rescale(rescale) {
     return rules.approve(request, loot, loot.with_changes(rescaled(loot, rescale)))
   }
 
   goals = request.goals(loot)
   if goals.is_empty() { fail NoTargets {} }
-  if request.goal is some(own) { check_request(loot, own) }
+  if request is :set(own, _) { check_request(loot, own) }
 
   proof loot.unchanged_is_allowed()
   if goals.all(goal => goal.is_met_in(loot)) { return rules.approve(request, loot, loot) }
 
-  freedom = Freedom.of(loot, request.max_total)
-  changes = if goals is [only] and only.place is none {
+  freedom = Freedom.of(loot, request.max_total())
+  changes = if goals is [only] and only.origin is :command_line {
     without_targets(loot, groups.to_search(loot, goals, freedom)[0], freedom)
   } else {
     with_targets(loot, goals, freedom)
@@ -215,7 +215,7 @@ data Try { goals: List<Goal> = [], changes: Changes = Changes(), work: Int = 0 }
 fn best_try(loot: Loot, goals: [Goal], freedom: Freedom) -> Changes {
   var best = Try {}
   best.add_some_of(
-    goals.sorted_by(goal => (goal.place is not none, not goal.is_met_in(loot))),
+    goals.sorted_by(goal => (goal.origin is :target(_), not goal.is_met_in(loot))),
     loot,
     freedom,
   )
@@ -254,7 +254,7 @@ fn Try.add_all(edit self, more: [Goal], loot: Loot, freedom: Freedom) -> Bool {
 // A goal that's on its own gets the weights that it would in a game without targets.
 fn solve(loot: Loot, group: Group, freedom: Freedom) -> Changes? {
   if group.goals is [goal] {
-    if goal.place is none {
+    if goal.origin is :command_line {
       changes = without_targets(loot, group, freedom)
       is_allowed = group.is_solved_by(loot, changes) and spares_protected(loot, changes)
       return if is_allowed { changes } else { none }

@@ -173,7 +173,7 @@ test "in nested tables with locks, it reaches odds that other weights are known 
 }
 
 fn rescale_first(text: Str, total: shares.Total) -> Retune {
-  retune(loot_of(text), Request { rescale: Rescale { table: 0, total } })
+  retune(loot_of(text), :rescale(Rescale { table: 0, total }))
 }
 
 test "a rescale rewrites only the weights that change, in its own table" {

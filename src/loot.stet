@@ -136,6 +136,10 @@ fn link(tables: [Table], positions: Map<Text, Size>) -> Graph {
 // New weights, by the place of their entries.
 pub type Changes = Map<Place, Weight>
 
+pub fn add_all(edit changes: Changes, more: Changes) {
+  for place, weight in more { changes[place] = weight }
+}
+
 // Whether these are the same files, with some weights' digits replaced by other digits.
 pub spec fn Loot.differs_only_in_weights(self, files: [Source]) -> Bool {
   files.size == @files.size and every at, file in @files {

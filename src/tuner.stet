@@ -7,9 +7,11 @@ import ./gains
 import ./goals { Goal, written_goals }
 import ./groups { Freedom, Group }
 import ./joint
-import ./loot { Changes, Loot }
+import ./loot { Changes, Loot, add_all }
+import ./obstacles
 import ./refusals { Refusal }
-import ./requests { Request, Rescale }
+import ./requests { Request }
+import ./rescaling
 import ./routes { Routes }
 import ./rules { Retune }
 import ./shares
@@ -43,7 +45,8 @@ pub fn retune(loot: Loot, request: Request) -> Retune {
   }
 
   if request is :rescale(rescale) {
-    return rules.approve(request, loot, loot.with_changes(rescaled(loot, rescale)))
+    rescaled = rescaling.changes_for(loot.tables[rescale.table], rescale.total)
+    return rules.approve(request, loot, loot.with_changes(rescaled))
   }
 
   goals = request.goals(loot)
@@ -61,28 +64,6 @@ pub fn retune(loot: Loot, request: Request) -> Retune {
   }
 
   rules.approve(request, loot, loot.with_changes(changes))
-}
-
-// The weights that differ from their shares of the total.
-fn rescaled(loot: Loot, rescale: Rescale) -> Changes {
-  table = loot.tables[rescale.table]
-  var changes = Changes(), locked = List<Text>(), emptied = List<Text>()
-  for row, share in shares.of(rescale.total, table.weights()) {
-    entry = table.entries[row]
-    if share == entry.weight { continue }
-
-    if entry.is_locked {
-      locked.push("{entry.subject()} from {entry.weight} to {share} ({entry.place})")
-    } else if Weight.of(share) is some(weight) {
-      changes[entry.place] = weight
-    } else {
-      emptied.push("{entry.subject()} ({entry.place})")
-    }
-  }
-
-  if not locked.is_empty() { fail Refusal.changes_locked(locked) }
-  if not emptied.is_empty() { fail Refusal.rounds_to_zero(emptied) }
-  changes
 }
 
 fn check_request(loot: Loot, own: Goal) {
@@ -169,7 +150,7 @@ fn with_targets(loot: Loot, goals: [Goal], freedom: Freedom) -> Changes {
   var changes = Changes(), unsolved = List<Group>()
   for group in take groups.to_search(loot, goals, freedom) {
     if solve(loot, group, freedom) is some(found) {
-      add(edit changes, found)
+      add_all(edit changes, found)
     } else {
       unsolved.push(group)
     }
@@ -177,78 +158,16 @@ fn with_targets(loot: Loot, goals: [Goal], freedom: Freedom) -> Changes {
 
   if unsolved.is_empty() { return changes }
 
-  chests = in_the_way(loot, unsolved.flat_map(group => group.goals), freedom)
+  chests = obstacles.protected_chests(loot, unsolved.flat_map(group => group.goals), freedom)
   if not chests.is_empty() {
     fail Refusal.alters_protected(chests.map(chest => loot.tables[chest].name))
   }
 
-  for group in unsolved { add(edit changes, best_try(loot, group.goals, freedom)) }
+  for group in unsolved {
+    add_all(edit changes, obstacles.best_try(loot, group.goals, freedom))
+  }
+
   changes
-}
-
-fn add(edit changes: Changes, more: Changes) {
-  for place, weight in more { changes[place] = weight }
-}
-
-// The protected chests that have a missed goal, or whose tables would let the other goals be met.
-// What's found here is never saved, since it may reweight such a chest to cancel a change.
-fn in_the_way(loot: Loot, unsolved: [Goal], freedom: Freedom) -> List<Size> {
-  var changes = Changes()
-  for group in groups.to_search(loot, unsolved, Freedom { max_total: freedom.max_total }) {
-    if not group.tables.any(table => freedom.held.has(table)) { continue }
-    if joint.search(loot, group) is some(found) { add(edit changes, found) }
-  }
-
-  loot.protected_chests().filter(chest => {
-    unsolved.any(goal => goal.chest == chest)
-      or loot.reached_from([chest])
-        .any(at => loot.tables[at].entries.any(entry => changes.has(entry.place)))
-  })
-}
-
-// Beyond this much work, a best try leaves the remaining targets missed.
-const max_work_to_explain = 80_000_000
-
-data Try { goals: List<Goal> = [], changes: Changes = Changes(), work: Int = 0 }
-
-// Meets the request if it can, then the targets that were already met, and then the others.
-fn best_try(loot: Loot, goals: [Goal], freedom: Freedom) -> Changes {
-  var best = Try {}
-  best.add_some_of(
-    goals.sorted_by(goal => (goal.origin is :target(_), not goal.is_met_in(loot))),
-    loot,
-    freedom,
-  )
-  best.changes
-}
-
-// These can't all be added. Halving finds a few bad ones among many in a few searches.
-fn Try.add_some_of(edit self, goals: [Goal], loot: Loot, freedom: Freedom) {
-  if goals.size == 1 { return }
-
-  for half in [goals[..goals.size / 2], goals[goals.size / 2..]] {
-    if not @add_all(half, loot, freedom) { @add_some_of(half, loot, freedom) }
-  }
-}
-
-fn Try.add_all(edit self, more: [Goal], loot: Loot, freedom: Freedom) -> Bool {
-  so_far = loot.with_changes(@changes)
-  if more.all(goal => goal.is_met_in(so_far)) {
-    @goals.extend(more)
-    return true
-  }
-
-  if @work > max_work_to_explain { return false }
-
-  goals = @goals + more
-  var changes = Changes()
-  for group in groups.to_search(loot, goals, freedom) {
-    add(edit changes, joint.search_with(loot, group, :hasty, edit @work) else return false)
-  }
-
-  @goals = goals
-  @changes = changes
-  true
 }
 
 // A goal that's on its own gets the weights that it would in a game without targets.

@@ -75,9 +75,14 @@ fn can_change(table: Table, max_total: Nat) -> Bool {
     and least.compare(max_total) <= 0
 }
 
-// Whether the changes meet the goals within the cap, in exact arithmetic.
-pub fn Group.is_solved_by(self, loot: Loot, changes: Changes) -> Bool {
+// `over_cap` is for changes that do meet every goal.
+pub type Verdict = solved | over_cap | missed
+
+// Every search's weights are judged here, in exact arithmetic.
+pub fn Group.judge(self, loot: Loot, changes: Changes) -> Verdict {
   after = loot.with_changes(changes)
-  cap.tables_over_cap(loot.tables, after.tables, @max_total).is_empty()
-    and @goals.all(goal => goal.is_met_in(after))
+  if not @goals.all(goal => goal.is_met_in(after)) { return :missed }
+
+  too_large = cap.tables_over_cap(loot.tables, after.tables, @max_total)
+  if too_large.is_empty() { :solved } else { :over_cap }
 }

@@ -291,7 +291,7 @@ fn Search.consider(edit self, draft: Draft) {
   if cost >= @best_cost { return }
 
   changes = @network.changes_for(draft.totals)
-  if not @group.is_solved_by(@loot, changes) { return }
+  if @group.judge(@loot, changes) is not :solved { return }
 
   @best = changes
   @best_drift = drift

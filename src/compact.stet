@@ -69,20 +69,20 @@ fn as_whole(share: F64) -> Int { share.to_int() else panic("it's within the cap"
 fn wins_per_loss(odds: Fraction) -> F64 { odds.over(odds.complement()).to_float() }
 
 fn propose(routes: Routes, aim: Split, max_total: F64) -> Changes? {
-  var plan = Plan(routes, aim, max_total)
+  var descent = Descent(routes, aim, max_total)
   top = routes.first_choice()
-  if not plan.preset_shared_chances(top) { return none }
+  if not descent.preset_shared_chances(top) { return none }
 
-  var wanted = copy plan.preset, changes = Changes()
+  var wanted = copy descent.preset, changes = Changes()
   wanted[top] = aim
   for at, node in routes.nodes {
     // A table that can't affect the odds keeps its weights.
     chance = wanted[at] else continue
-    pools = plan.pools(at)
+    pools = descent.pools(at)
     if pools.all(pool => pool.split == chance) { continue }
 
     var wins = List.filled(node.slots.size, 0), losses = copy wins
-    for index, count in try plan.best_counts(pools, chance) {
+    for index, count in try descent.best_counts(pools, chance) {
       split = pools[index].split
       levers.share_out(pools[index].members, F64(count), (member, share) => {
         wins[member.row] += as_whole(share) * split.wins
@@ -102,7 +102,8 @@ fn propose(routes: Routes, aim: Split, max_total: F64) -> Changes? {
   changes
 }
 
-type Plan {
+// What one pass from the chest down goes by, as it hands each table its chance.
+type Descent {
   routes: read Routes,
   max_total: F64,
   allowed_drift: F64,   // In each table, so that it adds up to little along any route.
@@ -112,11 +113,11 @@ type Plan {
   preset: List<Split?>,  // By node.
 }
 
-fn Plan.new(routes: Routes, aim: Split, max_total: F64) -> Plan {
+fn Descent.new(routes: Routes, aim: Split, max_total: F64) -> Descent {
   weights = estimate.original_weights(routes)
   old_wins = estimate.chances(routes, weights)
   old_losses = estimate.chances(routes.inverted(), weights)
-  Plan {
+  Descent {
     routes,
     max_total,
     allowed_drift: negligible_drift / F64(routes.depth()),
@@ -133,7 +134,7 @@ data Pool { split: Split, members: List<Member> }
 
 fn Pool.weight(self) -> F64 { @members.sum(member => member.original) }
 
-fn Plan.pools(self, at: Size) -> List<Pool> {
+fn Descent.pools(self, at: Size) -> List<Pool> {
   var pools = List<Pool>(), winners = List<Member>(), losers = List<Member>()
   for row, slot in @routes.nodes[at].slots {
     (win, loss) = match slot.lead {
@@ -164,7 +165,7 @@ fn Plan.pools(self, at: Size) -> List<Pool> {
 }
 
 // Returns false if a chance is too near 0% or 100% for the cap.
-fn Plan.preset_shared_chances(edit self, top: Size) -> Bool {
+fn Descent.preset_shared_chances(edit self, top: Size) -> Bool {
   routes = @routes
   var arrows = List.filled(routes.nodes.size, 0)
   for node in routes.nodes {
@@ -185,7 +186,7 @@ fn Plan.preset_shared_chances(edit self, top: Size) -> Bool {
 }
 
 // The shortest chance that the pools can give, if the likelier ones are scaled by a hair.
-fn Plan.short_chance(self, pools: [Pool]) -> Split? {
+fn Descent.short_chance(self, pools: [Pool]) -> Split? {
   if pools.all(pool => pool.split == pools[0].split) { return pools[0].split }
 
   ideal = wins_per_loss_of(pools, _ => 1.0)
@@ -209,7 +210,7 @@ fn wins_per_loss_of(pools: [Pool], factor: fn(Split) -> F64) -> F64 {
   wins / losses
 }
 
-fn Plan.best_counts(self, pools: [Pool], chance: Split) -> List<Int>? {
+fn Descent.best_counts(self, pools: [Pool], chance: Split) -> List<Int>? {
   blend = try Blend.of(pools.map(pool => Part { split: pool.split, weight: pool.weight() }), chance)
   total = try best_total(chance.total(), @max_total, @allowed_drift, total => {
     counts = try blend.counts_near(total)
@@ -233,7 +234,7 @@ fn best_total(unit: F64, max_total: F64, allowed_drift: F64, drift_at: fn(F64) -
   best
 }
 
-fn Plan.fits(self, pools: [Pool], counts: [Int]) -> Bool {
+fn Descent.fits(self, pools: [Pool], counts: [Int]) -> Bool {
   var total = 0.0
   for at, pool in pools {
     if counts[at] < pool.members.size { return false }

@@ -16,12 +16,12 @@ fn lowest_terms(shares: [Fraction]) -> List<Nat> {
 }
 
 // Every way to win an Egg gains by one factor, and every way not to by another.
-fn exact_weights(sketch: Sketch, at: Int, target: Fraction) -> List<Nat> {
+fn exact_weights(sketch: Sketch, at: Int, wanted: Fraction) -> List<Nat> {
   odds = sketch.odds(0, "Egg")
   lowest_terms(sketch.tables[at].map(row => {
-    wins = sketch.egg_odds(at, row).times(target).over(odds)
+    wins = sketch.egg_odds(at, row).times(wanted).over(odds)
     losses =
-      sketch.egg_odds(at, row).complement().times(target.complement()).over(odds.complement())
+      sketch.egg_odds(at, row).complement().times(wanted.complement()).over(odds.complement())
     wins.plus(losses).times(whole(row.weight))
   }))
 }
@@ -30,16 +30,16 @@ fn most_digits(tables: [List<Nat>]) -> Int {
   tables.flat_map(weights => weights.map(weight => weight.decimal().size)).max() else 0
 }
 
-fn check_digits(sketch: Sketch, target: Fraction) {
+fn check_digits(sketch: Sketch, wanted: Fraction) {
   odds = sketch.odds(0, "Egg")
-  goal = egg_goal(target)
+  goal = egg_goal(wanted)
   if odds == whole(0) or odds == whole(1) or goal.accepts(odds) { return }
 
   after = tuner.retune(loot_of(sketch.text()), set_request(goal)).after
   on_routes =
     [0, 1, 2, 3].filter(at => sketch.leads_to(0, at) and not sketch.odds(at, "Egg").is_zero())
   weights = on_routes.map(at => after.tables[at].entries.map(entry => whole(entry.weight)))
-  exact = on_routes.map(at => exact_weights(sketch, at, target))
+  exact = on_routes.map(at => exact_weights(sketch, at, wanted))
   digits = most_digits(weights.map(table => table.map(weight => weight.top)))
 
   // It settles for rounded weights only if they're shorter than the exact ones.

@@ -128,9 +128,10 @@ pub fn upheaval(before: Weights, after: Weights) -> F64 {
   total
 }
 
-pub data Target { odds: F64, tolerance: F64 }
+// A goal's odds and tolerance, to a float's precision.
+pub data FloatGoal { odds: F64, tolerance: F64 }
 
 // This errs toward yes, so that rounding can't hide an exact hit from the exact check.
-pub fn Target.may_accept(self, odds: F64) -> Bool {
+pub fn FloatGoal.may_accept(self, odds: F64) -> Bool {
   (odds - @odds).abs() <= @tolerance + odds * 1e-14
 }

@@ -1,4 +1,4 @@
-// Weights that hit the target exactly, however long that makes them.
+// Weights that hit the odds exactly, however long that makes them.
 
 import big { Nat }
 import ./fraction { Fraction, whole }
@@ -8,16 +8,16 @@ import ./syntax { Weight }
 
 // The perfect retune, which keeps all the other prizes exactly in proportion. It exists whenever no
 // lock is in the way, but its weights may be too large.
-pub fn propose(routes: Routes, target: Fraction) -> Changes? {
-  require not target.is_zero() and target.is_below(whole(1))
+pub fn propose(routes: Routes, odds: Fraction) -> Changes? {
+  require not odds.is_zero() and odds.is_below(whole(1))
 
   chances = node_chances(routes)
   if chances[0] == whole(1) { return none }
 
   // Every way to win grows by one factor, and every way to lose by another. A slot's weight follows
   // the mix of wins and losses that lies below it.
-  win_factor = target.over(chances[0])
-  loss_factor = target.complement().over(chances[0].complement())
+  win_factor = odds.over(chances[0])
+  loss_factor = odds.complement().over(chances[0].complement())
   var ratios = List<List<Weight>>()
   for node in routes.nodes {
     ideal = node.slots.map(slot => {
@@ -32,14 +32,14 @@ pub fn propose(routes: Routes, target: Fraction) -> Changes? {
   routes.changes_for(ratios)
 }
 
-// Takes changes that nearly hit the target the rest of the way, by reweighting the node `at`.
-pub fn finish(routes: Routes, near: Changes, at: Size, target: Fraction) -> Changes? {
+// Takes changes that nearly hit the odds the rest of the way, by reweighting the node `at`.
+pub fn finish(routes: Routes, near: Changes, at: Size, odds: Fraction) -> Changes? {
   changed = routes.with_changes(near)
   least = odds_if_all_lead(changed, at, :elsewhere)
   most = odds_if_all_lead(changed, at, :prize)
-  if not (least.is_below(target) and target.is_below(most)) { return none }
+  if not (least.is_below(odds) and odds.is_below(most)) { return none }
 
-  wanted = target.distance_to(least).over(most.distance_to(least))
+  wanted = odds.distance_to(least).over(most.distance_to(least))
   var ratios = routes.nodes.map(node => node.weights_after(near))
   ratios[at] = try balanced(changed.nodes[at].slots, node_chances(changed), wanted)
   routes.changes_for(ratios)

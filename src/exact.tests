@@ -2,12 +2,12 @@ import ./fraction { ratio }
 import ./loot { Loot }
 import ./samples { Sketch, loot_of }
 
-fn retuned(loot: Loot, target: Fraction) -> Loot? {
-  loot.with_changes(try propose(try Routes.find(loot, 0, samples.egg), target))
+fn retuned(loot: Loot, wanted: Fraction) -> Loot? {
+  loot.with_changes(try propose(try Routes.find(loot, 0, samples.egg), wanted))
 }
 
-fn weights_for(text: Str, target: Fraction) -> List<Int>? {
-  samples.weights(try retuned(loot_of(text), target))
+fn weights_for(text: Str, wanted: Fraction) -> List<Int>? {
+  samples.weights(try retuned(loot_of(text), wanted))
 }
 
 test "stays near the weights that the designer wrote" {
@@ -27,21 +27,18 @@ test "changes the entry that leads to the prize, so that the prize's neighbor do
 
 type Percent = Int where 1 <= it <= 99
 
-test "hits the target, and keeps the other prizes in proportion" (
-  sketch: Sketch,
-  percent: Percent,
-) {
+test "hits the odds, and keeps the other prizes in proportion" (sketch: Sketch, percent: Percent) {
   before = loot_of(sketch.text().replace(" locked", ""))
-  target = ratio(percent, 100)
-  after = retuned(before, target) else return
+  wanted = ratio(percent, 100)
+  after = retuned(before, wanted) else return
 
-  factor = target.complement().over(sketch.odds(0, "Egg").complement())
+  factor = wanted.complement().over(sketch.odds(0, "Egg").complement())
   for prize, odds in after.odds(0) {
-    expect odds == if prize == "Egg" { target } else { sketch.odds(0, prize).times(factor) }
+    expect odds == if prize == "Egg" { wanted } else { sketch.odds(0, prize).times(factor) }
   }
 }
 
-test "finishing hits the target, whichever free table makes up the difference" (
+test "finishing hits the odds, whichever free table makes up the difference" (
   sketch: Sketch,
   percent: Percent,
 ) {

@@ -313,9 +313,10 @@ fn Fitter.proportions(self, draft: Draft, baseline: Baseline) -> List<Wish> {
 
   // Entries that share an outlet drift apart if only some of them are locked.
   for at, lever in network.levers {
-    if lever.lead is not :elsewhere { continue }
-    locked =
-      F64(network.nodes[lever.node].slots.count(slot => slot.is_fixed and slot.lead is :elsewhere))
+    if lever.lead.is_on_route() { continue }
+    locked = F64(
+      network.nodes[lever.node].slots.count(slot => slot.is_fixed and not slot.lead.is_on_route())
+    )
     free = F64(lever.members.size)
     if locked > 0.0 {
       wishes.push(

@@ -52,7 +52,7 @@ pub fn read(root: io.Folder, root_path: Path, listing: [io.Entry]) -> Files {
 fn can_skip_link(root: io.Folder, root_path: Path, link: Str) -> Bool {
   if is_table(link) { return false }
 
-  target = file_details.resolve_inside_text(root_path, link, :follow) catch e {
+  destination = file_details.resolve_inside_text(root_path, link, :follow) catch e {
     return match e.reason {
       :missing | :not_folder | :invalid => true  // It leads to nothing, or round in a loop.
       :denied => false                           // It leads out of the folder, where we can't look.
@@ -60,8 +60,8 @@ fn can_skip_link(root: io.Folder, root_path: Path, link: Str) -> Bool {
     }
   }
 
-  if is_page(link) { return is_page(target) and not is_hidden(target) }
-  not (is_hidden(target) and root.stat(target)?.kind is some(:folder))
+  if is_page(link) { return is_page(destination) and not is_hidden(destination) }
+  not (is_hidden(destination) and root.stat(destination)?.kind is some(:folder))
 }
 
 fn read_source(root: io.Folder, path: Str) -> Source {

@@ -1,7 +1,7 @@
-// The weights that would reach a target around the fixed ones, if weights needn't be whole.
+// The weights that would reach a goal around the fixed ones, if weights needn't be whole.
 //
 // This is exponential tilting: every route to the prize is boosted by one factor, which is found by
-// bisection. Of all the ways to reach the target, it's the one with the least relative entropy from
+// bisection. Of all the ways to reach the goal, it's the one with the least relative entropy from
 // the old odds. With no fixed weights, it gives the same odds as exact.stet.
 
 import ./estimate { Weights }
@@ -13,11 +13,11 @@ const max_relative_boost = 44.0
 // Enough doublings to span, or halvings to use up, a float's precision.
 const float_steps = 64
 
-// Returns none if the fixed weights put the target out of reach.
-pub fn weights(routes: Routes, target: F64) -> Weights? {
-  is_rising = odds_with(routes, 0.0) < target
+// Returns none if the fixed weights put the goal out of reach.
+pub fn weights(routes: Routes, wanted: F64) -> Weights? {
+  is_rising = odds_with(routes, 0.0) < wanted
   var short = 0.0, enough = if is_rising { 1.0 } else { -1.0 }, doublings = 0
-  while (odds_with(routes, enough) < target) == is_rising {
+  while (odds_with(routes, enough) < wanted) == is_rising {
     if doublings == float_steps { return none }
     short = enough
     enough *= 2.0
@@ -26,7 +26,7 @@ pub fn weights(routes: Routes, target: F64) -> Weights? {
 
   for _ in 0..float_steps {
     middle = (short + enough) / 2.0
-    if (odds_with(routes, middle) < target) == is_rising { short = middle } else { enough = middle }
+    if (odds_with(routes, middle) < wanted) == is_rising { short = middle } else { enough = middle }
   }
 
   tilted(routes, enough)

@@ -1,7 +1,7 @@
 import ./samples { egg_routes }
 
-fn ideal_for(text: Str, target: F64) -> Text? {
-  found = try weights(egg_routes(text), target)
+fn ideal_for(text: Str, wanted: F64) -> Text? {
+  found = try weights(egg_routes(text), wanted)
   found.flat_map(node => node.map(weight => weight.to_fixed(2))).join(" ")
 }
 

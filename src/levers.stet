@@ -2,10 +2,10 @@
 // slots make one lever together, since only their total matters to the prize.
 
 import ./estimate { Weights }
-import ./routes { Lead, Routes, common_factor }
+import ./routes { Lead, Node, common_factor }
 
-// The largest total that's tried. It's a little below the largest weight.
-const max_total = 9e18
+// No lever is tried above this, whatever the cap. It's a little below the largest weight.
+const heaviest_lever = 9e18
 
 pub type Lever {
   pub readonly node: Size,
@@ -17,23 +17,23 @@ pub type Lever {
 
 pub data Member { row: Size, original: F64 }
 
-pub fn all(routes: Routes) -> List<Lever> {
+pub fn all(nodes: [Node]) -> List<Lever> {
   var found = List<Lever>()
-  for at, node in routes.nodes {
+  for at, node in nodes {
     var others = List<Size>()
     for row, slot in node.slots {
       if slot.is_fixed { continue }
-      if slot.lead is :elsewhere { others.push(row) } else { found.push(Lever(routes, at, [row])) }
+      if slot.lead.is_on_route() { found.push(Lever(nodes, at, [row])) } else { others.push(row) }
     }
 
-    if not others.is_empty() { found.push(Lever(routes, at, others)) }
+    if not others.is_empty() { found.push(Lever(nodes, at, others)) }
   }
 
   found
 }
 
-fn Lever.new(routes: Routes, node: Size, rows: [Size]) -> Lever {
-  slots = routes.nodes[node].slots
+fn Lever.new(nodes: [Node], node: Size, rows: [Size]) -> Lever {
+  slots = nodes[node].slots
   members = rows.map(row => Member { row, original: F64(slots[row].weight) })
   original_total = members.sum(member => member.original)
 
@@ -42,7 +42,7 @@ fn Lever.new(routes: Routes, node: Size, rows: [Size]) -> Lever {
   Lever {
     node,
     lead: slots[rows[0]].lead,
-    step: if routes.nodes[node].can_scale() { smallest_total.round() } else { 1.0 },
+    step: if nodes[node].can_scale() { smallest_total.round() } else { 1.0 },
     original_total,
     members: members.sorted_by(member => member.original),
   }
@@ -55,7 +55,7 @@ pub fn Lever.total(self, weights: Weights) -> F64 {
 // The total nearest to `wanted` that the lever can have.
 pub fn Lever.nearest(self, wanted: F64) -> F64 {
   least = max(@step, F64(@members.size))
-  max((min(wanted, max_total) / @step).round() * @step, least)
+  max((min(wanted, heaviest_lever) / @step).round() * @step, least)
 }
 
 // The total has to be one from `nearest`.

@@ -3,7 +3,7 @@ import ./samples { SmallWeight, egg_routes }
 // Sets the lever of the entries other than Egg, and returns all the weights.
 fn with_others_at(text: Str, wanted: F64) -> List<F64> {
   routes = egg_routes(text)
-  lever = all(routes).last() else panic("there's a lever")
+  lever = all(routes.nodes).last() else panic("there's a lever")
   var weights = estimate.original_weights(routes)
   lever.set(edit weights, lever.nearest(wanted))
   weights[0]

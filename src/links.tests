@@ -77,11 +77,11 @@ test "whatever a link shows is either taken into account, or stops the command" 
 }
 
 test "a link that hides no table or page is no obstacle" with scenarios {
-  target = each("art/egg.png", ".cache/egg.png", "art", ".", "missing", "alias", "box.loot/a")
+  destination = each("art/egg.png", ".cache/egg.png", "art", ".", "missing", "alias", "box.loot/a")
   with_box(() => {
     write_file("game/art/egg.png", "")
     write_file("game/.cache/egg.png", "")
-    link("game/alias", to: any_path(target))
+    link("game/alias", to: any_path(destination))
     expect run_command("game set Box Egg 2%").exit_code == 0
   })
 }

@@ -48,14 +48,15 @@ data Options {
 type Command =
   | show(chest: Text?)  // print the exact odds of one chest, or of all
   // give a prize these odds, as in 2% or 1/50
-  | set(chest: Text, prize: Text, odds: Target, SetOptions)
+  | set(chest: Text, prize: Text, odds: AskedOdds, SetOptions)
   | tune(TuneOptions)  // change weights to meet every written target
   // scale a table's or a chest's weights to add up to TOTAL
   | rescale(table: Text, total: Total, RescaleOptions)
   | targets           // print each written target, and fail if any is missed
   | publish(Publish)  // refresh the odds paragraphs from the tables
 
-type Target = percent.Typed where percent.is_uncertain(it.odds), "must be above 0% and below 100%"
+type AskedOdds = percent.Typed
+  where percent.is_uncertain(it.odds), "must be above 0% and below 100%"
 
 type MaxTotal = Nat where not it.is_zero(), "must be a positive whole number"
 
@@ -117,13 +118,13 @@ fn run(path: Path, command: Command) -> Reply {
   // A retune aims at what the command line asked for.
   claim before tuner.retune(loot, request) {
     match command {
-      :set(chest, prize, target, options) => request is :set(goal, _)
+      :set(chest, prize, asked, options) => request is :set(goal, _)
         and request.max_total() == (options.max_total else cap.default_max_total)
         and goal.chest < loot.tables.size
         and loot.tables[goal.chest].name == chest
         and goal.subject == Subject { name: prize }
-        and goal.odds == target.odds
-        and if options.tolerance is some(asked) { goal.tolerance == asked.odds }
+        and goal.odds == asked.odds
+        and if options.tolerance is some(margin) { goal.tolerance == margin.odds }
       :tune(options) => request is :tune(_)
         and request.max_total() == (options.max_total else cap.default_max_total)
       :rescale(name, total, _) => request is :rescale(rescale)
@@ -158,12 +159,12 @@ fn run(path: Path, command: Command) -> Reply {
   text = match command {
     :show(some(name)) => report.odds_of_chests(loot, [loot.chest_named(name)])
     :show(none) => report.odds_of_chests(loot, loot.chests())
-    :set(chest, prize, target, options) => {
-      tolerance = options.tolerance?.odds else percent.default_tolerance(target.odds)
+    :set(chest, prize, asked, options) => {
+      tolerance = options.tolerance?.odds else percent.default_tolerance(asked.odds)
       goal = Goal {
         chest: loot.chest_named(chest),
         subject: Subject { name: prize },
-        odds: target.odds,
+        odds: asked.odds,
         tolerance,
         origin: :command_line,
       }

@@ -11,7 +11,7 @@ import ./source { Place }
 import ./syntax { Entry, Subject }
 
 pub data Network {
-  nodes: List<Node>,  // The group's tables. A slot leads to `:prize` if it's on any goal's route.
+  nodes: List<Node>,  // The group's tables, from `merged_nodes`.
   levers: List<Lever>,
   levers_of: List<List<Size>>,  // By node.
   locked_totals: List<F64>,     // By node.
@@ -28,7 +28,7 @@ pub data Zone { flow: Flow, entry_counts: List<F64> }
 pub fn Network.of(loot: Loot, group: Group) -> Network {
   all_routes = group.goals.map(goal => Routes.of(loot, goal))
   nodes = merged_nodes(all_routes, group.tables)
-  all_levers = levers.all(Routes { nodes })
+  all_levers = levers.all(nodes)
   var levers_of = List.filled(nodes.size, List<Size>())
   for at, lever in all_levers { levers_of[lever.node].push(at) }
 
@@ -95,13 +95,15 @@ pub fn Network.changes_for(self, totals: [F64]) -> Changes {
   changes
 }
 
+// A slot that's on any goal's route keeps its lead from one such goal. So a merged node only tells
+// which of its slots are on a route, and it's the flows that say where they go.
 fn merged_nodes(all_routes: [Routes], tables: [Size]) -> List<Node> {
   var by_table = Map<Size, Node>()
   for routes in all_routes {
     for node in routes.nodes {
       edit merged = by_table.get_or_insert_by(node.table, () => copy node)
       for row, slot in node.slots {
-        if slot.lead is not :elsewhere { merged.slots[row].lead = :prize }
+        if slot.lead.is_on_route() { merged.slots[row].lead = slot.lead }
       }
     }
   }
@@ -125,7 +127,7 @@ fn Wiring.new(loot: Loot, nodes: [Node], all_levers: [Lever]) -> Wiring {
     }
   }
 
-  slots = nodes.flat_map(node => node.slots.filter(slot => slot.lead is :prize))
+  slots = nodes.flat_map(node => node.slots.filter(slot => slot.lead.is_on_route()))
   Wiring {
     loot,
     free_tables: Set.of(nodes.map(node => node.table)),

@@ -112,7 +112,7 @@ pub fn is_uneven(network: Network, draft: Draft, lever: Size) -> Bool {
 fn units(network: Network, draft: Draft, free: [Size]) -> List<Setting> {
   var found = List<Setting>()
   for is_on_route in [false, true] {
-    alike = free.filter(at => (network.levers[at].lead is :prize) == is_on_route)
+    alike = free.filter(at => network.levers[at].lead.is_on_route() == is_on_route)
     lever = alike.min_by(at => draft.totals[at]) else continue
     total = network.levers[lever].step
     found.push(Setting { lever, total, factor: total / draft.totals[lever] })

@@ -1,6 +1,6 @@
-// Turns fractional weights into whole ones that reach the target, if small steps can get there.
+// Turns fractional weights into whole ones that reach the goal, if small steps can get there.
 
-import ./estimate { Target, Weights }
+import ./estimate { FloatGoal, Weights }
 import ./levers { Lever, Mix }
 import ./routes { Node, Routes }
 
@@ -13,7 +13,10 @@ const max_sweeps = 500
 // The nodes that can scale are first given `digits` digits in each weight that's on a route.
 pub fn whole_weights(routes: Routes, start: Weights, digits: Int) -> Weights {
   var weights = List.filled_by(start.size, at => scaled_up(routes.nodes[at], start[at], digits))
-  for lever in levers.all(routes) { lever.set(edit weights, lever.nearest(lever.total(weights))) }
+  for lever in levers.all(routes.nodes) {
+    lever.set(edit weights, lever.nearest(lever.total(weights)))
+  }
+
   weights
 }
 
@@ -28,14 +31,14 @@ pub fn shortened(routes: Routes, weights: Weights, digits: Int) -> Weights {
   whole_weights(routes, shares, digits)
 }
 
-// Walks whole weights toward the target, until they reach it or no step helps.
-pub fn approach(routes: Routes, target: Target, start: Weights) -> Weights {
+// Walks whole weights toward the goal, until they reach it or no step helps.
+pub fn approach(routes: Routes, goal: FloatGoal, start: Weights) -> Weights {
   var weights = copy start
   var by_node = List.filled(routes.nodes.size, List<Lever>())
-  for lever in levers.all(routes) { by_node[lever.node].push(lever) }
+  for lever in levers.all(routes.nodes) { by_node[lever.node].push(lever) }
 
   for _ in 0..max_sweeps {
-    if not sweep(routes, target, by_node, edit weights) { break }
+    if not sweep(routes, goal, by_node, edit weights) { break }
   }
 
   weights
@@ -54,25 +57,25 @@ fn scaled_up(node: Node, weights: [F64], digits: Int) -> List<F64> {
   weights.map(weight => weight * factor)
 }
 
-// Moves each lever a stride toward the target until that's reached, and returns whether any moved.
+// Moves each lever a stride toward the goal until that's reached, and returns whether any moved.
 // Going from the chest down, a node's arrivals are settled and its children are still untouched, so
 // the effect of each move is known without working out the odds again.
-fn sweep(routes: Routes, target: Target, by_node: [List<Lever>], edit weights: Weights) -> Bool {
+fn sweep(routes: Routes, goal: FloatGoal, by_node: [List<Lever>], edit weights: Weights) -> Bool {
   chances = estimate.chances(routes, weights)
   var odds = chances[0], has_moved = false, arrivals = estimate.at_the_chest(routes)
   for at, node in routes.nodes {
     var mix = Mix { total: weights[at].sum(), chance: chances[at] }
     for lever in by_node[at] {
-      if target.may_accept(odds) { return has_moved }
+      if goal.may_accept(odds) { return has_moved }
 
       chance = estimate.chance_of(lever.lead, chances)
       total = lever.total(weights)
-      needed = mix.weight_to_add(chance, mix.chance + (target.odds - odds) / arrivals[at])
+      needed = mix.weight_to_add(chance, mix.chance + (goal.odds - odds) / arrivals[at])
       stride = max(total * max_stride, lever.step)
       new_total = lever.nearest(total + needed.clamp(-stride, stride))
       new_mix = mix.with_added(new_total - total, chance)
       new_odds = odds + arrivals[at] * (new_mix.chance - mix.chance)
-      if (new_odds - target.odds).abs() < (odds - target.odds).abs() {
+      if (new_odds - goal.odds).abs() < (odds - goal.odds).abs() {
         lever.set(edit weights, new_total)
         mix = new_mix
         odds = new_odds

@@ -17,6 +17,8 @@ pub data Slot { place: Place, lead: Lead, weight: Weight, is_fixed: Bool }
 // `elsewhere` is another prize, or a table that never gives this one.
 pub type Lead = prize | node(Size) | elsewhere
 
+pub fn Lead.is_on_route(self) -> Bool { self is not :elsewhere }
+
 // Returns none if the chest never gives the prize.
 pub fn Routes.find(loot: Loot, chest: Size, prize: Subject) -> Routes? {
   tables = tables_that_give(loot, chest, prize)

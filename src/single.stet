@@ -1,15 +1,16 @@
-// Looks for the best whole weights for one goal.
+// Looks for the best whole weights for one goal. It compares the exact ones with rounded ones,
+// which start from the ideal, are made whole by rounding, and are then improved by nudging.
 
-import ./estimate { Target, Weights, negligible_drift }
+import ./estimate { FloatGoal, Weights, negligible_drift }
 import ./exact
 import ./fraction { Fraction, ratio }
 import ./goals { Goal }
 import ./ideal
 import ./loot { Changes, Loot }
+import ./nudging
 import ./percent
 import ./rounding
 import ./routes { Routes, most_digits }
-import ./search
 import ./syntax { Weight }
 
 // A float holds about 15 digits, so a table gains nothing from being scaled up further.
@@ -68,17 +69,17 @@ fn least_drift(found: [Candidate], goal: Goal) -> F64 {
 
 // Tries weights with more and more digits, for as long as that helps.
 fn rounded_candidates(loot: Loot, goal: Goal, routes: Routes) -> List<Candidate> {
-  target = Target { odds: goal.odds.to_float(), tolerance: goal.tolerance.to_float() }
+  float_goal = FloatGoal { odds: goal.odds.to_float(), tolerance: goal.tolerance.to_float() }
 
   // The ideal may be no guide, as when it needs a weight far below 1 beside a lock.
   var starts: List<Weights> = [estimate.original_weights(routes)]
-  if ideal.weights(routes, target.odds) is some(weights) { starts.push(weights) }
+  if ideal.weights(routes, float_goal.odds) is some(weights) { starts.push(weights) }
 
   var found: List<Candidate> = [assess(loot, goal, routes, Changes())]
   for digits in 1..=max_digits {
     drift_before = least_drift(found, goal)
     for start in starts {
-      for changes in proposals(routes, target, rounding.whole_weights(routes, start, digits)) {
+      for changes in proposals(routes, float_goal, rounding.whole_weights(routes, start, digits)) {
         found.push(assess(loot, goal, routes, changes))
       }
     }
@@ -92,15 +93,15 @@ fn rounded_candidates(loot: Loot, goal: Goal, routes: Routes) -> List<Candidate>
   found
 }
 
-// A walk that misses the target can end far away, so this searches from both of its ends. What's
+// A walk that misses the goal can end far away, so this searches from both of its ends. What's
 // found out there may have far more digits than it needs.
-fn proposals(routes: Routes, target: Target, rounded: Weights) -> List<Changes> {
+fn proposals(routes: Routes, goal: FloatGoal, rounded: Weights) -> List<Changes> {
   var ends: List<Weights> = [rounded]
-  ends.push_unique(rounding.approach(routes, target, rounded))
+  ends.push_unique(rounding.approach(routes, goal, rounded))
 
   var found = List<Changes>()
   for end in ends {
-    improved = search.improve(routes, target, end)
+    improved = nudging.improve(routes, goal, end)
     for weights in [improved, rounding.shortened(routes, improved, ample_digits)] {
       if as_changes(routes, weights) is some(changes) { found.push_unique(changes) }
     }

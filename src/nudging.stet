@@ -3,7 +3,7 @@
 // Beside a lock, a table can't scale, so no single step may be fine enough to land within the
 // tolerance. Once inside, the same moves look for better proportions.
 
-import ./estimate { OtherOdds, Target, Weights, negligible_drift }
+import ./estimate { FloatGoal, OtherOdds, Weights, negligible_drift }
 import ./levers { Lever, Mix }
 import ./routes { Routes }
 
@@ -18,9 +18,9 @@ const max_radius_to_improve = 256
 // A smaller gain than this is only the floats' noise.
 const least_gain = 1e-6
 
-type Search {
+type Nudger {
   routes: read Routes,
-  target: Target,
+  goal: FloatGoal,
   levers: [Lever],
   original_odds: OtherOdds,
   slot_count: Int,
@@ -31,11 +31,11 @@ type Search {
 }
 
 // Returns `start` if it finds nothing better.
-pub fn improve(routes: Routes, target: Target, start: Weights) -> Weights {
-  all_levers = levers.all(routes)
-  var search = Search {
+pub fn improve(routes: Routes, goal: FloatGoal, start: Weights) -> Weights {
+  all_levers = levers.all(routes.nodes)
+  var nudger = Nudger {
     routes,
-    target,
+    goal,
     levers: all_levers,
     original_odds: estimate.other_odds(routes, estimate.original_weights(routes)),
     slot_count: routes.nodes.sum(node => node.slots.size),
@@ -43,25 +43,25 @@ pub fn improve(routes: Routes, target: Target, start: Weights) -> Weights {
     best: start,
   }
 
-  search.consider(start)
+  nudger.consider(start)
 
   var radius = 1
-  while search.should_try(radius) {
-    cost_before = search.best_cost
-    for lever in all_levers { search.nudge(lever, radius) }
-    if search.best_cost == cost_before { radius *= 4 }
+  while nudger.should_try(radius) {
+    cost_before = nudger.best_cost
+    for lever in all_levers { nudger.nudge(lever, radius) }
+    if nudger.best_cost == cost_before { radius *= 4 }
   }
 
-  search.best
+  nudger.best
 }
 
-fn Search.should_try(self, radius: Int) -> Bool {
+fn Nudger.should_try(self, radius: Int) -> Bool {
   if @work > max_work { return false }
   if @best_cost == F64.infinity() { return radius <= max_radius_to_land }
   radius <= max_radius_to_improve and @drift(@best) > negligible_drift
 }
 
-fn Search.nudge(edit self, lever: Lever, radius: Int) {
+fn Nudger.nudge(edit self, lever: Lever, radius: Int) {
   if @work > max_work { return }
 
   var weights = copy @best
@@ -84,8 +84,8 @@ fn totals_to_try(lever: Lever, total: F64, radius: Int) -> List<F64> {
   totals
 }
 
-// Tries each lever at the totals on either side of the one that hits the target, and puts it back.
-fn Search.solve_each_lever(edit self, edit weights: Weights) {
+// Tries each lever at the totals on either side of the one that hits the goal, and puts it back.
+fn Nudger.solve_each_lever(edit self, edit weights: Weights) {
   @work += @slot_count
   chances = estimate.chances(@routes, weights)
   arrivals = estimate.arrivals(@routes, weights)
@@ -98,11 +98,11 @@ fn Search.solve_each_lever(edit self, edit weights: Weights) {
     mix = Mix { total: node_totals[lever.node], chance: chances[lever.node] }
     chance = estimate.chance_of(lever.lead, chances)
     total = lever.total(weights)
-    solution = total + mix.weight_to_add(chance, mix.chance + (@target.odds - chances[0]) / arrival)
+    solution = total + mix.weight_to_add(chance, mix.chance + (@goal.odds - chances[0]) / arrival)
     for side in [-0.5, 0.5] {
       new_total = lever.nearest(solution + side * lever.step)
       gain = mix.with_added(new_total - total, chance).chance - mix.chance
-      if @work > max_work or not @target.may_accept(chances[0] + arrival * gain) { continue }
+      if @work > max_work or not @goal.may_accept(chances[0] + arrival * gain) { continue }
 
       lever.set(edit weights, new_total)
       @consider(weights)
@@ -113,12 +113,12 @@ fn Search.solve_each_lever(edit self, edit weights: Weights) {
 
 // The miss counts as well as the drift, or the search would settle at the edge of the tolerance.
 // So does upheaval, or it would chase ever smaller gains with ever larger weights.
-fn Search.consider(edit self, weights: Weights) {
+fn Nudger.consider(edit self, weights: Weights) {
   @work += @slot_count
   odds = estimate.chances(@routes, weights)[0]
-  if not @target.may_accept(odds) { return }
+  if not @goal.may_accept(odds) { return }
 
-  miss = (odds - @target.odds).abs() / min(@target.odds, 1.0 - @target.odds)
+  miss = (odds - @goal.odds).abs() / min(@goal.odds, 1.0 - @goal.odds)
   cost = @drift(weights) + miss + negligible_drift * estimate.upheaval(@start, weights)
   if cost + least_gain < @best_cost {
     @best = weights
@@ -126,6 +126,6 @@ fn Search.consider(edit self, weights: Weights) {
   }
 }
 
-fn Search.drift(self, weights: Weights) -> F64 {
+fn Nudger.drift(self, weights: Weights) -> F64 {
   estimate.drift(@original_odds, estimate.other_odds(@routes, weights))
 }

@@ -13,12 +13,13 @@ import ./estimate { negligible_drift }
 import ./fraction { Fraction, whole }
 import ./goals { Goal }
 import ./ideal
-import ./levers { Member }
+import ./levers { Member, as_whole }
 import ./loot { Changes }
 import ./percent
 import ./routes { Routes }
 import ./splits { Blend, Part, Split }
 import ./syntax { Weight }
+import ./tidying { Ratios }
 
 // Each total that's tried for a table is this much larger than the last.
 const growth = 1.003
@@ -46,25 +47,23 @@ pub fn proposals(routes: Routes, goal: Goal, max_total: F64) -> List<Changes> {
 // proportion. If the odds needn't be exact, each table can have the total that suits it best.
 fn rounded(routes: Routes, odds: F64, max_total: F64) -> Changes? {
   allowed_drift = negligible_drift / F64(routes.depth())
-  var changes = Changes()
+  var ratios = Ratios()
   for at, weights in try ideal.weights(routes, odds) {
     members = List
       .filled_by(weights.size, row => Member { row, original: weights[row] })
       .sorted_by(member => member.original)
     total = try best_total(1.0, max_total, allowed_drift, total => {
       if total < F64(members.size) { return none }
-      drift_of([Pool { split: Split(0, 1), members }], [try total.to_int()])
+      Spread {}.with_shares(members, total).drift()
     })
 
     var shares = routes.nodes[at].slots.map(slot => slot.weight)
-    levers.share_out(members, total, (member, share) => { shares[member.row] = as_whole(share) })
-    routes.nodes[at].add_changes(shares, max_total, edit changes)
+    levers.share_into(edit shares, members, total)
+    ratios[at] = shares
   }
 
-  changes
+  tidying.changes_for(routes.nodes, ratios, :limited(max_total))
 }
-
-fn as_whole(share: F64) -> Int { share.to_int() else panic("it's within the cap") }
 
 fn wins_per_loss(odds: Fraction) -> F64 { odds.over(odds.complement()).to_float() }
 
@@ -73,7 +72,7 @@ fn propose(routes: Routes, aim: Split, max_total: F64) -> Changes? {
   top = routes.first_choice()
   if not descent.preset_shared_chances(top) { return none }
 
-  var wanted = copy descent.preset, changes = Changes()
+  var wanted = copy descent.preset, ratios = Ratios()
   wanted[top] = aim
   for at, node in routes.nodes {
     // A table that can't affect the odds keeps its weights.
@@ -96,10 +95,10 @@ fn propose(routes: Routes, aim: Split, max_total: F64) -> Changes? {
       if slot.lead is :node(child) { wanted[child] = Split(wins[row], losses[row]) }
     }
 
-    node.add_changes(weights, max_total, edit changes)
+    ratios[at] = weights
   }
 
-  changes
+  tidying.changes_for(routes.nodes, ratios, :limited(max_total))
 }
 
 // What one pass from the chest down goes by, as it hands each table its chance.
@@ -246,14 +245,27 @@ fn Descent.fits(self, pools: [Pool], counts: [Int]) -> Bool {
 
 // The most that one slot's losses gain on another's.
 fn drift_of(pools: [Pool], counts: [Int]) -> F64 {
-  var least = F64.infinity(), most = 0.0
+  var spread = Spread {}
   for at, pool in pools {
     if pool.split.losses == 0 { continue }
-    levers.share_out(pool.members, F64(counts[at]), (member, share) => {
-      gain = share * pool.split.total() / member.original
-      (least, most) = (min(least, gain), max(most, gain))
-    })
+    spread = spread.with_shares(pool.members, F64(counts[at]), unit: pool.split.total())
   }
 
-  most / least - 1.0
+  spread.drift()
 }
+
+// The least and the most that any member weighs, as a multiple of its ideal weight.
+data Spread { least: F64 = F64.infinity(), most: F64 = 0.0 }
+
+// Takes in members that share out `count` units, each of which weighs `unit`.
+fn Spread.with_shares(self, members: [Member], count: F64, unit: F64 = 1.0) -> Spread {
+  var least = @least, most = @most
+  levers.share_out(members, count, (member, share) => {
+    gain = share * unit / member.original
+    (least, most) = (min(least, gain), max(most, gain))
+  })
+
+  Spread { least, most }
+}
+
+fn Spread.drift(self) -> F64 { @most / @least - 1.0 }

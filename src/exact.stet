@@ -5,6 +5,7 @@ import ./fraction { Fraction, whole }
 import ./loot { Changes }
 import ./routes { Lead, Routes, Slot }
 import ./syntax { Weight }
+import ./tidying { Ratios }
 
 // The perfect retune, which keeps all the other prizes exactly in proportion. It exists whenever no
 // lock is in the way, but its weights may be too large.
@@ -18,18 +19,18 @@ pub fn propose(routes: Routes, odds: Fraction) -> Changes? {
   // the mix of wins and losses that lies below it.
   win_factor = odds.over(chances[0])
   loss_factor = odds.complement().over(chances[0].complement())
-  var ratios = List<List<Weight>>()
-  for node in routes.nodes {
+  var ratios = Ratios()
+  for at, node in routes.nodes {
     ideal = node.slots.map(slot => {
       chance = slot_chance(slot, chances)
       growth = chance.times(win_factor).plus(chance.complement().times(loss_factor))
       growth.times(whole(slot.weight))
     })
 
-    ratios.push(try as_whole_numbers(ideal))
+    ratios[at] = try as_whole_numbers(ideal)
   }
 
-  routes.changes_for(ratios)
+  tidying.changes_for(routes.nodes, ratios, :unlimited)
 }
 
 // Takes changes that nearly hit the odds the rest of the way, by reweighting the node `at`.
@@ -40,9 +41,10 @@ pub fn finish(routes: Routes, near: Changes, at: Size, odds: Fraction) -> Change
   if not (least.is_below(odds) and odds.is_below(most)) { return none }
 
   wanted = odds.distance_to(least).over(most.distance_to(least))
-  var ratios = routes.nodes.map(node => node.weights_after(near))
+  var ratios = Ratios()
+  for each, node in routes.nodes { ratios[each] = node.weights_after(near) }
   ratios[at] = try balanced(changed.nodes[at].slots, node_chances(changed), wanted)
-  routes.changes_for(ratios)
+  tidying.changes_for(routes.nodes, ratios, :unlimited)
 }
 
 // The chest's odds, if every slot of the node `at` had this lead.

@@ -2,7 +2,9 @@
 // slots make one lever together, since only their total matters to the prize.
 
 import ./estimate { Weights }
-import ./routes { Lead, Node, common_factor }
+import ./routes { Lead, Node }
+import ./syntax { Weight }
+import ./tidying { common_factor }
 
 // No lever is tried above this, whatever the cap. It's a little below the largest weight.
 const heaviest_lever = 9e18
@@ -74,6 +76,13 @@ pub fn share_out(members: [Member], total: F64, give: fn(Member, F64)) {
     original_left -= member.original
   }
 }
+
+// Gives each member's row its share of a whole total that's within the cap.
+pub fn share_into(edit weights: [Weight], members: [Member], total: F64) {
+  share_out(members, total, (member, share) => { weights[member.row] = as_whole(share) })
+}
+
+pub fn as_whole(share: F64) -> Int { share.to_int() else panic("it's within the cap") }
 
 // How far the members drift apart when they share this total.
 pub fn Lever.unevenness(self, total: F64) -> F64 {

@@ -9,6 +9,7 @@ import ./loot { Changes, Loot }
 import ./routes { Node, Routes }
 import ./source { Place }
 import ./syntax { Entry, Subject }
+import ./tidying { Ratios }
 
 pub data Network {
   nodes: List<Node>,  // The group's tables, from `merged_nodes`.
@@ -78,21 +79,19 @@ pub fn Network.node_total(self, node: Size, totals: [F64]) -> F64 {
 
 // The totals have to be whole, and within the cap in each table that changes.
 pub fn Network.changes_for(self, totals: [F64]) -> Changes {
-  var changes = Changes()
+  var ratios = Ratios()
   for at, node in @nodes {
     if @levers_of[at].all(lever => totals[lever] == @levers[lever].original_total) { continue }
 
     var weights = node.slots.map(slot => slot.weight)
     for lever in @levers_of[at] {
-      levers.share_out(@levers[lever].members, totals[lever], (member, share) => {
-        weights[member.row] = share.to_int() else panic("it's within the cap")
-      })
+      levers.share_into(edit weights, @levers[lever].members, totals[lever])
     }
 
-    node.add_changes(weights, @max_total, edit changes)
+    ratios[at] = weights
   }
 
-  changes
+  tidying.changes_for(@nodes, ratios, :limited(@max_total)) else panic("no lever has a fixed slot")
 }
 
 // A slot that's on any goal's route keeps its lead from one such goal. So a merged node only tells

@@ -130,80 +130,3 @@ pub fn Node.can_scale(self) -> Bool { not @slots.any(slot => slot.is_fixed) }
 pub fn Node.weights_after(self, changes: Changes) -> List<Weight> {
   @slots.map(slot => changes.get(slot.place) else slot.weight)
 }
-
-// The smallest weights that the node could have with the same odds.
-pub fn Node.shortest_weights_after(self, changes: Changes) -> List<Weight> {
-  weights = @weights_after(changes)
-  if @can_scale() { in_lowest_terms(weights) } else { weights }
-}
-
-// Adds the changes that give the node these weights, tidied. A sole entry's makes no difference.
-pub fn Node.add_changes(self, weights: [Weight], max_total: F64, edit changes: Changes) {
-  if @slots.size == 1 { return }
-
-  for row, weight in @tidied(weights, max_total) {
-    if weight != @slots[row].weight { changes[@slots[row].place] = weight }
-  }
-}
-
-// Weights with the same odds. They're the most familiar ones if that makes them no longer than they
-// were and keeps them within the cap, and otherwise the shortest.
-fn Node.tidied(self, weights: [Weight], max_total: F64) -> List<Weight> {
-  if not @can_scale() { return weights }
-
-  smallest = in_lowest_terms(weights)
-  multiple = @most_familiar_multiple(smallest)
-  if F64(multiple) * smallest.sum(weight => F64(weight)) > max_total { return smallest }
-
-  familiar: List<Weight> = smallest.map(weight => weight * multiple)
-  if most_digits([familiar]) <= most_digits([@weights_after(Changes())]) {
-    familiar
-  } else {
-    smallest
-  }
-}
-
-pub fn most_digits(tables: [List<Weight>]) -> Int {
-  tables.flat_map(weights => weights.map(weight => "{weight}".size)).max() else 0
-}
-
-// The changes that give each node's slots these relative weights, or none if the fixed ones can't
-// have them.
-pub fn Routes.changes_for(self, ratios: [List<Weight>]) -> Changes? {
-  var changes = Changes()
-  for at, node in @nodes {
-    smallest = in_lowest_terms(ratios[at])
-    multiple = node.most_familiar_multiple(smallest)
-    for row, slot in node.slots {
-      weight = try smallest[row].checked_mul(multiple)
-      if weight == slot.weight { continue }
-      if slot.is_fixed { return none }
-      changes[slot.place] = weight
-    }
-  }
-
-  changes
-}
-
-fn in_lowest_terms(weights: [Weight]) -> List<Weight> {
-  factor = common_factor(weights)
-  weights.map(weight => weight / factor)
-}
-
-pub fn common_factor(weights: [Weight]) -> Int {
-  var factor = 0
-  for weight in weights { factor = factor.gcd(weight) }
-  factor
-}
-
-// Every multiple gives the same odds. This picks the one that leaves a fixed weight as it was, or
-// else an unrelated one, or else comes nearest to the old total.
-fn Node.most_familiar_multiple(self, smallest: [Weight]) -> Int {
-  kept = @slots.find_where(slot => slot.is_fixed)
-    else @slots.find_where(slot => slot.lead is :elsewhere)
-    else 0
-  if @slots[kept].weight % smallest[kept] == 0 { return @slots[kept].weight / smallest[kept] }
-
-  nearest = @slots.sum(slot => F64(slot.weight)) / smallest.sum(weight => F64(weight))
-  nearest.round().to_int_clamped(1, Int.max_value())
-}

@@ -10,8 +10,9 @@ import ./loot { Changes, Loot }
 import ./nudging
 import ./percent
 import ./rounding
-import ./routes { Routes, most_digits }
+import ./routes { Routes }
 import ./syntax { Weight }
+import ./tidying { Ratios, most_digits }
 
 // A float holds about 15 digits, so a table gains nothing from being scaled up further.
 const max_digits = 15
@@ -28,7 +29,7 @@ pub fn best_changes(loot: Loot, goal: Goal, routes: Routes) -> Changes {
     else return with_exact_finish(loot, goal, routes, rounded).changes
   is_good = goal.accepts(rounded.odds) and rounded.drift <= negligible_drift
   rounded_digits = most_digits(routes.nodes.map(node => node.weights_after(rounded.changes)))
-  perfect_digits = most_digits(routes.nodes.map(node => node.shortest_weights_after(perfect)))
+  perfect_digits = most_digits(routes.nodes.map(node => tidying.shortest_weights(node, perfect)))
   if is_good and rounded_digits < perfect_digits { rounded.changes } else { perfect }
 }
 
@@ -111,7 +112,7 @@ fn proposals(routes: Routes, goal: FloatGoal, rounded: Weights) -> List<Changes>
 }
 
 fn as_changes(routes: Routes, weights: Weights) -> Changes? {
-  var ratios = List<List<Weight>>()
+  var ratios = Ratios()
   for at, node in routes.nodes {
     var whole = List<Weight>()
     for row, slot in node.slots {
@@ -122,10 +123,10 @@ fn as_changes(routes: Routes, weights: Weights) -> Changes? {
       )
     }
 
-    ratios.push(whole)
+    ratios[at] = whole
   }
 
-  routes.changes_for(ratios)
+  tidying.changes_for(routes.nodes, ratios, :unlimited)
 }
 
 fn assess(loot: Loot, goal: Goal, routes: Routes, changes: Changes) -> Candidate {

@@ -8,6 +8,48 @@ import ./linear { Slope }
 import ./network { Network }
 import ./percent
 
+// Importances are on a scale where keeping one entry in proportion counts 1. Their order of
+// magnitude is what matters, but changing any of these numbers changes some of the weights chosen.
+//
+// Goals and limits count for more than that. Even strict ones give way a little, which `land`
+// mends.
+const lax = 1e1
+const firm = 1e3
+const strict = 1e5
+
+// A full fit goes in stages. A lax one takes long steps, and leaves the next little way to go.
+const lax_to_strict = [lax, firm, strict]
+
+// This needs a second stage too, since only later ones suit their inertia to the drift.
+const strict_throughout = [strict, strict]
+
+// The pull toward the middle of a tolerance, which is so weak that it only breaks ties.
+const centering = 1e-4
+
+// A refit pulls harder, toward the ideal's odds, or each pin could walk them nearer to an edge.
+const refit_centering = 0.02
+
+// The pull that keeps a lever where it was. The least still holds one that nothing else cares
+// about.
+const usual_inertia = 1e-3
+const least_inertia = 1e-8
+
+// Whole weights are judged against a full fit, so that goes on while it gains anything much.
+const full_effort = Effort { max_steps: 60, least_gain: 1e-7 }
+
+// A refit follows every pin that's tried, and starts near its answer, so it's kept short.
+const refit_effort = Effort { max_steps: 6, least_gain: 0.02 }
+
+// A landing that works gains a lot at each step, so slow gains are taken for goals out of reach.
+const landing_effort = Effort { max_steps: 50, least_gain: 1e-3 }
+
+// A miss this small, in log odds, is only the floats' rounding. A cost is a sum of squared misses.
+const float_noise = 1e-13
+const float_noise_squared = 1e-26
+
+// Fits aim at this part of a tolerance, and leave the rest for making the weights whole.
+const safe_part = ratio(4, 5)
+
 // How far a lever may go just to center the odds, as a logarithm.
 const max_shift_to_center = 0.2
 
@@ -55,7 +97,7 @@ fn Band.new(goal: Goal, now: F64) -> Band {
   accepted = around(goal.odds, goal.tolerance)
 
   // A goal that's met has no reason to move.
-  middle = if accepted.excess(now).abs() < 1e-13 {
+  middle = if accepted.excess(now).abs() < float_noise {
     now.clamp(accepted.low, accepted.high)
   } else {
     log_odds(goal.odds)
@@ -64,7 +106,7 @@ fn Band.new(goal: Goal, now: F64) -> Band {
   Band {
     middle,
     ideal: around(goal.odds, spare).including(middle),
-    safe: around(goal.odds, goal.tolerance.times(ratio(4, 5))).including(middle),
+    safe: around(goal.odds, goal.tolerance.times(safe_part)).including(middle),
     accepted,
   }
 }
@@ -96,8 +138,8 @@ pub fn Fitter.find_ideal(edit self, start: [F64]) -> Draft? {
   gradual = @approach(draft)
   found = @land(gradual) else {
     landed = try @land(draft)
-    strict = @lessen_drift(copy landed, [1e5, 1e5], band => band.safe)
-    @land(strict) else landed
+    evened = @lessen_drift(copy landed, strict_throughout, band => band.safe)
+    @land(evened) else landed
   }
 
   @ideal = Baseline(@network, found.totals)
@@ -107,8 +149,8 @@ pub fn Fitter.find_ideal(edit self, start: [F64]) -> Draft? {
 // The middles of the tolerances can all but contradict each other, as 33.33% and 66.67% do beside a
 // third prize. So it aims at them only if that takes about the same weights as the tolerances do.
 fn Fitter.approach(edit self, start: Draft) -> Draft {
-  centered = @lessen_drift(copy start, [1e1, 1e3, 1e5], band => band.ideal)
-  lenient = @lessen_drift(copy start, [1e1, 1e3, 1e5], band => band.safe)
+  centered = @lessen_drift(copy start, lax_to_strict, band => band.ideal)
+  lenient = @lessen_drift(copy start, lax_to_strict, band => band.safe)
   is_alike = every at, total in centered.totals {
     (total / lenient.totals[at]).ln().abs() <= max_shift_to_center
   }
@@ -124,15 +166,15 @@ fn Fitter.lessen_drift(
 ) -> Draft {
   for stage, strictness in strictnesses {
     // Drift that's forced can often be cut a little by enormous weights, and that isn't worth it.
-    inertia = 1e-8 + 1e-3 * if stage == 0 { 1.0 } else { @drift(draft) }
-    draft = @minimize(draft, Effort { max_steps: 60, least_gain: 1e-7 }, (fitter, trial) => {
+    inertia = least_inertia + usual_inertia * if stage == 0 { 1.0 } else { @drift(draft) }
+    draft = @minimize(draft, full_effort, (fitter, trial) => {
       var wishes = fitter.proportions(trial, fitter.original)
       wishes.append(fitter.limits(trial, strictness))
       for at, band in fitter.bands {
         odds = fitter.network.log_odds(at, trial.totals, trial.is_free)
         wishes.extend([
           goal_wish(odds, aim(band), strictness),
-          goal_wish(odds, exactly(band.middle), 1e-4),
+          goal_wish(odds, exactly(band.middle), centering),
         ])
       }
 
@@ -146,18 +188,18 @@ fn Fitter.lessen_drift(
 // Has the free levers make up for those that are pinned, or returns none if they can't.
 pub fn Fitter.refit(edit self, draft: Draft) -> Draft? {
   landed = try @land(draft)
-  settled = @minimize(landed, Effort { max_steps: 6, least_gain: 0.02 }, (fitter, trial) => {
+  settled = @minimize(landed, refit_effort, (fitter, trial) => {
     var wishes = fitter.proportions(trial, fitter.ideal)
-    wishes.append(fitter.limits(trial, 1e3))
+    wishes.append(fitter.limits(trial, firm))
     for at, band in fitter.bands {
       odds = fitter.network.log_odds(at, trial.totals, trial.is_free)
       wishes.extend([
-        goal_wish(odds, band.safe, 1e3),
-        goal_wish(odds, exactly(fitter.ideal.log_odds[at]), 0.02),
+        goal_wish(odds, band.safe, firm),
+        goal_wish(odds, exactly(fitter.ideal.log_odds[at]), refit_centering),
       ])
     }
 
-    wishes + staying_near(draft.totals, trial, 1e-3)
+    wishes + staying_near(draft.totals, trial, usual_inertia)
   })
 
   @land(settled) else landed
@@ -165,23 +207,19 @@ pub fn Fitter.refit(edit self, draft: Draft) -> Draft? {
 
 // A refit only takes a few short steps, so it can stop well short if a lever was pinned far away.
 pub fn Fitter.refit_from_afar(edit self, draft: Draft) -> Draft? {
-  @refit(@lessen_drift(copy draft, [1e1, 1e3, 1e5], band => band.safe))
+  @refit(@lessen_drift(copy draft, lax_to_strict, band => band.safe))
 }
 
 // Moves the free levers just far enough to meet every goal and limit. This errs toward yes, so that
 // rounding can't hide an exact hit from the exact check.
 fn Fitter.land(edit self, draft: Draft) -> Draft? {
-  landed = @minimize(
-    draft,
-    Effort { max_steps: 50, least_gain: 1e-3 },
-    (fitter, trial) => fitter.needs(trial),
-  )
+  landed = @minimize(draft, landing_effort, (fitter, trial) => fitter.needs(trial))
   needs = @needs(landed)
-  if least_squares.cost(needs) <= 1e-26 { return landed }
+  if least_squares.cost(needs) <= float_noise_squared { return landed }
 
   @unmet = List
     .filled_by(@bands.size, at => Size(at))
-    .filter(at => needs[at].range.excess(needs[at].value).abs() > 1e-13)
+    .filter(at => needs[at].range.excess(needs[at].value).abs() > float_noise)
   none
 }
 
@@ -213,6 +251,7 @@ fn Fitter.needs(self, draft: Draft) -> List<Wish> {
   wishes + @limits(draft, 1.0)
 }
 
+// A goal is dominant if it counts for at least as much as an entry's proportion.
 fn goal_wish(odds: Quantity, range: Range, importance: F64) -> Wish {
   Wish { value: odds.value, slopes: odds.slopes, range, importance, is_dominant: importance >= 1.0 }
 }

@@ -36,6 +36,9 @@ const max_careful_levers = 160
 // A pin that adds no more drift than this is taken without a look at the others.
 const slight_drift = negligible_drift / 3.0
 
+// A shift any smaller is the floats' rounding, so its failure says nothing about either direction.
+const least_shift = 1e-14
+
 // Which lever is pinned next. No one order suits every game.
 type Order = inner_first | locks_first | coarsest_first
 
@@ -71,7 +74,8 @@ pub fn search_with(loot: Loot, group: Group, patience: Patience, edit work: Int)
   var state = Search { loot, group, network, fitter: Fitter(network, group.goals), patience }
   var rng = random.new(0), start = network.original_totals()
 
-  // Fitting can get stuck, so it may be tried from other starts before giving up.
+  // Fitting can get stuck, so it may be tried from other starts before giving up. Each scatters
+  // the totals by a factor of about e^2, to get well away from the last.
   for _ in 0..patience.starts {
     if state.fitter.find_ideal(start) is some(ideal) {
       state.round(state.rough_in(ideal))
@@ -116,21 +120,19 @@ fn Search.settle_oversized(edit self, take draft: Draft) -> Draft {
   @fitter.refit(kept) else draft
 }
 
+// Makes the ideal whole. Each round tries every order, and the next is half as wide again.
 fn Search.round(edit self, ideal: Draft) {
   one_pass = @work_of_a_pass(ideal)
   work_limit = @fitter.work + @patience.work + @patience.passes * one_pass
   var width = first_width
   for _ in 0..max_rounds {
     for order in Order.all {
-      allowance = if @best is none {
-        @patience.work / 10 + 2 * one_pass
-      } else if @patience is :hasty or @fitter.work > @patience.work / 3 {
-        0
-      } else {
-        @patience.work_to_improve + one_pass
+      @attempt = Attempt {
+        order,
+        width,
+        work_limit: min(@fitter.work + @allowance(one_pass), work_limit),
       }
 
-      @attempt = Attempt { order, width, work_limit: min(@fitter.work + allowance, work_limit) }
       _ = @explore(ideal)
       if @attempt.is_exhaustive and not @should_stop() { return }
       @note_trouble()
@@ -141,7 +143,20 @@ fn Search.round(edit self, ideal: Draft) {
   }
 }
 
-// A rough guess, from the work of one fit that has nothing to make up for.
+// The work that the next attempt may do.
+fn Search.allowance(self, one_pass: Int) -> Int {
+  // A stuck attempt is better restarted than continued, so each gets just a tenth of the work. Two
+  // passes more let even a large group reach its last lever, with some backtracking.
+  if @best is none { return @patience.work / 10 + 2 * one_pass }
+
+  // Better weights are only worth a look if the first came easily, within a third of the work.
+  if @patience is :hasty or @fitter.work > @patience.work / 3 { return 0 }
+
+  @patience.work_to_improve + one_pass
+}
+
+// A rough guess, from the work of one fit that has nothing to make up for. It reckons on a batch of
+// fits for each lever, each of them three times that long.
 fn Search.work_of_a_pass(edit self, ideal: Draft) -> Int {
   before = @fitter.work
   _ = @fitter.refit(ideal)
@@ -249,7 +264,7 @@ fn Search.fit(edit self, pin: Pin, draft: Draft, edit fork: Fork) -> Draft? {
   // A longer shift would fail too, unless the fault was to scale the table past the cap.
   is_overscaled = @network.can_scale(fork.node)
     and @network.node_total(fork.node, pinned.totals) > @network.max_total
-  if shift.abs() > 1e-14 and not is_overscaled {
+  if shift.abs() > least_shift and not is_overscaled {
     if shift < 0.0 { fork.shifts.low = shift } else { fork.shifts.high = shift }
   }
 

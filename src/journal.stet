@@ -63,7 +63,9 @@ pub fn check_below(root: io.Folder, listing: [io.Entry]) {
 pub fn check_whole(root: io.Folder, listing: [io.Entry], tables: [Source]) {
   check_below(root, listing)
   for table in tables {
-    if table.path.has('/') and not holds(root, table.path, table.text) {
+    // No command below can reach a table in this folder itself, so that needn't be read again.
+    is_in_subfolder = table.path.has('/')
+    if is_in_subfolder and not holds(root, table.path, table.text) {
       fail root.error(table.path, :changed)
     }
   }

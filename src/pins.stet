@@ -9,6 +9,10 @@ const near_enough = 0.0015
 // A lever that's this near is taken to be exact.
 const exact_enough = 1e-6
 
+// A larger factor only comes early if it cuts the last one's error to this part. A lever gets few
+// tries, and settings that are barely nearer would use them up.
+const clearly_nearer = 0.7
+
 // Every factor up to this is tried, and only the most promising beyond it.
 const small_factors = 64
 
@@ -129,7 +133,8 @@ fn by_scaling(network: Network, draft: Draft, lever: Size, width: Int) -> List<S
   all_factors = factors(network, draft, lever, width)
   var near = List<Rounding>(), rest = List<Rounding>()
 
-  // A goal that's at the edge of its tolerance may only allow one side.
+  // A goal that's at the edge of its tolerance may only allow one side. Just under a half
+  // rounds down or up, and leaves alone a total that's whole but for the floats' noise.
   for side in [-0.499, 0.499] {
     var record = near_enough
     for factor in all_factors {
@@ -140,7 +145,7 @@ fn by_scaling(network: Network, draft: Draft, lever: Size, width: Int) -> List<S
       })
 
       if rounding.error < record {
-        record = rounding.error * 0.7
+        record = rounding.error * clearly_nearer
         near.push(rounding)
       } else {
         rest.push(rounding)
@@ -151,7 +156,8 @@ fn by_scaling(network: Network, draft: Draft, lever: Size, width: Int) -> List<S
   near.sort_by(each => (each.digits, each.error > exact_enough, each.setting.factor, each.error))
   rest.sort_by(each => each.error)
 
-  // A multiple of an earlier setting has the same error, and nothing more to offer.
+  // A multiple of an earlier setting has the same error, to a float's 15 digits, and nothing more
+  // to offer.
   var seen = Set<Int>()
   (near + rest)
     .filter(each => seen.add((each.error * 1e15).round().to_int_clamped(0, Int.max_value())))
@@ -184,7 +190,7 @@ fn factors(network: Network, draft: Draft, lever: Size, width: Int) -> List<F64>
 }
 
 // The denominators of a number's continued fraction. Each makes it nearer to whole than any smaller
-// factor does.
+// factor does. They end where a float's digits do.
 fn denominators(number: F64) -> List<F64> {
   var found = List<F64>(), before = 0.0, latest = 1.0, rest = number - number.floor()
   while latest < 1e16 {

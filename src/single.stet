@@ -20,6 +20,9 @@ const max_digits = 15
 // Weights with this many digits lose next to nothing by rounding. What drift is left is the locks'.
 const ample_digits = 4
 
+// Beyond those, another digit has to cut the drift to this part of what it was.
+const worth_a_digit = 0.9
+
 data Candidate { changes: Changes, odds: Fraction, drift: F64, upheaval: F64 }
 
 // The exact weights win if they're no harder to read than the rounded ones.
@@ -86,7 +89,7 @@ fn rounded_candidates(loot: Loot, goal: Goal, routes: Routes) -> List<Candidate>
     }
 
     drift = least_drift(found, goal)
-    has_settled = digits >= ample_digits and drift > drift_before * 0.9
+    has_settled = digits >= ample_digits and drift > drift_before * worth_a_digit
     if drift <= negligible_drift or has_settled { break }
     if not routes.nodes.any(node => node.can_scale()) { break }
   }

@@ -10,7 +10,7 @@
 // are the tables above it, and the arrows come in multiples of that.
 
 import ./estimate { negligible_drift }
-import ./fraction { Fraction, whole }
+import ./fraction { Fraction }
 import ./goals { Goal }
 import ./ideal
 import ./levers { Member, as_whole }

@@ -3,10 +3,8 @@
 import big { Nat }
 import graph { UnionFind }
 import ./cap
-import ./fraction { Fraction, ratio, whole }
 import ./goals { Goal, as_one }
 import ./loot { Changes, Loot }
-import ./requests { Request }
 import ./routes
 import ./syntax { Table }
 

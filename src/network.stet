@@ -8,7 +8,7 @@ import ./levers { Lever }
 import ./loot { Changes, Loot }
 import ./routes { Node, Routes }
 import ./source { Place }
-import ./syntax { Entry, Subject }
+import ./syntax { Subject }
 import ./tidying { Ratios }
 
 pub data Network {

@@ -1,5 +1,5 @@
-import ./samples { Sketch, network_of }
 import ./percent
+import ./samples { Sketch, network_of }
 
 fn egg_network(sketch: Sketch) -> Network? {
   if not percent.is_uncertain(sketch.odds(0, "Egg")) { return none }

@@ -5,17 +5,13 @@ part proofs/rules
 
 import big { Nat }
 import ./cap { respects_cap, tables_over_cap }
-import ./fraction { Fraction }
 import ./gains
 import ./goals { Goal, covers_targets, is_truly_met }
-import ./groups
 import ./loot { Loot }
 import ./outcomes { Drop, table_drop }
-import ./percent
 import ./refusals { Refusal }
 import ./requests { Request, Rescale }
-import ./shares { Total }
-import ./syntax { Entry, Subject, Table, Target }
+import ./syntax { Entry, Table }
 
 // A change that has passed every rule. `changed_chests` are those whose odds differ.
 pub type Retune {

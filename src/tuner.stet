@@ -1,23 +1,14 @@
 // Carries out a request: it has new weights proposed, and puts them to the rules.
 
-import ./cap
-import ./compact
-import ./estimate
-import ./gains
 import ./goals { Goal, written_goals }
 import ./groups { Freedom, Group }
-import ./joint
 import ./loot { Changes, Loot, add_all }
 import ./obstacles
 import ./refusals { Refusal }
 import ./requests { Request }
 import ./rescaling
-import ./routes { Routes }
 import ./rules { Retune }
 import ./searches
-import ./shares
-import ./single
-import ./syntax { Weight }
 
 pub data UnknownPrize { chest: Text, prize: Text }
 

@@ -1,5 +1,5 @@
 import random
-import ./fraction { Fraction, ratio, whole }
+import ./fraction { ratio, whole }
 import ./percent
 import ./refusals { Refusal }
 import ./samples {

@@ -141,6 +141,17 @@ test "set says when players aren't shown the odds that changed" with scenarios {
   })
 }
 
+const readme: Str = embed "../README.md"
+
+test "README.md's example runs as shown" with scenarios {
+  arguments = `set "Silver Chest" "Dragon Egg" 2% --dry-run`
+  with_example(() => {
+    run = run_command("game {arguments}")
+    expect run.exit_code == 0 and readme.contains("tmp/retune example {arguments}\n")
+    expect readme.replace("\n    ", "\n").contains(run.stdout)
+  })
+}
+
 test "a dry run writes nothing" with scenarios {
   with_example(() => {
     expect run_command("{set_silver_egg} --dry-run").stdout

@@ -9,10 +9,9 @@ import ./network { Network }
 import ./percent
 
 // Importances are on a scale where keeping one entry in proportion counts 1. Their order of
-// magnitude is what matters, but changing any of these numbers changes some of the weights chosen.
-//
-// Goals and limits count for more than that. Even strict ones give way a little, which `land`
-// mends.
+// magnitude is what matters, but a change to any number here can change the weights chosen.
+
+// Goals and limits count for more than 1. Even strict ones give way a little, which `land` mends.
 const lax = 1e1
 const firm = 1e3
 const strict = 1e5
@@ -29,8 +28,7 @@ const centering = 1e-4
 // A refit pulls harder, toward the ideal's odds, or each pin could walk them nearer to an edge.
 const refit_centering = 0.02
 
-// The pull that keeps a lever where it was. The least still holds one that nothing else cares
-// about.
+// The pull that keeps a lever where it was. The least still holds one that nothing else pulls on.
 const usual_inertia = 1e-3
 const least_inertia = 1e-8
 

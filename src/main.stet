@@ -144,8 +144,10 @@ fn run(path: Path, command: Command) -> Reply {
     journal.commit never called
   }
 
-  // No odds come from tables until they've been checked for a run below.
-  claim before Loot.parse(_) { journal.check_whole returned _ }
+  // No odds come from tables until they've been checked for a run below. One claim on `Loot.parse`
+  // would say so too, but its proof would have to follow every search.
+  claim never uses Loot.parse except [parse_whole, change_weights]
+  claim before change_weights(_, _, _, _, _) { journal.check_whole returned _ }
 
   root = io.Folder.open_to_edit(path)
   _lock = root.lock()
@@ -154,8 +156,7 @@ fn run(path: Path, command: Command) -> Reply {
   if journal.recover(root) { io.print_error("retune: undid an interrupted run") }
 
   files = folder.read(root, path, listing)
-  journal.check_whole(root, listing, files.tables)
-  loot = Loot.parse(files.tables)
+  loot = parse_whole(root, listing, files)
   text = match command {
     :show(some(name)) => report.odds_of_chests(loot, [loot.chest_named(name)])
     :show(none) => report.odds_of_chests(loot, loot.chests())
@@ -185,6 +186,13 @@ fn run(path: Path, command: Command) -> Reply {
   }
 
   Reply { text }
+}
+
+fn parse_whole(root: io.Folder, listing: [io.Entry], files: Files) -> Loot {
+  claim before Loot.parse(_) { journal.check_whole returned _ }
+
+  journal.check_whole(root, listing, files.tables)
+  Loot.parse(files.tables)
 }
 
 fn list_targets(loot: Loot) -> Reply {
